@@ -1,0 +1,94 @@
+// One of the sheet's ways of ringing. Its energy is counted in whole units, so that the rules about
+// it can be proved exactly, and so that fading ends in true silence.
+import math { tau }
+import ./shape { Shape }
+import ./spot { Spot }
+import ./tuning { Tuning, resting_curve }
+
+// The sheet's time passes in ticks, each of which is 128 samples at 48 kHz.
+pub const ticks_a_second = 375
+
+// A tone's amplitude is the square root of its energy.
+const max_amplitude = 10_000_000
+pub const max_energy = max_amplitude * max_amplitude
+pub type Energy = Int where 0 <= it <= max_energy
+
+// In each tick, a tone whose life is 100 loses a hundredth of its energy.
+pub const longest_life = 160
+pub type Life = Int where 1 <= it <= longest_life
+
+pub type Force = Int where 1 <= it <= 2000
+
+// A soft thing is slow to rebound, so it does little to the tones that are above `brightness`
+// hertz.
+pub data Blow { spot: Spot, force: Force, brightness: F64 }
+
+pub type Tone {
+  pub readonly shape: Shape,
+  pub readonly tuning: Tuning,
+  pub readonly life: Life,
+  pub readonly hertz: F64,
+  pub readonly energy: Energy = 0,
+
+  // What the energy was when the latest tick began.
+  pub readonly earlier_energy: Energy = 0,
+
+  // The tone moves the sheet by the sine of this, at a speed that goes with its cosine.
+  pub readonly phase: F64 = 0.0,
+}
+
+pub fn Tone.new(shape: Shape) -> Tone {
+  claim result.energy == 0
+
+  tuning = Tuning.of(shape)
+  Tone { shape, tuning, life: life_at(tuning.flat), hertz: tuning.hertz(resting_curve) }
+}
+
+// The hands damp the lowest tones, and the air damps the highest.
+fn life_at(hertz: F64) -> Life {
+  held = 0.35 + 0.65 * hertz / (hertz + 90.0)
+  (190.0 * held / (1.0 + hertz / 2200.0)).to_int_clamped(1, longest_life)
+}
+
+pub fn Tone.amplitude(self) -> F64 { F64(@energy).sqrt() }
+
+pub fn Tone.force_of(self, blow: Blow) -> Force {
+  (F64(blow.force) / (1.0 + @tuning.flat / blow.brightness)).to_int_clamped(1, 2000)
+}
+
+// A blow changes the tone's speed at once, so it can also check a tone that's swinging toward it.
+pub fn Tone.strike(edit self, blow: Blow) {
+  spec reach = old @shape.reach_at(blow.spot)
+  spec amplitude = old @force_of(blow) * reach
+  claim if old @energy == 0 { @energy == amplitude * amplitude }
+  claim if reach == 0 { identical(self, old self) }
+
+  kick = @force_of(blow) * @shape.reach_at(blow.spot)
+  if kick == 0 { return }
+
+  speed = @speed()
+  new_speed = speed + kick
+  @phase = (@amplitude() * @phase.sin()).atan2(F64(new_speed))
+  @energy = (@energy - speed * speed + new_speed * new_speed).clamp(0, max_energy)
+}
+
+fn Tone.speed(self) -> Int {
+  if @energy == 0 { return 0 }
+  (@amplitude() * @phase.cos()).to_int_clamped(-max_amplitude, max_amplitude)
+}
+
+// Begins a tick, by swinging for that long at the pitch that this curve gives.
+pub fn Tone.swing(edit self, curve: F64) {
+  claim @energy == old @energy
+
+  @earlier_energy = @energy
+  @hertz = @tuning.hertz(curve)
+  @phase = (@phase + tau * @hertz / F64(ticks_a_second)).floor_mod(tau)
+}
+
+// The loss is rounded up, so that even the last unit goes.
+pub fn Tone.fade(edit self) {
+  claim @energy * longest_life <= old @energy * (longest_life - 1)
+
+  @energy -= @energy.ceil_div(@life)
+}

@@ -1,0 +1,56 @@
+import math { pi }
+
+fn tap_at(x: Int, y: Int) -> Blow { Blow { spot: Spot { x, y }, force: 100, brightness: 1e30 } }
+
+fn amplitude_after(blow: Blow, across: Int, down: Int) -> F64 {
+  var tone = Tone(Shape { across, down })
+  tone.strike(blow)
+  tone.amplitude()
+}
+
+test "a tap rings a tone by how much that tone moves the spot" {
+  expect amplitude_after(tap_at(500, 500), 1, 0) == 100_000.0
+
+  // The sine of 45 degrees is 0.707.
+  expect amplitude_after(tap_at(250, 500), 1, 0) == 70_700.0
+  expect amplitude_after(tap_at(250, 250), 1, 1) == 50_000.0
+}
+
+test "a tap on a tone's still line, or on a held edge, doesn't ring it" {
+  expect amplitude_after(tap_at(500, 300), 2, 0) == 0.0
+  expect amplitude_after(tap_at(300, 500), 1, 1) == 0.0
+  expect amplitude_after(tap_at(each(0, 1000), 300), 7, 4) == 0.0
+}
+
+test "a soft tap does less to the high tones" {
+  soft = Blow { ..tap_at(500, 0), brightness: 500.0 }
+  expect amplitude_after(soft, 1, 0) > 95_000.0
+  expect amplitude_after(soft, 23, 0) < 15_000.0
+}
+
+test "a second tap adds to a tone that's moving its way, and checks one that's coming back" {
+  var tone = Tone(Shape { across: 1, down: 0 })
+  tone.strike(tap_at(500, 500))
+  tone.strike(tap_at(500, 500))
+  expect tone.amplitude() == 200_000.0
+
+  tone.phase = pi
+  tone.strike(tap_at(500, 500))
+  expect tone.amplitude() == 100_000.0
+}
+
+test "a tap doesn't make the sheet jump, which would crackle" {
+  var tone = Tone(Shape { across: 3, down: 2 })
+  tone.strike(tap_at(400, 100))
+  tone.swing(resting_curve)
+  before = tone.amplitude() * tone.phase.sin()
+  tone.strike(tap_at(150, 900))
+  expect (tone.amplitude() * tone.phase.sin()).is_near(before, 2.0)
+}
+
+test "more bend raises every tone" {
+  tuning = Tuning.of(Shape { across: each(1, 2, 24), down: each(0, 1, 15) })
+  for step in 0..20 {
+    expect tuning.hertz(F64(step) / 20.0) < tuning.hertz(F64(step + 1) / 20.0)
+  }
+}
