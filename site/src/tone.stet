@@ -86,6 +86,9 @@ pub fn Tone.swing(edit self, curve: F64) {
   @phase = (@phase + tau * @hertz / F64(ticks_a_second)).floor_mod(tau)
 }
 
+// Takes as much of the energy as it has room for.
+pub fn Tone.absorb(edit self, amount: Energy) { @energy = min(@energy + amount, max_energy) }
+
 // The loss is rounded up, so that even the last unit goes.
 pub fn Tone.fade(edit self) {
   claim @energy * longest_life <= old @energy * (longest_life - 1)
