@@ -2,6 +2,7 @@
 // from this one value.
 import ./hands { Hands, Motion, Pose }
 import ./shape { Shape }
+import ./spill { Dice, spill }
 import ./tone { Blow, Tone, longest_life, max_energy }
 import ./tuning { Tuning }
 
@@ -9,7 +10,11 @@ pub const most_across = 24
 pub const most_down = 15
 
 // The tones are in order of their pitch on a flat sheet.
-pub type Sheet { pub readonly tones: List<Tone>, pub readonly hands: Hands = Hands {} }
+pub type Sheet {
+  pub readonly tones: List<Tone>,
+  pub readonly hands: Hands = Hands {},
+  dice: Dice = Dice(),
+}
 
 pub fn Sheet.new() -> Sheet {
   var shapes = List<Shape>()
@@ -46,7 +51,7 @@ pub fn Sheet.curve(self) -> F64 {
   (@hands.pose.curve() + flap).clamp(0.0, 1.2)
 }
 
-const flap_of_full_curve = 12_000_000.0
+const flap_of_full_curve = 8_000_000.0
 
 // Lets one tick pass.
 pub fn Sheet.advance(edit self) {
@@ -58,19 +63,27 @@ pub fn Sheet.advance(edit self) {
   curve = @curve()
   for edit tone in @tones { tone.swing(curve) }
   if motion is some(moved) { stir(edit @tones, moved) }
+  spill(edit @tones, edit @dice)
   for edit tone in @tones { tone.fade() }
 }
 
 // The hands are slow and broad, so they reach only this many of the lowest tones.
 pub const slow_tones = 14
 
-// The work that the hands do goes with the square of their speed. Bending does most for the tones
-// that it lifts, and shaking throws the whole sheet about.
+// Shaking throws the whole sheet about, and its work goes with the square of the hands' speed.
+// Bending sings mostly through the tones of one hump. It never fills a tone past its brim, which
+// keeps the whoop clean.
 fn stir(edit tones: [Tone], motion: Motion) {
-  flexing = F64(motion.bend).powi(2)
-  shaking = F64(motion.lift).powi(2)
-  for i, edit tone in tones[..slow_tones] {
-    lifted = (0.25 + tone.tuning.lift / 640.0) / F64(1 + i)
-    tone.absorb((3000.0 * flexing * lifted + 9000.0 * shaking).to_int_clamped(0, max_energy))
+  shaking = 2700.0 * F64(motion.lift).powi(2)
+  flexing = 30_000_000.0 * F64(motion.bend.abs())
+  for edit tone in tones[..slow_tones] {
+    below_brim = max(tone.brim - tone.energy, 0)
+    tone.absorb((flexing * share_of_flexing(tone.shape)).to_int_clamped(0, below_brim))
+    tone.absorb(shaking.to_int_clamped(0, max_energy))
   }
+}
+
+fn share_of_flexing(shape: Shape) -> F64 {
+  if shape.down == 0 { return 0.04 }
+  1.0 / F64(shape.across * shape.across * shape.down).powi(2)
 }

@@ -27,6 +27,9 @@ pub type Tone {
   pub readonly shape: Shape,
   pub readonly tuning: Tuning,
   pub readonly life: Life,
+
+  // With more energy than this, the tone spills into higher ones.
+  pub readonly brim: Energy,
   pub readonly hertz: F64,
   pub readonly energy: Energy = 0,
 
@@ -41,12 +44,22 @@ pub fn Tone.new(shape: Shape) -> Tone {
   claim result.energy == 0
 
   tuning = Tuning.of(shape)
-  Tone { shape, tuning, life: life_at(tuning.flat), hertz: tuning.hertz(resting_curve) }
+  Tone {
+    shape,
+    tuning,
+    life: life_at(tuning.flat),
+    brim: brim_at(tuning.flat),
+    hertz: tuning.hertz(resting_curve),
+  }
+}
+
+fn brim_at(hertz: F64) -> Energy {
+  (1.6e12 / (1.0 + hertz / 50.0)).to_int_clamped(0, max_energy)
 }
 
 // The hands damp the lowest tones, and the air damps the highest.
 fn life_at(hertz: F64) -> Life {
-  held = 0.35 + 0.65 * hertz / (hertz + 90.0)
+  held = 0.15 + 0.85 * hertz / (hertz + 110.0)
   (190.0 * held / (1.0 + hertz / 2200.0)).to_int_clamped(1, longest_life)
 }
 
@@ -84,6 +97,14 @@ pub fn Tone.swing(edit self, curve: F64) {
   @earlier_energy = @energy
   @hertz = @tuning.hertz(curve)
   @phase = (@phase + tau * @hertz / F64(ticks_a_second)).floor_mod(tau)
+}
+
+pub fn Tone.room(self) -> Energy { max_energy - @energy }
+
+pub fn Tone.give_up(edit self, amount: Energy) {
+  require amount <= @energy
+
+  @energy -= amount
 }
 
 // Takes as much of the energy as it has room for.
