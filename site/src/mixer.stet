@@ -1,0 +1,83 @@
+// Turns the tones' swinging into samples, for two ears.
+import math { tau }
+import ./spot { Spot }
+import ./tone { Tone, ticks_a_second }
+
+pub const sample_rate = 48_000
+pub const frames_a_tick = sample_rate / ticks_a_second
+
+// Each ear listens to one spot. Because a tap's high tones get there before its low ones, a tap has
+// the falling chirp of real sheet metal.
+const left_ear = Spot { x: 137, y: 971 }
+const right_ear = Spot { x: 829, y: 17 }
+
+// A slow wobble only pushes air round the sheet's edges, so it's seen and hardly heard.
+pub fn carrying(hertz: F64) -> F64 { hertz * hertz / (hertz * hertz + 70.0 * 70.0) }
+
+// No tone is lost altogether by having a still line at the ear.
+fn pickup(tone: Tone, ear: Spot) -> F64 {
+  height = tone.shape.height_at(ear)
+  (0.4 + 0.6 * height.abs()).copysign(height)
+}
+
+// How loud a tone is, for each unit of its amplitude.
+const full_scale = 1.0 / 7_000_000.0
+
+pub type Mixer {
+  sums: List<F64> = List.filled(2 * frames_a_tick, 0.0),
+
+  // This turns a crash down as a whole, which is kinder to it than rounding off its peaks.
+  gain: F64 = 1.0,
+}
+
+pub fn Mixer.new() -> Mixer { Mixer {} }
+
+// Writes the sound of the tick that the tones have just been through, with the left and right
+// samples in turn.
+pub fn Mixer.mix(edit self, tones: [Tone], edit samples: [F32]) {
+  @sums.fill(0.0)
+  var power = 0.0
+  for tone in tones {
+    if tone.energy == 0 and tone.earlier_energy == 0 { continue }
+    volume = full_scale * carrying(tone.hertz)
+    add_tone(tone, volume, edit @sums)
+    power += F64(tone.energy) * volume * volume
+  }
+
+  wanted = 1.0 / (1.0 + power / 0.3).sqrt()
+  change = (wanted - @gain) * (if wanted < @gain { 0.5 } else { 0.02 })
+  for i, edit sample in samples {
+    sample = F32(soften(@sums[i] * (@gain + change * F64(i) / F64(samples.size))))
+  }
+
+  @gain += change
+}
+
+// A sine's next sample follows from its last two, which saves calling `sin` for each.
+fn add_tone(tone: Tone, volume: F64, edit sums: [F64]) {
+  left = volume * pickup(tone, left_ear)
+  right = volume * pickup(tone, right_ear)
+  step = tau * tone.hertz / F64(sample_rate)
+  start = tone.phase - step * F64(frames_a_tick)
+  twice_cosine = 2.0 * step.cos()
+  var amplitude = F64(tone.earlier_energy).sqrt()
+  growth = (tone.amplitude() - amplitude) / F64(frames_a_tick)
+  var previous = (start - step).sin(), current = start.sin()
+  for frame in 0..frames_a_tick {
+    height = amplitude * current
+    sums[2 * frame] += left * height
+    sums[2 * frame + 1] += right * height
+    next = twice_cosine * current - previous
+    previous = current
+    current = next
+    amplitude += growth
+  }
+}
+
+// Rounds off a peak that would clip, and leaves a quiet sample almost as it is.
+fn soften(sample: F64) -> F64 {
+  claim if not sample.is_nan() { result.abs() <= 1.0 }
+
+  held = sample.clamp(-1.5, 1.5)
+  0.95 * (held - held * held * held / 6.75)
+}

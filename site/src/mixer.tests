@@ -1,0 +1,80 @@
+import ./hands { Pose, full_stretch }
+import ./shape { Shape }
+import ./sheet { Sheet, knock_at, run_for }
+import ./spill { shake_for }
+import ./tone { Blow }
+import ./tuning { resting_curve }
+
+// The left ear's samples for the next ticks.
+pub fn listen(edit sheet: Sheet, ticks: Int) -> List<F64> {
+  var mixer = Mixer(), samples = List.filled(2 * frames_a_tick, F32(0.0)), heard = List<F64>()
+  for _ in 0..ticks {
+    sheet.advance()
+    mixer.mix(sheet.tones, edit samples)
+    for frame in 0..frames_a_tick { heard.push(F64(samples[2 * frame])) }
+  }
+
+  heard
+}
+
+pub fn peak_of(samples: [F64]) -> F64 { samples.map(sample => sample.abs()).max() else 0.0 }
+
+// One term of a Fourier transform.
+fn strength_at(samples: [F64], hertz: F64) -> F64 {
+  var sines = 0.0, cosines = 0.0
+  for i, sample in samples {
+    angle = tau * hertz * F64(i) / 48_000.0
+    sines += sample * angle.sin()
+    cosines += sample * angle.cos()
+  }
+
+  sines.hypot(cosines)
+}
+
+test "a still sheet makes no sound at all" {
+  var sheet = Sheet()
+  expect peak_of(listen(edit sheet, 10)) == 0.0
+}
+
+test "a tone is heard as a smooth sine at its own pitch, from one tick into the next" {
+  var tones = [Tone(Shape { across: 1, down: 1 })]
+  var mixer = Mixer(), samples = List.filled(2 * frames_a_tick, F32(0.0)), heard = List<F64>()
+  tones[0].strike(knock_at(500, 0))
+  for _ in 0..ticks_a_second {
+    tones[0].swing(resting_curve)
+    tones[0].fade()
+    mixer.mix(tones, edit samples)
+    for frame in 0..frames_a_tick { heard.push(F64(samples[2 * frame + 1])) }
+  }
+
+  // A sine of 178 Hz turns by 0.0233 radians in each sample.
+  steepest = peak_of(heard) * 0.0233
+  for i in 1..heard.size { expect (heard[i] - heard[i - 1]).abs() < steepest * 1.05 }
+  expect strength_at(heard, 178.0) > 10.0 * strength_at(heard, each(165.0, 191.0))
+}
+
+test "the whoop is heard at the pitch that the bend gives it" {
+  var sheet = Sheet()
+  sheet.move_hands(Pose { bend: full_stretch })
+  run_for(edit sheet, 0.8)
+  heard = listen(edit sheet, 100)
+  expect strength_at(heard, 523.0) > 20.0 * strength_at(heard, 178.0)
+}
+
+test "a tap is heard at once, and the sound ends in true silence" {
+  var sheet = Sheet()
+  sheet.tap(knock_at(310, 420))
+  expect peak_of(listen(edit sheet, 2)) > 0.02
+  run_for(edit sheet, 10.0)
+  expect peak_of(listen(edit sheet, 2)) == 0.0
+}
+
+test "the hardest shaking and hammering together are loud, and don't clip" {
+  var sheet = Sheet()
+  shake_for(edit sheet, 1, 1.0)
+  for _ in 0..50 {
+    sheet.tap(Blow { ..knock_at(137, 971), force: 2000, brightness: 1e9 })
+  }
+
+  expect 0.5 < peak_of(listen(edit sheet, 100)) < 1.0
+}
