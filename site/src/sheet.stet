@@ -3,7 +3,7 @@
 import ./hands { Hands, Motion, Pose }
 import ./shape { Shape }
 import ./spill { Dice, spill }
-import ./tone { Blow, Tone, longest_life, max_energy }
+import ./tone { Blow, Tone, longest_life, max_energy, strike_all }
 import ./tuning { Tuning }
 
 pub const most_across = 24
@@ -41,7 +41,7 @@ pub fn Sheet.tap(edit self, blow: Blow) {
       and (reach != 0 or identical(@tones[i], before))
   }
 
-  for edit tone in @tones { tone.strike(blow) }
+  strike_all(edit @tones, blow)
 }
 
 // The slowest tone is the whole sheet flapping, so it bends the sheet just as the hands do. That's

@@ -85,6 +85,10 @@ pub fn Tone.strike(edit self, blow: Blow) {
   @energy = (@energy - speed * speed + new_speed * new_speed).clamp(0, max_energy)
 }
 
+pub fn strike_all(edit tones: [Tone], blow: Blow) {
+  for edit tone in tones { tone.strike(blow) }
+}
+
 fn Tone.speed(self) -> Int {
   if @energy == 0 { return 0 }
   (@amplitude() * @phase.cos()).to_int_clamped(-max_amplitude, max_amplitude)

@@ -1,0 +1,91 @@
+// A dent is a small dome, which is at rest either pushed in or bulging out, and nowhere between.
+import ./spot { Spot }
+import ./tone { Blow, Tone, strike_all }
+
+pub const max_depth = 3
+pub type Depth = Int where 1 <= it <= max_depth
+
+pub table Side | word: Str {
+  inward       | "in"
+  outward      | "out"
+}
+
+// Every dent is hammered inward, so its clicks alone say which side it's on. No code can change one
+// without the other.
+pub type Dent {
+  pub readonly spot: Spot,
+  pub readonly depth: Depth = 1,
+  pub readonly side: Side = :inward,
+  pub readonly clicks: Int = 0,
+}
+  claim @clicks >= 0 and (@side == :outward) == (@clicks % 2 == 1)
+
+pub fn Dent.new(spot: Spot) -> Dent { Dent { spot } }
+
+// This is one click if the dent has changed sides, and otherwise none.
+pub spec fn clicks_owed(before: Dent, after: Dent) -> Int {
+  if before.side == after.side { 0 } else { 1 }
+}
+
+// A click is a small sharp blow from the dent itself.
+pub fn sound_click(edit tones: [Tone], spot: Spot) {
+  strike_all(edit tones, Blow { spot, force: 150, brightness: 6000.0 })
+}
+
+pub fn Dent.turn_over(edit self, edit tones: [Tone]) {
+  claim @side != old @side and @clicks == old @clicks + 1
+  claim sound_click.calls.size == 1
+  claim before sound_click(_, spot) { spot == old @spot }
+
+  @side = if @side == :inward { :outward } else { :inward }
+  @clicks += 1
+  sound_click(edit tones, @spot)
+}
+
+// The bend that turns the dent over, in the hands' units. A deep dent takes more, and so does one
+// that's near an edge, where the sheet curves least.
+pub fn Dent.resistance(self) -> Int { 14_000 + 19_000 * @depth + 40 * (@spot.x - 500).abs() }
+
+// Arching the sheet pushes a dent out, and flattening it pulls the dent in.
+fn Dent.gives_way(self, bend: Int) -> Bool {
+  match @side {
+    :inward => bend > @resistance()
+    :outward => bend < -@resistance()
+  }
+}
+
+pub fn Dent.strain(edit self, bend: Int, edit tones: [Tone]) {
+  claim @clicks == old @clicks + clicks_owed(old self, self)
+  claim sound_click.calls.size == clicks_owed(old self, self)
+
+  // It doesn't chatter under a steady bend, or turn over on a sheet that's hardly bent.
+  claim not @gives_way(bend)
+  claim if bend.abs() <= 30_000 { identical(self, old self) }
+
+  // A full bend turns any dent, so none can get stuck.
+  claim if bend >= 100_000 { @side == :outward }
+  claim if bend <= -100_000 { @side == :inward }
+
+  if @gives_way(bend) { @turn_over(edit tones) }
+}
+
+// The hammer knocks a bulge back in, and drives a hollow deeper.
+pub fn Dent.hammer(edit self, edit tones: [Tone]) {
+  claim @side == :inward and @clicks == old @clicks + clicks_owed(old self, self)
+  claim sound_click.calls.size == clicks_owed(old self, self)
+
+  if @side == :outward { @turn_over(edit tones) } else { @depth = min(@depth + 1, max_depth) }
+}
+
+// How many semitones the dent adds to a tone that moves its spot the most.
+pub fn Dent.stiffness(self) -> F64 {
+  0.8 * F64(@depth) + (if @side == :outward { 1.0 } else { 0.0 })
+}
+
+// Like the bowls of a steel pan, the dents each have a note. It's higher to the right, when deeper
+// and when out, and comes from a pentatonic scale so that any run of pops makes a tune.
+pub fn Dent.note_hertz(self) -> F64 {
+  step = @spot.x / 150 + @depth - 1 + (if @side == :outward { 2 } else { 0 })
+  semitones = 12 * (step / 5) + [0, 3, 5, 7, 10][step % 5]
+  220.0 * (F64(semitones) / 12.0).exp2()
+}

@@ -1,0 +1,39 @@
+import ./shape { Shape }
+
+fn middle_dent() -> Dent { Dent(Spot { x: 500, y: 500 }) }
+
+test "a dent stays on its side until it's bent well past the middle" {
+  var dent = middle_dent(), tones = List<Tone>()
+  var sides = List<Text>()
+  for bend in [33_000, 33_001, 90_000, 0, -33_000, -33_001, 0] {
+    dent.strain(bend, edit tones)
+    sides.push(dent.side.word)
+  }
+
+  expect sides == ["in", "out", "out", "out", "out", "in", "in"]
+  expect dent.clicks == 2
+}
+
+test "a click rings the sheet, and a dent that holds makes no sound" {
+  var dent = middle_dent(), tones = [Tone(Shape { across: 1, down: 0 })]
+  dent.strain(10_000, edit tones)
+  expect tones[0].energy == 0
+  dent.strain(50_000, edit tones)
+  expect tones[0].amplitude() == 149_000.0
+}
+
+test "the hammer deepens a dent up to a limit, and only knocks in one that's out" {
+  var dent = middle_dent(), tones = List<Tone>()
+  dent.turn_over(edit tones)
+  dent.hammer(edit tones)
+  expect (dent.side, dent.depth, dent.clicks) == (Side.inward, 1, 2)
+  for _ in 0..5 { dent.hammer(edit tones) }
+  expect (dent.side, dent.depth, dent.clicks) == (Side.inward, 3, 2)
+}
+
+test "a dent's note rises when it's out" {
+  var dent = middle_dent(), tones = List<Tone>()
+  expect dent.note_hertz().is_near(329.63, 0.01)
+  dent.turn_over(edit tones)
+  expect dent.note_hertz() == 440.0
+}
