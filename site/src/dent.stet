@@ -82,10 +82,10 @@ pub fn Dent.stiffness(self) -> F64 {
   0.8 * F64(@depth) + (if @side == :outward { 1.0 } else { 0.0 })
 }
 
-// Like the bowls of a steel pan, the dents each have a note. It's higher to the right, when deeper
-// and when out, and comes from a pentatonic scale so that any run of pops makes a tune.
-pub fn Dent.note_hertz(self) -> F64 {
+// Like the bowls of a steel pan, the dents each have a note, which is this many semitones above the
+// lowest. It's higher to the right, when deeper and when out. The scale is pentatonic, so that any
+// run of pops makes a tune.
+pub fn Dent.note(self) -> Int {
   step = @spot.x / 150 + @depth - 1 + (if @side == :outward { 2 } else { 0 })
-  semitones = 12 * (step / 5) + [0, 3, 5, 7, 10][step % 5]
-  220.0 * (F64(semitones) / 12.0).exp2()
+  12 * (step / 5) + [0, 3, 5, 7, 10][step % 5]
 }

@@ -1,5 +1,3 @@
-import ./shape { Shape }
-
 fn middle_dent() -> Dent { Dent(Spot { x: 500, y: 500 }) }
 
 test "a dent stays on its side until it's bent well past the middle" {
@@ -15,7 +13,7 @@ test "a dent stays on its side until it's bent well past the middle" {
 }
 
 test "a click rings the sheet, and a dent that holds makes no sound" {
-  var dent = middle_dent(), tones = [Tone(Shape { across: 1, down: 0 })]
+  var dent = middle_dent(), tones = [Tone.of_wave(1, 0)]
   dent.strain(10_000, edit tones)
   expect tones[0].energy == 0
   dent.strain(50_000, edit tones)
@@ -33,7 +31,7 @@ test "the hammer deepens a dent up to a limit, and only knocks in one that's out
 
 test "a dent's note rises when it's out" {
   var dent = middle_dent(), tones = List<Tone>()
-  expect dent.note_hertz().is_near(329.63, 0.01)
+  expect dent.note() == 7
   dent.turn_over(edit tones)
-  expect dent.note_hertz() == 440.0
+  expect dent.note() == 12
 }

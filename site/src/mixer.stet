@@ -14,8 +14,11 @@ const right_ear = Spot { x: 829, y: 17 }
 // A slow wobble only pushes air round the sheet's edges, so it's seen and hardly heard.
 pub fn carrying(hertz: F64) -> F64 { hertz * hertz / (hertz * hertz + 70.0 * 70.0) }
 
-// No tone is lost altogether by having a still line at the ear.
 fn pickup(tone: Tone, ear: Spot) -> F64 {
+  // A dent is light, so the same energy moves it much further. It's louder in the nearer ear.
+  if tone.shape is :bump(middle) { return 7.0 - 4.0 * (middle.across() - ear.across()).abs() }
+
+  // No wave is lost altogether by having a still line at the ear.
   height = tone.shape.height_at(ear)
   (0.4 + 0.6 * height.abs()).copysign(height)
 }

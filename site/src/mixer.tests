@@ -1,5 +1,4 @@
 import ./hands { Pose, full_stretch }
-import ./shape { Shape }
 import ./sheet { Sheet, knock_at, run_for }
 import ./spill { shake_for }
 import ./tone { Blow }
@@ -37,7 +36,7 @@ test "a still sheet makes no sound at all" {
 }
 
 test "a tone is heard as a smooth sine at its own pitch, from one tick into the next" {
-  var tones = [Tone(Shape { across: 1, down: 1 })]
+  var tones = [Tone.of_wave(1, 1)]
   var mixer = Mixer(), samples = List.filled(2 * frames_a_tick, F32(0.0)), heard = List<F64>()
   tones[0].strike(knock_at(500, 0))
   for _ in 0..ticks_a_second {

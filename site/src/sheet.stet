@@ -1,32 +1,26 @@
 // The sheet itself: its tones, and the hands that hold it. Both the sound and the picture are made
 // from this one value.
-import ./hands { Hands, Motion, Pose }
-import ./shape { Shape }
+import ./dent { Dent, clicks_owed }
+import ./hands { Hands, Pose, stretch_of }
 import ./spill { Dice, spill }
-import ./tone { Blow, Tone, longest_life, max_energy, strike_all }
-import ./tuning { Tuning }
+import ./spot { Spot }
+import ./stirring { stir }
+import ./tone { Blow, Tone, fade_all, longest_life, strike_all, swing_all, total_energy }
+import ./voice { dent_tones, retune, wave_count, wave_tones }
 
-pub const most_across = 24
-pub const most_down = 15
+pub const max_dents = 8
 
-// The tones are in order of their pitch on a flat sheet.
+// The tones are the waves, from the lowest up, and then the dents' own.
 pub type Sheet {
   pub readonly tones: List<Tone>,
+  pub readonly dents: List<Dent> = [],
   pub readonly hands: Hands = Hands {},
   dice: Dice = Dice(),
 }
 
-pub fn Sheet.new() -> Sheet {
-  var shapes = List<Shape>()
-  for across in 1..=most_across {
-    for down in 0..=most_down { shapes.push(Shape { across, down }) }
-  }
+pub fn Sheet.new() -> Sheet { Sheet { tones: wave_tones() } }
 
-  shapes.sort_with((a, b) => Tuning.of(a).flat < Tuning.of(b).flat)
-  Sheet { tones: shapes.map(shape => Tone(shape)) }
-}
-
-pub spec fn Sheet.energy(self) -> Int { @tones.sum(tone => tone.energy) }
+pub spec fn Sheet.energy(self) -> Int { total_energy(@tones) }
 
 pub fn Sheet.is_silent(self) -> Bool { @tones.all(tone => tone.energy == 0) }
 
@@ -44,46 +38,88 @@ pub fn Sheet.tap(edit self, blow: Blow) {
   strike_all(edit @tones, blow)
 }
 
-// The slowest tone is the whole sheet flapping, so it bends the sheet just as the hands do. That's
-// the wobble in the pitch of all the others.
-pub fn Sheet.curve(self) -> F64 {
-  flap = @tones[0].amplitude() * @tones[0].phase.sin() / flap_of_full_curve
-  (@hands.pose.curve() + flap).clamp(0.0, 1.2)
+// A blow of the hammer lands as any other does, and then leaves its mark.
+pub fn Sheet.hammer(edit self, blow: Blow) {
+  claim @dents.size <= max(old @dents.size, max_dents)
+  claim has_clicked_once_a_change(old @dents, @dents)
+
+  @tap(blow)
+  spot = dentable(blow.spot)
+  if @dent_near(spot) is some(index) {
+    @dents[index].hammer(edit @tones)
+  } else if @dents.size < max_dents {
+    @dents.push(Dent(spot))
+    @tones.extend(dent_tones(spot))
+  }
+
+  retune(edit @tones, @dents)
 }
 
-const flap_of_full_curve = 8_000_000.0
+// The nearest spot that has room for a whole dent.
+fn dentable(spot: Spot) -> Spot { Spot { x: spot.x.clamp(90, 910), y: spot.y.clamp(100, 900) } }
+
+// The nearest dent, if it's too close to leave room for another.
+pub fn Sheet.dent_near(self, spot: Spot) -> Int? {
+  nearest = try @dents.min_by(dent => dent.spot.distance_to(spot))
+  if nearest.spot.distance_to(spot) > 0.14 { return none }
+  @dents.find_where(dent => dent.spot == nearest.spot)
+}
+
+// A thumb pushes the dent through to its other side.
+pub fn Sheet.push_dent(edit self, index: Size) {
+  claim has_clicked_once_a_change(old @dents, @dents)
+  claim every i, dent in old @dents { (@dents[i].side != dent.side) == (i == index) }
+
+  if index >= @dents.size { return }
+  @dents[index].turn_over(edit @tones)
+  retune(edit @tones, @dents)
+}
+
+pub fn Sheet.remove_dents(edit self) {
+  @dents.clear()
+  @tones.truncate(wave_count)
+  retune(edit @tones, @dents)
+}
+
+spec fn has_clicked_once_a_change(before: [Dent], after: [Dent]) -> Bool {
+  before.size <= after.size
+    and every i, dent in before { after[i].clicks == dent.clicks + clicks_owed(dent, after[i]) }
+}
+
+// The slowest tone is the whole sheet flapping, so it bends the sheet just as the hands do. That's
+// the wobble in the pitch of all the others.
+fn Sheet.flap(self) -> F64 { @tones[0].amplitude() * @tones[0].phase.sin() / 8_000_000.0 }
+
+pub fn Sheet.curve(self) -> F64 { (@hands.pose.curve() + @flap()).clamp(0.0, 1.2) }
 
 // Lets one tick pass.
 pub fn Sheet.advance(edit self) {
+  claim has_clicked_once_a_change(old @dents, @dents)
   claim if old @hands.are_still() {
-    @hands.are_still() and @energy() * longest_life <= old @energy() * (longest_life - 1)
+    @hands.are_still()
+      and identical(@dents, old @dents)
+      and @energy() * longest_life <= old @energy() * (longest_life - 1)
   }
 
+  // Only moving hands can turn a dent. If the sheet's own ringing could, each click would pay for
+  // the next, and it might never stop.
   motion = if @hands.are_still() { none } else { some(@hands.glide()) }
-  curve = @curve()
-  for edit tone in @tones { tone.swing(curve) }
+  if motion is not none { @strain_dents() }
+
+  swing_all(edit @tones, @curve())
   if motion is some(moved) { stir(edit @tones, moved) }
   spill(edit @tones, edit @dice)
-  for edit tone in @tones { tone.fade() }
+  fade_all(edit @tones)
 }
 
-// The hands are slow and broad, so they reach only this many of the lowest tones.
-pub const slow_tones = 14
-
-// Shaking throws the whole sheet about, and its work goes with the square of the hands' speed.
-// Bending sings mostly through the tones of one hump. It never fills a tone past its brim, which
-// keeps the whoop clean.
-fn stir(edit tones: [Tone], motion: Motion) {
-  shaking = 2700.0 * F64(motion.lift).powi(2)
-  flexing = 30_000_000.0 * F64(motion.bend.abs())
-  for edit tone in tones[..slow_tones] {
-    below_brim = max(tone.brim - tone.energy, 0)
-    tone.absorb((flexing * share_of_flexing(tone.shape)).to_int_clamped(0, below_brim))
-    tone.absorb(shaking.to_int_clamped(0, max_energy))
+fn Sheet.strain_dents(edit self) {
+  bend = @hands.pose.bend + stretch_of(3.0 * @flap())
+  var has_turned = false
+  for edit dent in @dents {
+    side = dent.side
+    dent.strain(bend, edit @tones)
+    if dent.side != side { has_turned = true }
   }
-}
 
-fn share_of_flexing(shape: Shape) -> F64 {
-  if shape.down == 0 { return 0.04 }
-  1.0 / F64(shape.across * shape.across * shape.down).powi(2)
+  if has_turned { retune(edit @tones, @dents) }
 }

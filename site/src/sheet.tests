@@ -1,5 +1,5 @@
 import ./hands { full_stretch }
-import ./spot { Spot }
+import ./spill { shake_for }
 import ./tone { ticks_a_second }
 
 pub fn run_for(edit sheet: Sheet, seconds: F64) {
@@ -7,7 +7,7 @@ pub fn run_for(edit sheet: Sheet, seconds: F64) {
 }
 
 pub fn tone_of(sheet: Sheet, across: Int, down: Int) -> Tone {
-  sheet.tones.first_where(tone => tone.shape == Shape { across, down }) else panic("no such tone")
+  sheet.tones.first_where(tone => tone.shape == :wave(across, down)) else panic("no such tone")
 }
 
 pub fn knock_at(x: Int, y: Int) -> Blow {
@@ -24,7 +24,8 @@ test "a tap in the middle rings just the tones that have no still line through i
   var sheet = Sheet()
   sheet.tap(knock_at(500, 500))
   for tone in sheet.tones {
-    expect (tone.energy > 0) == (tone.shape.across % 2 == 1 and tone.shape.down % 2 == 0)
+    :wave(across, down) = tone.shape else panic("a new sheet has only waves")
+    expect (tone.energy > 0) == (across % 2 == 1 and down % 2 == 0)
   }
 }
 
@@ -57,5 +58,70 @@ test "bending sets the sheet ringing, but holding it bent doesn't keep it going"
   run_for(edit sheet, 0.5)
   expect sheet.hands.are_still() and not sheet.is_silent()
   run_for(edit sheet, 9.0)
+  expect sheet.is_silent()
+}
+
+pub fn sheet_dented_at(places: [(Int, Int)]) -> Sheet {
+  var sheet = Sheet()
+  for (x, y) in places { sheet.hammer(knock_at(x, y)) }
+  sheet
+}
+
+fn sides_of(sheet: Sheet) -> Text {
+  sheet.dents.map(dent => "{dent.side.word} {dent.clicks}").join(", ")
+}
+
+test "a dent raises the tones that move its spot, and leaves the others" {
+  var sheet = sheet_dented_at([(500, 500)])
+  plain = Sheet()
+  ratio = tone_of(sheet, 3, 2).tuning.hertz(0.4) / tone_of(plain, 3, 2).tuning.hertz(0.4)
+
+  // That's 0.8 of a semitone, and 1.8 once the dent is out.
+  expect ratio.is_near(1.0473, 0.0001)
+  expect tone_of(sheet, 2, 1).tuning.stiffening.is_near(1.0, 1e-9)
+  sheet.push_dent(0)
+  expect tone_of(sheet, 3, 2).tuning.stiffening.is_near(1.1096, 0.0001)
+  sheet.remove_dents()
+  expect sheet.tones.map(tone => tone.tuning) == plain.tones.map(tone => tone.tuning)
+}
+
+test "a dent's own note rings when it's tapped, and not when the tap is elsewhere" {
+  var sheet = sheet_dented_at([(500, 500)])
+  sheet.tap(knock_at(200, 500))
+  expect sheet.tones[wave_count].energy == 0
+  sheet.tap(knock_at(500, 500))
+  expect sheet.tones[wave_count].energy > 0
+  expect sheet.tones[wave_count].tuning.hertz(0.4).is_near(329.63, 0.01)
+}
+
+test "hammering beside a dent deepens it, and one at the edge is moved in to fit" {
+  sheet = sheet_dented_at([(500, 500), (540, 520), (0, 1000), (5, 990)])
+  expect sheet.dents.map(dent => (dent.spot.x, dent.spot.y, dent.depth))
+    == [(500, 500, 2), (90, 900, 2)]
+}
+
+test "a sheet has room for eight dents" {
+  sheet = sheet_dented_at(List.filled_by(10, i => (100 + 200 * (i % 5), 200 + 500 * (i / 5))))
+  expect sheet.dents.size == 8 and sheet.tones.size == wave_count + 24
+}
+
+test "the dents pop out as the sheet arches, and stay out until it's flattened" {
+  var sheet = sheet_dented_at([(500, 200), (800, 700), (800, 700)])
+  var seen = List<Text>()
+  for bend in [45_000, full_stretch, 0, -full_stretch] {
+    run_for(edit sheet, 1.0)
+    sheet.move_hands(Pose { bend })
+    run_for(edit sheet, 0.5)
+    seen.push(sides_of(sheet))
+  }
+
+  expect seen == ["out 1, in 0", "out 1, out 1", "out 1, out 1", "in 2, in 2"]
+}
+
+test "hard shaking rattles the dents, and even so the sheet falls silent" {
+  var sheet = sheet_dented_at(List.filled_by(8, i => (350 + 100 * (i % 4), 200 + 500 * (i / 4))))
+  shake_for(edit sheet, 2, 1.0)
+  expect sheet.dents.sum(dent => dent.clicks) > 8
+  run_for(edit sheet, 12.0)
   expect sheet.is_silent()
 }

@@ -40,17 +40,20 @@ pub type Tone {
   pub readonly phase: F64 = 0.0,
 }
 
-pub fn Tone.new(shape: Shape) -> Tone {
-  claim result.energy == 0
-
-  tuning = Tuning.of(shape)
+pub fn Tone.of_wave(across: Int, down: Int) -> Tone {
+  tuning = Tuning.of_wave(across, down)
   Tone {
-    shape,
+    shape: :wave(across, down),
     tuning,
     life: life_at(tuning.flat),
     brim: brim_at(tuning.flat),
     hertz: tuning.hertz(resting_curve),
   }
+}
+
+// A dent is too stiff to spill.
+pub fn Tone.of_bump(middle: Spot, hertz: F64, life: Life) -> Tone {
+  Tone { shape: :bump(middle), tuning: Tuning { flat: hertz }, life, brim: max_energy, hertz }
 }
 
 fn brim_at(hertz: F64) -> Energy {
@@ -64,6 +67,8 @@ fn life_at(hertz: F64) -> Life {
 }
 
 pub fn Tone.amplitude(self) -> F64 { F64(@energy).sqrt() }
+
+pub fn Tone.stiffen(edit self, stiffening: F64) { @tuning.stiffening = stiffening }
 
 pub fn Tone.force_of(self, blow: Blow) -> Force {
   (F64(blow.force) / (1.0 + @tuning.flat / blow.brightness)).to_int_clamped(1, 2000)
@@ -83,10 +88,6 @@ pub fn Tone.strike(edit self, blow: Blow) {
   new_speed = speed + kick
   @phase = (@amplitude() * @phase.sin()).atan2(F64(new_speed))
   @energy = (@energy - speed * speed + new_speed * new_speed).clamp(0, max_energy)
-}
-
-pub fn strike_all(edit tones: [Tone], blow: Blow) {
-  for edit tone in tones { tone.strike(blow) }
 }
 
 fn Tone.speed(self) -> Int {
@@ -119,4 +120,22 @@ pub fn Tone.fade(edit self) {
   claim @energy * longest_life <= old @energy * (longest_life - 1)
 
   @energy -= @energy.ceil_div(@life)
+}
+
+pub spec fn total_energy(tones: [Tone]) -> Int { tones.sum(tone => tone.energy) }
+
+pub fn strike_all(edit tones: [Tone], blow: Blow) {
+  for edit tone in tones { tone.strike(blow) }
+}
+
+pub fn swing_all(edit tones: [Tone], curve: F64) {
+  claim total_energy(tones) == old total_energy(tones)
+
+  for edit tone in tones { tone.swing(curve) }
+}
+
+pub fn fade_all(edit tones: [Tone]) {
+  claim total_energy(tones) * longest_life <= old total_energy(tones) * (longest_life - 1)
+
+  for edit tone in tones { tone.fade() }
 }

@@ -3,7 +3,7 @@ import math { pi }
 fn tap_at(x: Int, y: Int) -> Blow { Blow { spot: Spot { x, y }, force: 100, brightness: 1e30 } }
 
 fn amplitude_after(blow: Blow, across: Int, down: Int) -> F64 {
-  var tone = Tone(Shape { across, down })
+  var tone = Tone.of_wave(across, down)
   tone.strike(blow)
   tone.amplitude()
 }
@@ -29,7 +29,7 @@ test "a soft tap does less to the high tones" {
 }
 
 test "a second tap adds to a tone that's moving its way, and checks one that's coming back" {
-  var tone = Tone(Shape { across: 1, down: 0 })
+  var tone = Tone.of_wave(1, 0)
   tone.strike(tap_at(500, 500))
   tone.strike(tap_at(500, 500))
   expect tone.amplitude() == 200_000.0
@@ -40,7 +40,7 @@ test "a second tap adds to a tone that's moving its way, and checks one that's c
 }
 
 test "a tap doesn't make the sheet jump, which would crackle" {
-  var tone = Tone(Shape { across: 3, down: 2 })
+  var tone = Tone.of_wave(3, 2)
   tone.strike(tap_at(400, 100))
   tone.swing(resting_curve)
   before = tone.amplitude() * tone.phase.sin()
@@ -49,7 +49,7 @@ test "a tap doesn't make the sheet jump, which would crackle" {
 }
 
 test "more bend raises every tone" {
-  tuning = Tuning.of(Shape { across: each(1, 2, 24), down: each(0, 1, 15) })
+  tuning = Tuning.of_wave(each(1, 2, 24), each(0, 1, 15))
   for step in 0..20 {
     expect tuning.hertz(F64(step) / 20.0) < tuning.hertz(F64(step + 1) / 20.0)
   }

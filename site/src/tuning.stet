@@ -1,5 +1,4 @@
 // How high each tone is, and how bending changes that.
-import ./shape { Shape }
 import ./spot { aspect }
 
 // The slowest wobble of the sheet when it's flat.
@@ -13,13 +12,14 @@ const greatest_lift = 640.0
 pub const resting_curve = 0.4
 
 // `flat` is the tone's pitch when the sheet is flat, and `lift` is what a full curve adds to it.
-pub data Tuning { flat: F64, lift: F64 }
+// The dents multiply the whole by `stiffening`.
+pub data Tuning { flat: F64, lift: F64 = 0.0, stiffening: F64 = 1.0 }
 
 // A tone's pitch goes with the square of how tightly its humps are packed. The extra power spreads
 // a few hundred tones over the range where a real sheet has thousands.
-pub fn Tuning.of(shape: Shape) -> Tuning {
-  across = F64(shape.across).powi(2)
-  down = (F64(shape.down) * aspect).powi(2)
+pub fn Tuning.of_wave(humps: Int, still_lines: Int) -> Tuning {
+  across = F64(humps).powi(2)
+  down = (F64(still_lines) * aspect).powi(2)
   Tuning {
     flat: lowest_hertz * (across + down).pow(1.08),
     lift: greatest_lift * down / (across + down),
@@ -31,5 +31,5 @@ pub fn Tuning.of(shape: Shape) -> Tuning {
 pub fn Tuning.hertz(self, curve: F64) -> F64 {
   lifted = @lift * curve
   tension = 1.0 + 0.3 * (curve - resting_curve)
-  (@flat * @flat + lifted * lifted).sqrt() * tension
+  (@flat * @flat + lifted * lifted).sqrt() * tension * @stiffening
 }

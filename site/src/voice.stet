@@ -1,0 +1,46 @@
+// Which tones a sheet has, and what its dents do to them.
+import ./dent { Dent }
+import ./shape { Shape }
+import ./spot { Spot }
+import ./tone { Tone }
+
+pub const most_across = 24
+pub const most_down = 15
+pub const wave_count = most_across * (most_down + 1)
+
+// In order of their pitch on a flat sheet.
+pub fn wave_tones() -> List<Tone> {
+  var tones = List.filled_by(wave_count, i => Tone.of_wave(1 + i % most_across, i / most_across))
+  tones.sort_with((a, b) => a.tuning.flat < b.tuning.flat)
+  tones
+}
+
+const lowest_note_hertz = 220.0
+
+// A dent has a note, the octave above it, and a snap that's over in a few ticks.
+pub fn dent_tones(middle: Spot) -> List<Tone> {
+  [
+    Tone.of_bump(middle, lowest_note_hertz, 30),
+    Tone.of_bump(middle, lowest_note_hertz * 2.01, 9),
+    Tone.of_bump(middle, lowest_note_hertz * 6.3, 2),
+  ]
+}
+
+pub fn retune(edit tones: [Tone], dents: [Dent]) {
+  for edit tone in tones {
+    tone.stiffen((semitones_added(tone.shape, dents) / 12.0).exp2())
+  }
+}
+
+// A stiff spot raises a wave by the square of how much that wave moves it.
+fn semitones_added(shape: Shape, dents: [Dent]) -> F64 {
+  var semitones = 0.0
+  for dent in dents {
+    semitones += match shape {
+      :wave(_, _) => dent.stiffness() * shape.height_at(dent.spot).powi(2)
+      :bump(middle) => if middle == dent.spot { F64(dent.note()) } else { 0.0 }
+    }
+  }
+
+  semitones
+}
