@@ -1,12 +1,14 @@
 // The sheet itself: its tones, and the hands that hold it. Both the sound and the picture are made
 // from this one value.
-import ./dent { Dent, clicks_owed }
+import ./dent { Dent, clicks_owed, sound_click }
 import ./hands { Hands, Pose, stretch_of }
 import ./spill { Dice, spill }
 import ./spot { Spot }
 import ./stirring { stir }
-import ./tone { Blow, Tone, fade_all, longest_life, strike_all, swing_all, total_energy }
-import ./voice { dent_tones, retune, wave_count, wave_tones }
+import ./tone {
+  Blow, Tone, fade_all, longest_life, strike_all, swing_all, ticks_a_second, total_energy,
+}
+import ./voice { dent_tones, retune, tones_a_dent, wave_count, wave_tones }
 
 pub const max_dents = 8
 
@@ -17,10 +19,13 @@ pub type Sheet {
   pub readonly hands: Hands = Hands {},
   dice: Dice = Dice(),
 }
+  claim @dents.size <= max_dents and @tones.size == wave_count + tones_a_dent * @dents.size
 
 pub fn Sheet.new() -> Sheet { Sheet { tones: wave_tones() } }
 
 pub spec fn Sheet.energy(self) -> Int { total_energy(@tones) }
+
+pub spec fn Sheet.clicks(self) -> Int { @dents.sum(dent => dent.clicks) }
 
 pub fn Sheet.is_silent(self) -> Bool { @tones.all(tone => tone.energy == 0) }
 
@@ -40,8 +45,8 @@ pub fn Sheet.tap(edit self, blow: Blow) {
 
 // A blow of the hammer lands as any other does, and then leaves its mark.
 pub fn Sheet.hammer(edit self, blow: Blow) {
-  claim @dents.size <= max(old @dents.size, max_dents)
   claim has_clicked_once_a_change(old @dents, @dents)
+  claim sound_click.calls.size == @clicks() - old @clicks()
 
   @tap(blow)
   spot = dentable(blow.spot)
@@ -68,6 +73,7 @@ pub fn Sheet.dent_near(self, spot: Spot) -> Int? {
 // A thumb pushes the dent through to its other side.
 pub fn Sheet.push_dent(edit self, index: Size) {
   claim has_clicked_once_a_change(old @dents, @dents)
+  claim sound_click.calls.size == @clicks() - old @clicks()
   claim every i, dent in old @dents { (@dents[i].side != dent.side) == (i == index) }
 
   if index >= @dents.size { return }
@@ -95,6 +101,8 @@ pub fn Sheet.curve(self) -> F64 { (@hands.pose.curve() + @flap()).clamp(0.0, 1.2
 // Lets one tick pass.
 pub fn Sheet.advance(edit self) {
   claim has_clicked_once_a_change(old @dents, @dents)
+  claim sound_click.calls.size == @clicks() - old @clicks()
+  claim @hands.are_still() or @hands.distance_left() * 12 <= old @hands.distance_left() * 11
   claim if old @hands.are_still() {
     @hands.are_still()
       and identical(@dents, old @dents)
@@ -110,6 +118,24 @@ pub fn Sheet.advance(edit self) {
   if motion is some(moved) { stir(edit @tones, moved) }
   spill(edit @tones, edit @dice)
   fade_all(edit @tones)
+}
+
+// However it was left ringing, a sheet whose hands have stopped is silent within half a minute.
+pub fn Sheet.advance_by(edit self, ticks: Size) {
+  claim if old @hands.are_still() and ticks >= 30 * ticks_a_second { @is_silent() }
+
+  // The energy at least halves in each `longest_life` ticks, and it starts below 2^56.
+  spec var ceiling = 1 << 56
+  for tick in 0..ticks {
+    invariant ceiling == (1 << 56) >> min(tick / longest_life, 57)
+    invariant if old @hands.are_still() {
+      @hands.are_still()
+        and @energy() * (longest_life + tick % longest_life) <= ceiling * longest_life
+    }
+
+    @advance()
+    spec ceiling = if (tick + 1) % longest_life == 0 { ceiling / 2 } else { ceiling }
+  }
 }
 
 fn Sheet.strain_dents(edit self) {

@@ -1,9 +1,8 @@
 import ./hands { full_stretch }
 import ./spill { shake_for }
-import ./tone { ticks_a_second }
 
 pub fn run_for(edit sheet: Sheet, seconds: F64) {
-  for _ in 0..(seconds * F64(ticks_a_second)).to_int_clamped(0, 100_000) { sheet.advance() }
+  sheet.advance_by((seconds * F64(ticks_a_second)).to_int_clamped(0, 100_000))
 }
 
 pub fn tone_of(sheet: Sheet, across: Int, down: Int) -> Tone {

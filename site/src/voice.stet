@@ -18,6 +18,8 @@ pub fn wave_tones() -> List<Tone> {
 const lowest_note_hertz = 220.0
 
 // A dent has a note, the octave above it, and a snap that's over in a few ticks.
+pub const tones_a_dent = 3
+
 pub fn dent_tones(middle: Spot) -> List<Tone> {
   [
     Tone.of_bump(middle, lowest_note_hertz, 30),
