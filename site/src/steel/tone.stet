@@ -38,6 +38,9 @@ pub type Tone {
 
   // The tone moves the sheet by the sine of this, at a speed that goes with its cosine.
   pub readonly phase: F64 = 0.0,
+
+  // No screen is quick enough for the true phase, so the picture goes by this one.
+  pub readonly slow_phase: F64 = 0.0,
 }
 
 pub fn Tone.of_wave(across: Int, down: Int) -> Tone {
@@ -86,8 +89,14 @@ pub fn Tone.strike(edit self, blow: Blow) {
 
   speed = @speed()
   new_speed = speed + kick
-  @phase = (@amplitude() * @phase.sin()).atan2(F64(new_speed))
+  @phase = kicked(@phase, @amplitude(), F64(kick))
+  @slow_phase = kicked(@slow_phase, @amplitude(), F64(kick))
   @energy = (@energy - speed * speed + new_speed * new_speed).clamp(0, max_energy)
+}
+
+// The phase at which the tone is in the same place as before, and is moving faster by `kick`.
+fn kicked(phase: F64, amplitude: F64, kick: F64) -> F64 {
+  (amplitude * phase.sin()).atan2(amplitude * phase.cos() + kick)
 }
 
 fn Tone.speed(self) -> Int {
@@ -101,7 +110,19 @@ pub fn Tone.swing(edit self, curve: F64) {
 
   @earlier_energy = @energy
   @hertz = @tuning.hertz(curve)
-  @phase = (@phase + tau * @hertz / F64(ticks_a_second)).floor_mod(tau)
+  @phase = a_tick_later(@phase, @hertz)
+  @slow_phase = a_tick_later(@slow_phase, slowed(@hertz))
+}
+
+fn a_tick_later(phase: F64, hertz: F64) -> F64 {
+  turns = phase / tau + hertz / F64(ticks_a_second)
+  tau * (turns - turns.floor())
+}
+
+// With a square root, waves of every length cross the picture at one speed, so a tap shows as a
+// ring.
+fn slowed(hertz: F64) -> F64 {
+  if hertz < 12.0 { hertz } else { 2.0 + 0.11 * hertz.sqrt() }
 }
 
 pub fn Tone.room(self) -> Energy { max_energy - @energy }

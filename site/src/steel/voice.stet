@@ -1,4 +1,5 @@
 // Which tones a sheet has, and what its dents do to them.
+import math
 import ./dent { Dent }
 import ./shape { Shape }
 import ./spot { Spot }
@@ -34,15 +35,13 @@ pub fn retune(edit tones: [Tone], dents: [Dent]) {
   }
 }
 
-// A stiff spot raises a wave by the square of how much that wave moves it.
 fn semitones_added(shape: Shape, dents: [Dent]) -> F64 {
-  var semitones = 0.0
-  for dent in dents {
-    semitones += match shape {
-      :wave(_, _) => dent.stiffness() * shape.height_at(dent.spot).powi(2)
-      :bump(middle) => if middle == dent.spot { F64(dent.note()) } else { 0.0 }
-    }
+  if shape is :bump(middle) {
+    dent = dents.first_where(dent => dent.spot == middle) else panic("a bump is a dent's")
+    return F64(dent.note())
   }
 
-  semitones
+  // A stiff spot raises a wave by the square of how much that wave moves it. More than an octave
+  // would take the top tones past what the speakers can play.
+  min(math.sum_of(dents, dent => dent.stiffness() * shape.height_at(dent.spot).powi(2)), 12.0)
 }

@@ -1,0 +1,35 @@
+// What the page gets to see of the sheet in each frame. The audio thread has to copy it, so it's a
+// few flat lists and not the sheet itself.
+import ./dent { Dent }
+import ./hands { Pose }
+import ./sheet { Sheet }
+
+// The first three lists have an item for each of the sheet's tones, in the sheet's order.
+pub data Glimpse {
+  amplitudes: List<F64>,
+  hertz: List<F64>,
+
+  // How far each tone has swung at this instant of the slow motion.
+  swings: List<F64>,
+  dents: List<Dent>,
+  pose: Pose,
+}
+
+pub fn Glimpse.of(sheet: Sheet) -> Glimpse {
+  claim result.amplitudes.size == sheet.tones.size and result.hertz.size == sheet.tones.size
+  claim every i, tone in sheet.tones {
+    identical(result.amplitudes[i], tone.amplitude()) and identical(result.hertz[i], tone.hertz)
+  }
+
+  claim identical(result.dents, sheet.dents)
+
+  Glimpse {
+    amplitudes: sheet.tones.map(tone => tone.amplitude()),
+    hertz: sheet.tones.map(tone => tone.hertz),
+    swings: sheet.tones.map(tone => tone.amplitude() * tone.slow_phase.sin()),
+    dents: sheet.dents,
+    pose: sheet.hands.pose,
+  }
+}
+
+pub fn Glimpse.is_silent(self) -> Bool { @amplitudes.all(amplitude => amplitude == 0.0) }

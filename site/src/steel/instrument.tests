@@ -1,0 +1,77 @@
+import ./hands { full_stretch }
+import ./sheet { max_dents }
+import ./tone { ticks_a_second }
+
+fn play(edit instrument: Instrument, size: Size) -> List<F32> {
+  var block = List.filled(size, F32(0.0))
+  instrument.fill(edit block)
+  block
+}
+
+fn tapped() -> Instrument {
+  var instrument = Instrument()
+  instrument.touch(:tap(Spot { x: 310, y: 420 }))
+  instrument
+}
+
+test "the sound is the same whatever size of block the browser asks for" {
+  var whole = tapped(), pieces = tapped()
+  expect play(edit whole, 1000)
+    == play(edit pieces, 2) + play(edit pieces, 600) + play(edit pieces, 398)
+}
+
+test "the page sees the same sheet whether it was heard or not" {
+  var heard = tapped(), unheard = tapped()
+  _ = play(edit heard, 20 * samples_a_tick)
+  expect heard.next_frame([], 0) == unheard.next_frame([], 20)
+}
+
+test "the slowest wobble is shown at its true speed, and a fast tone is slowed for the eye" {
+  var instrument = tapped(), crossings = [0, 0], before = instrument.next_frame([], 1)
+  for _ in 0..ticks_a_second {
+    now = instrument.next_frame([], 1)
+    for i, tone in [0, 200] {
+      if now.swings[tone] * before.swings[tone] < 0.0 { crossings[i] += 1 }
+      expect now.swings[tone].abs() <= now.amplitudes[tone]
+    }
+
+    before = now
+  }
+
+  // A wobble of 4.5 Hz crosses the middle nine times a second.
+  expect 8 <= crossings[0] <= 9
+  expect before.hertz[200] > 2000.0 and 10 < crossings[1] < 30
+}
+
+type Pause = Int where 0 <= it <= 12
+
+test "whatever is done to it, each change of side is one click, and the sound stays in range" (
+  steps: List<(Touch, Pause)>,
+) {
+  var instrument = Instrument()
+  var before = instrument.next_frame([:hammer(Spot { x: 500, y: 500 })], 0)
+  for (touch, ticks) in steps {
+    for tick in 0..=ticks {
+      now = if tick == 0 { instrument.next_frame([touch], 0) } else { instrument.next_frame([], 1) }
+      for i, dent in now.dents {
+        earlier = before.dents.get(i) else continue
+        expect dent.clicks - earlier.clicks == (if dent.side == earlier.side { 0 } else { 1 })
+      }
+
+      before = now
+    }
+  }
+
+  expect play(edit instrument, samples_a_tick).all(sample => sample.abs() <= 1.0)
+}
+
+test "no tone is too high to play, even on the stiffest sheet" {
+  var instrument = Instrument()
+  for i in 0..3 * max_dents {
+    instrument.touch(:hammer(Spot { x: 104 + 125 * (i / 3 % 4), y: 133 + 400 * (i / 12) }))
+  }
+
+  seen = instrument.next_frame([:move(Pose { bend: full_stretch })], 60)
+  expect seen.dents.size == max_dents and seen.dents.all(dent => dent.side == :outward)
+  expect seen.hertz.all(hertz => hertz < 24_000.0)
+}
