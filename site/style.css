@@ -23,5 +23,19 @@ h1 {
   text-transform: uppercase;
 }
 
-.stage { width: 900px }
-.stage canvas { width: 100% }
+.scene {
+  position: relative;
+  width: 900px;
+}
+
+.stage {
+  position: relative;
+  aspect-ratio: 1000 / 660;
+}
+
+.stage > * {
+  position: absolute;
+  inset: 0;
+  width: 100%;
+  height: 100%;
+}

@@ -1,11 +1,26 @@
+import ./player
+import ./speakers { BrowserSpeakers, Speakers }
 import ./stage { Stage }
+import ./steel/listening { sound_of }
+
+with Speakers = BrowserSpeakers {}
 
 view Page() {
+  live sound = sound_of(player.glimpse)
+
   <main class="studio dark">
     <header>
       <h1>"Wobbling a Steel Sheet"</h1>
-      <p>"There’s a whole storm in this piece of an oil drum."</p>
+      <p>"There’s a whole storm in this piece of an oil drum. Turn your sound on."</p>
+      if player.is_mute {
+        <p class="alert warning" role="alert">
+          "This browser can’t make the sound here, so you’ll only see the sheet move. It needs Web Audio, and a page that’s served over https."
+        </p>
+      }
     </header>
-    <Stage/>
+    <div class="scene">
+      <Stage/>
+      <p class="sound {@sound.name}">{@sound.word}</p>
+    </div>
   </main>
 }

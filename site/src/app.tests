@@ -1,13 +1,42 @@
-import test_tabs { css, open_tab }
+import test_tabs { BrowserTab, TestColor, role, wait }
+import ./helpers { NoSpeakers, click_at, color_at, open_studio, sound_shown }
 
-with test_tabs
+with test_tabs, Speakers = NoSpeakers {}
 
 test "the first screen shows the drum's red paint and its cream band, with nothing round it" {
-  tab = open_tab("/")
-  size = tab.bounding_box(css(".stage canvas"))
-  paint = tab.color_at(css(".stage canvas"), 0.6 * size.width, 0.27 * size.height)
-  band = tab.color_at(css(".stage canvas"), 0.76 * size.width, 0.48 * size.height)
+  tab = open_studio()
+  paint = color_at(tab, 540.0, 170.0)
+  band = color_at(tab, 240.0, 320.0)
   expect paint.a == 255 and paint.r > 2 * paint.b
-  expect band.a == 255 and band.g > 100
-  expect tab.color_at(css(".stage canvas"), 20.0, 20.0).a == 0
+  expect band.a == 255 and band.g > 150
+  expect color_at(tab, 20.0, 20.0).a == 0
+  expect sound_shown(tab) == "Silent"
+}
+
+fn row_of_colors(tab: BrowserTab) -> List<TestColor> {
+  List.filled_by(6, i => color_at(tab, 350.0 + 25.0 * F64(i), 190.0))
+}
+
+test "a tap ripples the picture, which is as it was once the sheet is silent" {
+  tab = open_studio(frames_a_second: 3)
+  at_rest = row_of_colors(tab)
+  click_at(tab, 400.0, 200.0)
+  wait(1s)
+  expect sound_shown(tab) == "Ringing" and row_of_colors(tab) != at_rest
+  wait(10s)
+  expect sound_shown(tab) == "Silent" and row_of_colors(tab) == at_rest
+}
+
+test "a click beside the sheet doesn't ring it" {
+  tab = open_studio()
+  click_at(tab, 500.0, 40.0)
+  wait(500ms)
+  expect sound_shown(tab) == "Silent"
+}
+
+test "a browser with no sound is told so, once it's tried" {
+  tab = open_studio()
+  expect tab.count(role(:alert)) == 0
+  click_at(tab, 400.0, 200.0)
+  expect tab.has_text(role(:alert), "can’t make the sound")
 }

@@ -1,24 +1,59 @@
+// The stage, where the sheet is drawn and touched.
 import browser
+import ./picture/outline { Outline, Point, stage_height, stage_width }
 import ./picture/painter { Painter }
 import ./picture/surface { Surface }
-import ./steel/instrument { Instrument }
+import ./player
+import ./steel/glimpse { Glimpse }
+
+// Where the sheet was last drawn.
+var outline: Outline? = none
+
+// Beyond this many pixels across, the picture is slower to draw and no sharper.
+const widest_canvas = 1800
 
 fn show_sheet(canvas: HTMLCanvasElement) {
   painter = Painter()
-  var surface = Surface(), instrument = Instrument()
-  glimpse = instrument.next_frame([], 0)
-  surface.follow(glimpse)
-  painter.draw(canvas, surface, glimpse)
+  var surface = Surface(), drawn: Glimpse? = none
+  loop {
+    if fit(canvas) or drawn != player.glimpse {
+      surface.follow(player.glimpse)
+      painter.draw(canvas, surface, player.glimpse)
+      @outline = surface.outline(player.glimpse)
+      drawn = player.glimpse
+    }
+
+    _ = await Window.next_frame()
+  }
+}
+
+// Returns true if the canvas had to be resized, which wipes it.
+fn fit(canvas: HTMLCanvasElement) -> Bool {
+  width = (F64(canvas.client_width) * window.device_pixel_ratio).to_int_clamped(1, widest_canvas)
+  if canvas.width == width { return false }
+  canvas.width = width
+  canvas.height = (F64(width) * stage_height / stage_width).round()
+  true
+}
+
+fn point_of(event: PointerEvent) -> Point {
+  Point { x: event.x * stage_width / event.width, y: event.y * stage_height / event.height }
+}
+
+fn press(event: PointerEvent) {
+  if event.button != 0 { return }
+  if @outline?.spot_at(point_of(event)) is some(spot) { player.send(:tap(spot)) }
 }
 
 pub view Stage() {
   <div class="stage">
-    <canvas
-      width="1000"
-      height="660"
+    <canvas aria-hidden="true" on.mount={await show_sheet(element)}></canvas>
+    <svg
+      viewBox="0 0 {stage_width} {stage_height}"
       role="img"
       aria-label="A panel cut from an oil drum"
-      on.mount={show_sheet(element)}
-    ></canvas>
+      on.pointerdown={press(event)}
+      on.pointerup={player.wake()}
+    ></svg>
   </div>
 }

@@ -1,0 +1,34 @@
+import browser
+import test_tabs { BrowserTab, TestColor, css, open_blank_tab }
+import ./speakers { Speakers }
+
+// With no speakers the page passes the sheet's time by its own frames, which a test controls.
+pub data NoSpeakers {}
+
+pub NoSpeakers is Speakers {
+  fn open(self) -> AudioContext? { none }
+}
+
+pub const stage = ".stage svg"
+
+// Every frame is drawn in software, so there are few of them.
+pub fn open_studio(frames_a_second: Int = 10) -> BrowserTab {
+  tab = open_blank_tab()
+  tab.set_frame_rate(frames_a_second)
+  tab.visit("/")
+  tab
+}
+
+// These take the stage's own coordinates, which are 1000 by 660.
+pub fn click_at(tab: BrowserTab, x: F64, y: F64) {
+  tab.point_at(css(stage), x, y)
+  tab.pointer_down()
+  tab.pointer_up()
+}
+
+pub fn color_at(tab: BrowserTab, x: F64, y: F64) -> TestColor {
+  scale = tab.bounding_box(css(stage)).width / 1000.0
+  tab.color_at(css(".stage canvas"), x * scale, y * scale)
+}
+
+pub fn sound_shown(tab: BrowserTab) -> Text { tab.texts(css(".sound")).join("") }

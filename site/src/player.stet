@@ -1,0 +1,87 @@
+// Keeps the instrument going. The page sends it touches, and gets a glimpse back for each frame.
+import browser
+import sound
+import ./speakers { Speakers }
+import ./steel/glimpse { Glimpse }
+import ./steel/instrument { Instrument, Touch }
+import ./steel/tone { ticks_a_second }
+
+pub var glimpse = first_glimpse()
+
+// This browser can't make the sound, so the sheet is only seen.
+pub var is_mute = false
+
+var is_started = false
+var audio: AudioContext? = none
+var unsent_touches: List<Touch> = []
+
+fn first_glimpse() -> Glimpse {
+  var instrument = Instrument()
+  instrument.next_frame([], 0)
+}
+
+pub fn send(touch: Touch) {
+  wake()
+  @unsent_touches.push(touch)
+}
+
+// A browser allows sound only in answer to a press, and a finger only counts once it's lifted.
+pub fn wake() {
+  if not @is_started { @audio = Speakers.open() }
+  @is_started = true
+  if @audio is some(context) and context.state != :running { resume(context) }
+}
+
+action resume(context: AudioContext) {
+  overlap if running
+
+  // If the browser refuses, the next press tries again.
+  await context.resume() catch _ {}
+}
+
+task play {
+  run while @is_started
+
+  if @audio is some(context) { await play_aloud(context) }
+  @is_mute = true
+  await play_silently()
+}
+
+// This only returns if the audio thread can't be started.
+fn play_aloud(context: AudioContext) {
+  var (node, instrument) =
+    await sound.keep(context, () => Instrument(), Instrument.fill, channels: 2) else return
+  node.connect(context.destination)
+  var clock = start_clock()
+  loop {
+    ticks = await clock.next_frame()
+    unheard_ticks = if context.state == :running { 0 } else { ticks }
+    touches = take_touches()
+    @glimpse = await instrument.run((edit it) => it.next_frame(touches, unheard_ticks))
+  }
+}
+
+fn play_silently() {
+  var instrument = Instrument(), clock = start_clock()
+  loop {
+    ticks = await clock.next_frame()
+    @glimpse = instrument.next_frame(take_touches(), ticks)
+  }
+}
+
+fn take_touches() -> List<Touch> { replace(edit @unsent_touches, []) }
+
+data FrameClock { tick: Int }
+
+fn start_clock() -> FrameClock { FrameClock { tick: tick_at(window.performance.now()) } }
+
+fn tick_at(milliseconds: F64) -> Int {
+  (milliseconds / 1000.0 * F64(ticks_a_second)).to_int_clamped(0, 1 << 50)
+}
+
+// Waits for a frame, and says how many ticks have passed. A hidden tab gets no frames, so a long
+// gap counts as a short one.
+fn FrameClock.next_frame(edit self) -> Size {
+  earlier = replace(edit @tick, tick_at(await Window.next_frame()))
+  (@tick - earlier).clamp(0, ticks_a_second / 2)
+}

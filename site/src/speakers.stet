@@ -1,0 +1,16 @@
+import browser
+import ./steel/mixer { sample_rate }
+
+// A page test's audio thread never asks for samples, so tests put a fake in this one's place.
+pub port Speakers {
+  open() -> AudioContext?
+}
+
+pub data BrowserSpeakers {}
+
+pub BrowserSpeakers is Speakers {
+  fn open(self) -> AudioContext? {
+    if not window.supports("AudioWorkletNode") { return none }
+    AudioContext(latency_hint: :interactive, sample_rate: sample_rate) catch _ { return none }
+  }
+}
