@@ -1,0 +1,61 @@
+#!/usr/bin/env node
+// A page test never runs the audio thread, so this plays the built page in real time, and listens to
+// what it sends to the speakers.
+import assert from "node:assert/strict"
+import { writeFileSync } from "node:fs"
+import { setTimeout as sleep } from "node:timers/promises"
+import { findChromium, withPage } from "./support/chromium.mjs"
+
+// Copies whatever is connected to the speakers into an analyser.
+const prelude = `
+  const connect = AudioNode.prototype.connect
+  AudioNode.prototype.connect = function (target) {
+    if (target instanceof AudioDestinationNode) {
+      window.ear = new AnalyserNode(this.context, { fftSize: 32768 })
+      connect.call(this, window.ear)
+    }
+    return connect.call(this, target)
+  }
+  window.peak = () => {
+    const samples = new Float32Array(32768)
+    window.ear?.getFloatTimeDomainData(samples)
+    return samples.reduce((most, sample) => Math.max(most, Math.abs(sample)), 0)
+  }
+`
+
+const word = `document.querySelector(".sound")?.textContent`
+
+async function until(page, condition) {
+  for (const deadline = Date.now() + 60_000; Date.now() < deadline; await sleep(50)) {
+    if (await page.evaluate(condition)) return
+  }
+  assert.fail(`this never came true: ${condition}`)
+}
+
+async function click(page, selector) {
+  const { x, y } = await page.evaluate(`{
+    const box = document.querySelector(${JSON.stringify(selector)}).getBoundingClientRect();
+    ({ x: box.x + 0.4 * box.width, y: box.y + 0.4 * box.height })
+  }`)
+  for (const type of ["mousePressed", "mouseReleased"]) {
+    await page.send("Input.dispatchMouseEvent", { type, x, y, button: "left", clickCount: 1 })
+  }
+}
+
+async function hearATap(page) {
+  await until(page, `${word} === "Silent" && document.querySelector(".stage canvas").width > 300`)
+  await click(page, ".stage svg")
+  await until(page, `peak() > 0.02 && ${word} !== "Silent"`)
+  await until(page, `peak() === 0 && ${word} === "Silent"`)
+}
+
+const chromium = findChromium()
+if (chromium) {
+  await withPage({ chromium, site: process.env.SITE, prelude }, async page => {
+    await hearATap(page)
+    assert.equal(await page.evaluate(`document.querySelector(".alert")`), null)
+    assert.deepEqual(page.errors, [])
+  })
+} else {
+  writeFileSync(process.env.SKIP_FILE, "there's no Chromium")
+}

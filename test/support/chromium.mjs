@@ -1,0 +1,79 @@
+// Serves the built site on the loopback address, and opens it in a real Chromium.
+import { spawn, spawnSync } from "node:child_process"
+import { once } from "node:events"
+import { mkdtempSync, rmSync } from "node:fs"
+import { readFile } from "node:fs/promises"
+import { createServer } from "node:http"
+import { tmpdir } from "node:os"
+import { extname, join } from "node:path"
+
+const contentTypes = { ".html": "text/html", ".js": "text/javascript", ".mjs": "text/javascript" }
+
+export function findChromium() {
+  const names = [process.env.CHROME_PATH, "chromium", "chromium-browser", "google-chrome"]
+  return names.find(name => name && spawnSync(name, ["--version"]).status === 0)
+}
+
+async function serve(folder) {
+  const server = createServer(async (request, response) => {
+    const { pathname } = new URL(request.url, "http://127.0.0.1")
+    const file = join(folder, pathname === "/" ? "index.html" : pathname)
+    const body = await readFile(file).catch(() => null)
+    const type = contentTypes[extname(file)] ?? "application/octet-stream"
+    response.writeHead(body ? 200 : 404, { "content-type": type }).end(body)
+  })
+  await once(server.listen(0, "127.0.0.1"), "listening")
+  return server
+}
+
+// Speaks the DevTools protocol, in which each message is JSON that ends in a zero byte.
+function connect(browser, errors) {
+  const waiting = new Map()
+  let lastId = 0
+  let unread = ""
+  browser.stdio[4].setEncoding("utf8").on("data", text => {
+    const messages = (unread + text).split("\0")
+    unread = messages.pop()
+    for (const message of messages.map(each => JSON.parse(each))) {
+      if (message.method === "Runtime.exceptionThrown") errors.push(JSON.stringify(message.params))
+      waiting.get(message.id)?.(message)
+    }
+  })
+
+  return (method, params = {}, sessionId) => new Promise((resolve, reject) => {
+    waiting.set(++lastId, ({ result, error }) => (error ? reject(new Error(error.message)) : resolve(result)))
+    browser.stdio[3].write(JSON.stringify({ id: lastId, method, params, sessionId }) + "\0")
+  })
+}
+
+// `prelude` is a script that runs before the page's own.
+export async function withPage({ chromium, site, prelude }, steps) {
+  const server = await serve(site)
+  const profile = mkdtempSync(join(tmpdir(), "steel-sheet-"))
+  const flags = ["--headless", "--no-sandbox", "--remote-debugging-pipe", "--window-size=1280,900"]
+  const browser = spawn(chromium, [...flags, `--user-data-dir=${profile}`], {
+    stdio: ["ignore", "ignore", "ignore", "pipe", "pipe"],
+    timeout: 240_000,
+  })
+  const exited = once(browser, "exit")
+  try {
+    const errors = []
+    const call = connect(browser, errors)
+    const { targetId } = await call("Target.createTarget", { url: "about:blank" })
+    const { sessionId } = await call("Target.attachToTarget", { targetId, flatten: true })
+    const send = (method, params) => call(method, params, sessionId)
+    const evaluate = async expression =>
+      (await send("Runtime.evaluate", { expression, returnByValue: true, awaitPromise: true })).result.value
+
+    await send("Runtime.enable")
+    await send("Page.enable")
+    await send("Page.addScriptToEvaluateOnNewDocument", { source: prelude })
+    await send("Page.navigate", { url: `http://127.0.0.1:${server.address().port}/` })
+    await steps({ send, evaluate, errors })
+  } finally {
+    browser.kill()
+    await exited
+    server.close()
+    rmSync(profile, { recursive: true, force: true, maxRetries: 10 })
+  }
+}
