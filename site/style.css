@@ -13,29 +13,83 @@
 
 body { background: var(--night) }
 
+/* The stage fills the window, with the words and the controls down its right side. */
 .studio {
-  min-height: 100dvh;
+  display: grid;
+  grid-template: "scene header" auto "scene controls" 1fr / minmax(0, 1fr) 21.5rem;
+  height: 100dvh;
+  background: var(--panel);
   color: #e9edf3;
 }
 
+.studio > header { grid-area: header; padding: 1.4rem 1.4rem 1.1rem }
+.studio > header p { margin: 0.6rem 0 0; color: var(--dim) }
+
 h1 {
-  font: 900 1.7rem/1.05 "Arial Black", Arial, sans-serif;
+  margin: 0;
+  font: 900 1.75rem/1 "Arial Black", Arial, sans-serif;
+  letter-spacing: -0.02em;
   text-transform: uppercase;
 }
 
+.controls { grid-area: controls; padding: 0 1.4rem 1rem; overflow-y: auto }
+.controls section { padding: 0.9rem 0 1rem; border-top: 1px solid var(--line) }
+.controls header { display: flex; justify-content: space-between; align-items: center; margin-bottom: 0.6rem }
+.controls p { margin: 0; color: var(--dim); font-size: 0.82rem }
+.controls input { width: 100% }
+
+h2,
+h2 label {
+  margin: 0;
+  color: var(--amber);
+  font-size: 0.75rem;
+  font-weight: 700;
+  letter-spacing: 0.1em;
+  text-transform: uppercase;
+}
+
+.scale { display: grid; grid-template-columns: 1fr auto 1fr; color: var(--dim); font-size: 0.75rem }
+.scale :last-child { text-align: end }
+
 .scene {
+  grid-area: scene;
   position: relative;
-  width: 900px;
+  display: grid;
+  place-items: center;
+  container-type: size;
+  overflow: hidden;
+  background: radial-gradient(ellipse 75% 70% at 50% 42%, #2a3548, #121824 65%, var(--night));
 }
 
 .stage {
   position: relative;
+  width: min(100cqw, 100cqh * 1000 / 660);
   aspect-ratio: 1000 / 660;
+  user-select: none;
+  -webkit-user-select: none;
 }
 
-.stage > * {
+.stage > * { position: absolute; inset: 0; width: 100%; height: 100% }
+.stage > svg { overflow: visible; touch-action: none; cursor: pointer }
+.stage.dragging svg, .stage.dragging svg * { cursor: grabbing }
+
+.sound {
   position: absolute;
-  inset: 0;
-  width: 100%;
-  height: 100%;
+  inset: 1.1rem auto auto 1.4rem;
+  margin: 0;
+  color: var(--dim);
+  font: 900 1.1rem "Arial Black", Arial, sans-serif;
+  letter-spacing: 0.06em;
+  text-transform: uppercase;
+  pointer-events: none;
+}
+
+.sound.ringing { color: #e9edf3 }
+.sound.thunder { color: var(--amber) }
+.sound.crash { color: #d5e9ff; text-shadow: 0 0 0.8em #7db7ff }
+
+@media (max-width: 820px) {
+  .studio { grid-template: "header" "scene" "controls" / minmax(0, 1fr); height: auto; min-height: 100dvh; align-content: start }
+  .scene { aspect-ratio: 1000 / 760 }
+  h1 { font-size: 1.3rem }
 }

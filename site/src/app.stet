@@ -1,3 +1,5 @@
+import ./controls
+import ./keys
 import ./player
 import ./speakers { BrowserSpeakers, Speakers }
 import ./stage { Stage }
@@ -8,7 +10,7 @@ with Speakers = BrowserSpeakers {}
 view Page() {
   live sound = sound_of(player.glimpse)
 
-  <main class="studio dark">
+  <main class="studio dark" on.keydown={keys.key_down(event)} on.keyup={keys.key_up(event)}>
     <header>
       <h1>"Wobbling a Steel Sheet"</h1>
       <p>"There’s a whole storm in this piece of an oil drum. Turn your sound on."</p>
@@ -22,5 +24,6 @@ view Page() {
       <Stage/>
       <p class="sound {@sound.name}">{@sound.word}</p>
     </div>
+    <div class="controls"><controls.BendSlider/></div>
   </main>
 }

@@ -32,3 +32,5 @@ pub fn color_at(tab: BrowserTab, x: F64, y: F64) -> TestColor {
 }
 
 pub fn sound_shown(tab: BrowserTab) -> Text { tab.texts(css(".sound")).join("") }
+
+pub fn pitch_shown(tab: BrowserTab) -> Text { tab.texts(css(".pitch")).join("") }

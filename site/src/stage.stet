@@ -1,9 +1,11 @@
 // The stage, where the sheet is drawn and touched.
 import browser
+import ./gloves { Gloves }
 import ./picture/outline { Outline, Point, stage_height, stage_width }
 import ./picture/painter { Painter }
 import ./picture/surface { Surface }
 import ./player
+import ./playing
 import ./steel/glimpse { Glimpse }
 
 // Where the sheet was last drawn.
@@ -42,18 +44,28 @@ fn point_of(event: PointerEvent) -> Point {
 
 fn press(event: PointerEvent) {
   if event.button != 0 { return }
-  if @outline?.spot_at(point_of(event)) is some(spot) { player.send(:tap(spot)) }
+
+  // A press on a glove only takes hold.
+  if event.target_is_self and @outline?.spot_at(point_of(event)) is some(spot) {
+    player.send(:tap(spot))
+  }
+
+  playing.grab(event.id, point_of(event))
 }
 
 pub view Stage() {
-  <div class="stage">
+  <div class="stage" class.dragging={playing.hold.is_dragging()}>
     <canvas aria-hidden="true" on.mount={await show_sheet(element)}></canvas>
     <svg
       viewBox="0 0 {stage_width} {stage_height}"
       role="img"
       aria-label="A panel cut from an oil drum"
       on.pointerdown={press(event)}
-      on.pointerup={player.wake()}
-    ></svg>
+      on.pointermove={playing.drag_to(event.id, point_of(event))}
+      on.pointerup={playing.drop(event.id)}
+      on.pointercancel={playing.drop(event.id)}
+    >
+      if @outline is some(outline) { <Gloves outline={outline}/> }
+    </svg>
   </div>
 }

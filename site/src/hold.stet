@@ -1,0 +1,67 @@
+// How the player is holding the sheet. A drag, the arrow keys and the slider can all act at once,
+// and they add up to one pose.
+import ./picture/outline { Point, stage_width }
+import ./steel/hands { Pose, stretch_of }
+
+// How far a drag goes for a full bend and a full lift, in the stage's units.
+const bending_travel = 150.0
+const lifting_travel = 90.0
+
+// A click that slips by no more than this is only a tap.
+const slack = 5.0
+
+pub table Arrow | key: Str     | bend: F64 | lift: F64 {
+  left          | "ArrowLeft"  | -1.0      | 0.0
+  right         | "ArrowRight" | 1.0       | 0.0
+  up            | "ArrowUp"    | 0.0       | 0.7
+  down          | "ArrowDown"  | 0.0       | -0.7
+}
+
+pub type Percent = Int where -100 <= it <= 100
+
+data Drag { pointer: Int, from: Point, to: Point }
+
+pub type Hold { drag: Drag? = none, arrows: Set<Arrow> = Set(), pub slider: Percent = 0 }
+
+pub fn Hold.new() -> Hold { Hold {} }
+
+pub fn Hold.is_dragging(self) -> Bool { @drag is not none }
+
+// The first finger keeps hold, so that others are free to tap.
+pub fn Hold.grab(edit self, pointer: Int, point: Point) {
+  if @drag is none { @drag = Drag { pointer, from: point, to: point } }
+}
+
+pub fn Hold.drag_to(edit self, pointer: Int, point: Point) {
+  if edit @drag is some(drag) and drag.pointer == pointer { drag.to = point }
+}
+
+pub fn Hold.drop(edit self, pointer: Int) {
+  if @drag?.pointer == pointer { @drag = none }
+}
+
+pub fn Hold.press(edit self, arrow: Arrow) { @arrows.add(arrow) }
+
+pub fn Hold.release(edit self, arrow: Arrow) { @arrows.swap_remove(arrow) }
+
+// The slider stays where it was put.
+pub fn Hold.let_go(edit self) { self = Hold { slider: @slider } }
+
+pub fn Hold.pose(self) -> Pose {
+  var bend = F64(@slider) / 100.0, lift = 0.0
+  for arrow in @arrows {
+    bend += arrow.bend
+    lift += arrow.lift
+  }
+
+  if @drag is some(drag) {
+    // From either side, pushing toward the middle arches the sheet.
+    inward = if drag.from.x < stage_width / 2.0 { 1.0 } else { -1.0 }
+    bend += inward * past_slack(drag.to.x - drag.from.x) / bending_travel
+    lift += past_slack(drag.from.y - drag.to.y) / lifting_travel
+  }
+
+  Pose { bend: stretch_of(bend), lift: stretch_of(lift) }
+}
+
+fn past_slack(distance: F64) -> F64 { distance - distance.clamp(-slack, slack) }

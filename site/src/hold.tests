@@ -1,0 +1,38 @@
+fn dragged(from_x: F64, by_x: F64, by_y: F64) -> Hold {
+  var hold = Hold()
+  hold.grab(1, Point { x: from_x, y: 300.0 })
+  hold.drag_to(1, Point { x: from_x + by_x, y: 300.0 + by_y })
+  hold
+}
+
+test "pushing either edge in arches the sheet, and pulling it out flattens it" {
+  expect dragged(150.0, 80.0, 0.0).pose() == Pose { bend: 50_000 }
+  expect dragged(850.0, -80.0, 0.0).pose() == Pose { bend: 50_000 }
+  expect dragged(850.0, 500.0, 0.0).pose() == Pose { bend: -100_000 }
+}
+
+test "dragging up lifts the sheet, and a slip of the mouse does nothing" {
+  expect dragged(150.0, 0.0, -50.0).pose() == Pose { lift: 50_000 }
+  expect dragged(150.0, 4.0, -4.0).pose() == Pose {}
+}
+
+test "a second finger neither moves the sheet nor drops it" {
+  var hold = dragged(150.0, 80.0, 0.0)
+  hold.grab(2, Point { x: 700.0, y: 100.0 })
+  hold.drag_to(2, Point { x: 0.0, y: 0.0 })
+  hold.drop(2)
+  expect hold.pose() == Pose { bend: 50_000 }
+  hold.drop(1)
+  expect hold.pose() == Pose {}
+}
+
+test "the drag, the keys and the slider add up, and letting go leaves just the slider" {
+  var hold = dragged(150.0, 80.0, 0.0)
+  hold.slider = 20
+  hold.press(:left)
+  hold.press(:left)
+  hold.press(:up)
+  expect hold.pose() == Pose { bend: -30_000, lift: 70_000 }
+  hold.let_go()
+  expect hold.pose() == Pose { bend: 20_000 }
+}

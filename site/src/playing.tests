@@ -1,0 +1,76 @@
+import test_tabs { BrowserTab, css, wait }
+import ./helpers { NoSpeakers, click_at, color_at, open_studio, pitch_shown, sound_shown, stage }
+import ./speakers { Speakers }
+
+with test_tabs, Speakers = NoSpeakers {}
+
+// The flap that a move leaves has to die down before the pitch is steady.
+fn settled_pitch(tab: BrowserTab) -> Text {
+  wait(2s)
+  pitch_shown(tab)
+}
+
+// sheet.tests works these three out.
+const flat = "Whoop at 14 Hz"
+const at_rest = "Whoop at 178 Hz"
+const arched = "Whoop at 523 Hz"
+
+test "pushing a glove in arches the sheet and raises its pitch, until it's let go" {
+  tab = open_studio(frames_a_second: 4)
+  expect pitch_shown(tab) == at_rest and color_at(tab, 200.0, 200.0).a == 255
+  tab.point_at(css(stage), 130.0, 330.0)
+  tab.pointer_down()
+  tab.point_at(css(stage), 320.0, 330.0)
+  expect settled_pitch(tab) == arched and color_at(tab, 200.0, 200.0).a == 0
+  tab.pointer_up()
+  expect settled_pitch(tab) == at_rest
+}
+
+test "taking hold of a thumb doesn't tap the sheet under it" {
+  tab = open_studio()
+  click_at(tab, 205.0, 295.0)
+  wait(500ms)
+  expect sound_shown(tab) == "Silent"
+}
+
+test "shaking it hard makes a crash" {
+  tab = open_studio()
+  tab.point_at(css(stage), 870.0, 330.0)
+  tab.pointer_down()
+  for y in [230.0, 430.0, 230.0, 430.0, 230.0, 430.0] {
+    tab.point_at(css(stage), 870.0, y)
+    wait(100ms)
+  }
+
+  expect sound_shown(tab) == "Crash!"
+}
+
+test "a second finger can tap while the first bends, and an interrupted touch lets go" {
+  tab = open_studio(frames_a_second: 4)
+  tab.finger_down(css(stage), 130.0, 330.0)
+  tab.finger_move(css(stage), 320.0, 330.0)
+  wait(3s)
+  expect sound_shown(tab) == "Fading"
+  tab.finger_down(css(stage), 600.0, 250.0, finger: 2)
+  tab.finger_up(finger: 2)
+  wait(500ms)
+  expect sound_shown(tab) == "Ringing" and settled_pitch(tab) == arched
+  tab.cancel_touch()
+  expect settled_pitch(tab) == at_rest
+}
+
+test "the arrow keys bend it while they're held" {
+  tab = open_studio(frames_a_second: 4)
+  tab.key_down("left")
+  expect settled_pitch(tab) == flat
+  tab.key_up("left")
+  expect settled_pitch(tab) == at_rest
+}
+
+test "the slider holds a bend, and keeps the arrow keys while it has the focus" {
+  tab = open_studio(frames_a_second: 4)
+  tab.type("Hold a bend", "100")
+  expect settled_pitch(tab) == arched
+  tab.press_in("Hold a bend", "left")
+  expect tab.value("Hold a bend") == "95"
+}
