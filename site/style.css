@@ -51,6 +51,16 @@ h2 label {
 .scale { display: grid; grid-template-columns: 1fr auto 1fr; color: var(--dim); font-size: 0.75rem }
 .scale :last-child { text-align: end }
 
+.choices { display: grid; grid-template-columns: 1fr 1fr; gap: 0.4rem; margin-bottom: 0.5rem }
+.choices [aria-pressed="true"] { border-color: var(--amber); background: #f5b35022; color: var(--amber) }
+
+.dents { display: grid; grid-template-columns: repeat(4, 1fr); gap: 0.4rem }
+.dents:not(:empty) { margin-bottom: 0.5rem }
+.dent { display: grid; justify-items: center; gap: 0; height: auto; padding: 0.25rem 0; line-height: 1.2 }
+.dent svg { width: 2.75rem; height: 1.125rem; fill: none; stroke: currentColor; stroke-width: 2; stroke-linecap: round }
+.dent small { color: var(--dim); font-size: 0.7rem; font-weight: 400 }
+.dent.outward { border-color: var(--amber); color: var(--amber) }
+
 .scene {
   grid-area: scene;
   position: relative;
@@ -71,6 +81,7 @@ h2 label {
 
 .stage > * { position: absolute; inset: 0; width: 100%; height: 100% }
 .stage > svg { overflow: visible; touch-action: none; cursor: pointer }
+.stage.with-hammer > svg { cursor: crosshair }
 .stage.dragging svg, .stage.dragging svg * { cursor: grabbing }
 
 .sound {

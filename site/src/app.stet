@@ -24,6 +24,6 @@ view Page() {
       <Stage/>
       <p class="sound {@sound.name}">{@sound.word}</p>
     </div>
-    <div class="controls"><controls.BendSlider/></div>
+    <div class="controls"><controls.BendSlider/><controls.Tools/><controls.Dents/></div>
   </main>
 }

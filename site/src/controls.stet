@@ -1,5 +1,8 @@
+import icons { Icon }
 import ./player
 import ./playing
+import ./steel/dent { Dent, max_depth }
+import ./steel/sheet { max_dents }
 
 // The second tone is the loudest in a whoop.
 live whoop_hertz = player.glimpse.hertz[1]
@@ -24,4 +27,80 @@ pub view BendSlider() {
       <span>"Flat"</span><span>"At rest"</span><span>"Arched"</span>
     </div>
   </section>
+}
+
+pub view Tools() {
+  <section>
+    <header><h2>"Strike it with"</h2></header>
+    <div class="choices" role="group" aria-label="Strike it with">
+      <button aria-pressed={playing.tool == :knuckle} on.click={playing.pick_up(:knuckle)}>
+        <Icon name={icons.pointer}/>"A knuckle"
+      </button>
+      <button aria-pressed={playing.tool == :hammer} on.click={playing.pick_up(:hammer)}>
+        <Icon name={icons.hammer}/>"The hammer"
+      </button>
+    </div>
+    <p class="advice">{advice(playing.tool, player.glimpse.dents.size)}</p>
+  </section>
+}
+
+fn advice(tool: playing.Tool, dent_count: Int) -> Str {
+  match tool {
+    :knuckle => "Every spot rings differently, and each dent has a note of its own."
+    :hammer if dent_count < max_dents =>
+      "Click the sheet to dent it. Hit a dent again to make it deeper and harder to pop."
+    :hammer => "There’s no room for another dent, but you can still deepen these."
+  }
+}
+
+pub view Dents() {
+  live dents = player.glimpse.dents
+
+  <section>
+    <header>
+      <h2>"Dents"</h2>
+      <button
+        class="ghost small"
+        disabled={@dents.is_empty()}
+        on.click={player.send(:remove_dents)}
+      >
+        "Smooth them out"
+      </button>
+    </header>
+    <div class="dents">
+      for i, dent in @dents key i {
+        <DentButton number={i + 1} dent={dent} on.push={player.send(:push_dent(i))}/>
+      }
+    </div>
+    <p>
+      if @dents.is_empty() {
+        "The sheet is smooth. Pick up the hammer to dent it."
+      } else {
+        "Arch the sheet to pop them out, and flatten it to pop them in. Or push one here."
+      }
+    </p>
+  </section>
+}
+
+view DentButton(number: Int, dent: Dent, on.push) {
+  live clicks = dent.clicks.with_noun("pop", "pops")
+
+  <button
+    class="dent {dent.side.name}"
+    aria-label="Dent {number}, {dent.side.word}, depth {dent.depth} of {max_depth}, {@clicks}"
+    on.click={on.push()}
+  >
+    <DentProfile dent={dent}/>
+    <b>"{number} {dent.side.word}"</b>
+    <small>{@clicks}</small>
+  </button>
+}
+
+// The dent as it would look if the sheet were cut through it.
+view DentProfile(dent: Dent) {
+  live sag = (2 + 2 * dent.depth) * (if dent.side == :inward { 1 } else { -1 })
+
+  <svg viewBox="0 -9 44 18" aria-hidden="true">
+    <path d="M2 0 H8 C15 0 15 {@sag} 22 {@sag} S29 0 36 0 H42"/>
+  </svg>
 }

@@ -18,10 +18,7 @@ pub view Gloves(outline: Outline) {
 
 // A left hand, or its mirror image, with the fingers behind the sheet and the thumb in front.
 view Glove(edge: Point, facing: Int) {
-  <g
-    class="glove"
-    transform="translate({edge.x.to_fixed(1)} {edge.y.to_fixed(1)}) scale({facing} 1)"
-  >
+  <g class="glove" transform="{edge.translation()} scale({facing} 1)">
     <path class="sleeve" d="M-116 84 L-230 250 L-120 320 L-38 134 Z"/>
     <path
       class="leather"

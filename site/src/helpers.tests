@@ -1,5 +1,5 @@
 import browser
-import test_tabs { BrowserTab, TestColor, css, open_blank_tab }
+import test_tabs { BrowserTab, TestColor, css, open_blank_tab, wait }
 import ./speakers { Speakers }
 
 // With no speakers the page passes the sheet's time by its own frames, which a test controls.
@@ -34,3 +34,11 @@ pub fn color_at(tab: BrowserTab, x: F64, y: F64) -> TestColor {
 pub fn sound_shown(tab: BrowserTab) -> Text { tab.texts(css(".sound")).join("") }
 
 pub fn pitch_shown(tab: BrowserTab) -> Text { tab.texts(css(".pitch")).join("") }
+
+// The old dents would change its pitch, and pop as it bends.
+pub fn open_smooth_studio(frames_a_second: Int = 10) -> BrowserTab {
+  tab = open_studio(frames_a_second: frames_a_second)
+  tab.click("Smooth them out")
+  wait(1s)
+  tab
+}

@@ -4,9 +4,10 @@ import sound
 import ./speakers { Speakers }
 import ./steel/glimpse { Glimpse }
 import ./steel/instrument { Instrument, Touch }
+import ./steel/sheet { Sheet }
 import ./steel/tone { ticks_a_second }
 
-pub var glimpse = first_glimpse()
+pub var glimpse = Glimpse.of(Sheet.battered())
 
 // This browser can't make the sound, so the sheet is only seen.
 pub var is_mute = false
@@ -14,11 +15,6 @@ pub var is_mute = false
 var is_started = false
 var audio: AudioContext? = none
 var unsent_touches: List<Touch> = []
-
-fn first_glimpse() -> Glimpse {
-  var instrument = Instrument()
-  instrument.next_frame([], 0)
-}
 
 pub fn send(touch: Touch) {
   wake()
@@ -49,8 +45,12 @@ task play {
 
 // This only returns if the audio thread can't be started.
 fn play_aloud(context: AudioContext) {
-  var (node, instrument) =
-    await sound.keep(context, () => Instrument(), Instrument.fill, channels: 2) else return
+  var (node, instrument) = await sound.keep(
+    context,
+    () => Instrument(Sheet.battered()),
+    Instrument.fill,
+    channels: 2,
+  ) else return
   node.connect(context.destination)
   var clock = start_clock()
   loop {
@@ -62,7 +62,7 @@ fn play_aloud(context: AudioContext) {
 }
 
 fn play_silently() {
-  var instrument = Instrument(), clock = start_clock()
+  var instrument = Instrument(Sheet.battered()), clock = start_clock()
   loop {
     ticks = await clock.next_frame()
     @glimpse = instrument.next_frame(take_touches(), ticks)

@@ -2,8 +2,28 @@
 import ./hold { Arrow, Hold, Percent }
 import ./picture/outline { Point }
 import ./player
+import ./steel/spot { Spot }
+
+pub type Tool = knuckle | hammer
+
+// The hammer's latest swing, and how many there have been.
+pub data Swing { spot: Spot, count: Int }
 
 pub var hold = Hold()
+pub var tool = Tool.knuckle
+pub var swing: Swing? = none
+
+pub fn pick_up(tool: Tool) { @tool = tool }
+
+pub fn strike(spot: Spot) {
+  match @tool {
+    :knuckle => player.send(:tap(spot))
+    :hammer => {
+      player.send(:hammer(spot))
+      @swing = Swing { spot, count: (@swing?.count else 0) + 1 }
+    }
+  }
+}
 
 fn change_hold(change: fn(edit Hold)) {
   before = @hold.pose()

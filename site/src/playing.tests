@@ -1,5 +1,7 @@
 import test_tabs { BrowserTab, css, wait }
-import ./helpers { NoSpeakers, click_at, color_at, open_studio, pitch_shown, sound_shown, stage }
+import ./helpers {
+  NoSpeakers, click_at, color_at, open_smooth_studio, pitch_shown, sound_shown, stage,
+}
 import ./speakers { Speakers }
 
 with test_tabs, Speakers = NoSpeakers {}
@@ -16,7 +18,7 @@ const at_rest = "Whoop at 178 Hz"
 const arched = "Whoop at 523 Hz"
 
 test "pushing a glove in arches the sheet and raises its pitch, until it's let go" {
-  tab = open_studio(frames_a_second: 4)
+  tab = open_smooth_studio(frames_a_second: 4)
   expect pitch_shown(tab) == at_rest and color_at(tab, 200.0, 200.0).a == 255
   tab.point_at(css(stage), 130.0, 330.0)
   tab.pointer_down()
@@ -27,14 +29,14 @@ test "pushing a glove in arches the sheet and raises its pitch, until it's let g
 }
 
 test "taking hold of a thumb doesn't tap the sheet under it" {
-  tab = open_studio()
+  tab = open_smooth_studio()
   click_at(tab, 205.0, 295.0)
   wait(500ms)
   expect sound_shown(tab) == "Silent"
 }
 
 test "shaking it hard makes a crash" {
-  tab = open_studio()
+  tab = open_smooth_studio()
   tab.point_at(css(stage), 870.0, 330.0)
   tab.pointer_down()
   for y in [230.0, 430.0, 230.0, 430.0, 230.0, 430.0] {
@@ -46,7 +48,7 @@ test "shaking it hard makes a crash" {
 }
 
 test "a second finger can tap while the first bends, and an interrupted touch lets go" {
-  tab = open_studio(frames_a_second: 4)
+  tab = open_smooth_studio(frames_a_second: 4)
   tab.finger_down(css(stage), 130.0, 330.0)
   tab.finger_move(css(stage), 320.0, 330.0)
   wait(3s)
@@ -60,7 +62,7 @@ test "a second finger can tap while the first bends, and an interrupted touch le
 }
 
 test "the arrow keys bend it while they're held" {
-  tab = open_studio(frames_a_second: 4)
+  tab = open_smooth_studio(frames_a_second: 4)
   tab.key_down("left")
   expect settled_pitch(tab) == flat
   tab.key_up("left")
@@ -68,7 +70,7 @@ test "the arrow keys bend it while they're held" {
 }
 
 test "the slider holds a bend, and keeps the arrow keys while it has the focus" {
-  tab = open_studio(frames_a_second: 4)
+  tab = open_smooth_studio(frames_a_second: 4)
   tab.type("Hold a bend", "100")
   expect settled_pitch(tab) == arched
   tab.press_in("Hold a bend", "left")

@@ -1,6 +1,7 @@
 // The stage, where the sheet is drawn and touched.
 import browser
 import ./gloves { Gloves }
+import ./marks { DentMarks, Hammer }
 import ./picture/outline { Outline, Point, stage_height, stage_width }
 import ./picture/painter { Painter }
 import ./picture/surface { Surface }
@@ -47,14 +48,14 @@ fn press(event: PointerEvent) {
 
   // A press on a glove only takes hold.
   if event.target_is_self and @outline?.spot_at(point_of(event)) is some(spot) {
-    player.send(:tap(spot))
+    playing.strike(spot)
   }
 
   playing.grab(event.id, point_of(event))
 }
 
 pub view Stage() {
-  <div class="stage" class.dragging={playing.hold.is_dragging()}>
+  <div class="stage with-{playing.tool.name}" class.dragging={playing.hold.is_dragging()}>
     <canvas aria-hidden="true" on.mount={await show_sheet(element)}></canvas>
     <svg
       viewBox="0 0 {stage_width} {stage_height}"
@@ -65,7 +66,13 @@ pub view Stage() {
       on.pointerup={playing.drop(event.id)}
       on.pointercancel={playing.drop(event.id)}
     >
-      if @outline is some(outline) { <Gloves outline={outline}/> }
+      if @outline is some(outline) {
+        <DentMarks outline={outline} dents={player.glimpse.dents}/>
+        <Gloves outline={outline}/>
+        if playing.swing is some(swing) {
+          <Hammer key={swing.count} point={outline.point_of(swing.spot)}/>
+        }
+      }
     </svg>
   </div>
 }

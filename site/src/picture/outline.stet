@@ -14,6 +14,9 @@ pub const strip_count = 96
 
 pub data Point { x: F64, y: F64 }
 
+// As an SVG transform.
+pub fn Point.translation(self) -> Text { "translate({@x.to_fixed(1)} {@y.to_fixed(1)})" }
+
 pub data Column { x: F64, top: F64, bottom: F64 }
 
 // The columns are evenly spaced on the sheet, from its left edge to its right.

@@ -1,6 +1,7 @@
 // The light on the sheet, as a picture of it laid out flat. The vibrations are far too small to see
 // as movement, and show as they do on real steel, in the way that they bend its reflections.
 import ../steel/glimpse { Glimpse }
+import ./dents { domes_of }
 import ./lamps { Lamps }
 import ./outline { bend_angle, strip_count }
 import ./surface { Surface, column_count }
@@ -20,12 +21,14 @@ pub fn shade(surface: Surface, glimpse: Glimpse, lamps: Lamps, edit pixels: [u8]
     bend_angle(glimpse.pose, across).tan() + 0.5 * (0.5 - across)
   })
 
+  domes = domes_of(glimpse)
   var rightward = List.filled(light_width, 0.0), downward = List.filled(light_width, 0.0)
   for row in 0..light_height {
     down = (F64(row) + 0.5) / F64(light_height)
     tilt = 0.3 * (0.5 - down) + hoop_slope(down)
     spread(surface.slopes_rightward(down), i => bend[i], edit rightward)
     spread(surface.slopes_downward(down), _ => tilt, edit downward)
+    for dome in domes { dome.add_slopes(down, edit rightward, edit downward) }
     for x in 0..light_width {
       lamps.light(rightward[x], downward[x], edit pixels, 4 * (row * light_width + x))
     }

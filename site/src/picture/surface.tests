@@ -3,7 +3,7 @@ import ../steel/sheet { Sheet }
 import ../steel/spot { Spot }
 
 pub fn glimpse_after_tap(spot: Spot, ticks: Size) -> Glimpse {
-  var instrument = Instrument()
+  var instrument = Instrument(Sheet())
   instrument.next_frame([:tap(spot)], ticks)
 }
 

@@ -14,13 +14,13 @@ pub table Side | word: Str {
 // without the other.
 pub type Dent {
   pub readonly spot: Spot,
-  pub readonly depth: Depth = 1,
+  pub readonly depth: Depth,
   pub readonly side: Side = :inward,
   pub readonly clicks: Int = 0,
 }
   claim @clicks >= 0 and (@side == :outward) == (@clicks % 2 == 1)
 
-pub fn Dent.new(spot: Spot) -> Dent { Dent { spot } }
+pub fn Dent.new(spot: Spot, depth: Depth = 1) -> Dent { Dent { spot, depth } }
 
 // This is one click if the dent has changed sides, and otherwise none.
 pub spec fn clicks_owed(before: Dent, after: Dent) -> Int {

@@ -19,7 +19,7 @@ pub type Instrument {
   played: Size = samples_a_tick,
 }
 
-pub fn Instrument.new() -> Instrument { Instrument { sheet: Sheet() } }
+pub fn Instrument.new(take sheet: Sheet) -> Instrument { Instrument { sheet } }
 
 pub fn Instrument.touch(edit self, touch: Touch) {
   match touch {

@@ -9,7 +9,7 @@ fn play(edit instrument: Instrument, size: Size) -> List<F32> {
 }
 
 fn tapped() -> Instrument {
-  var instrument = Instrument()
+  var instrument = Instrument(Sheet())
   instrument.touch(:tap(Spot { x: 310, y: 420 }))
   instrument
 }
@@ -48,7 +48,7 @@ type Pause = Int where 0 <= it <= 12
 test "whatever is done to it, each change of side is one click, and the sound stays in range" (
   steps: List<(Touch, Pause)>,
 ) {
-  var instrument = Instrument()
+  var instrument = Instrument(Sheet())
   var before = instrument.next_frame([:hammer(Spot { x: 500, y: 500 })], 0)
   for (touch, ticks) in steps {
     for tick in 0..=ticks {
@@ -66,7 +66,7 @@ test "whatever is done to it, each change of side is one click, and the sound st
 }
 
 test "no tone is too high to play, even on the stiffest sheet" {
-  var instrument = Instrument()
+  var instrument = Instrument(Sheet())
   for i in 0..3 * max_dents {
     instrument.touch(:hammer(Spot { x: 104 + 125 * (i / 3 % 4), y: 133 + 400 * (i / 12) }))
   }

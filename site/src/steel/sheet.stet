@@ -23,6 +23,15 @@ pub type Sheet {
 
 pub fn Sheet.new() -> Sheet { Sheet { tones: wave_tones() } }
 
+// An old drum has had a few knocks, so there's something to pop from the start.
+pub fn Sheet.battered() -> Sheet {
+  var sheet = Sheet()
+  sheet.add_dent(Dent(Spot { x: 170, y: 850 }))
+  sheet.add_dent(Dent(Spot { x: 340, y: 150 }, depth: 2))
+  sheet.add_dent(Dent(Spot { x: 760, y: 160 }, depth: 3))
+  sheet
+}
+
 pub spec fn Sheet.energy(self) -> Int { total_energy(@tones) }
 
 pub spec fn Sheet.clicks(self) -> Int { @dents.sum(dent => dent.clicks) }
@@ -52,11 +61,17 @@ pub fn Sheet.hammer(edit self, blow: Blow) {
   spot = dentable(blow.spot)
   if @dent_near(spot) is some(index) {
     @dents[index].hammer(edit @tones)
+    retune(edit @tones, @dents)
   } else if @dents.size < max_dents {
-    @dents.push(Dent(spot))
-    @tones.extend(dent_tones(spot))
+    @add_dent(Dent(spot))
   }
+}
 
+fn Sheet.add_dent(edit self, dent: Dent) {
+  require @dents.size < max_dents
+
+  @dents.push(dent)
+  @tones.extend(dent_tones(dent.spot))
   retune(edit @tones, @dents)
 }
 

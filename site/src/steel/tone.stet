@@ -71,7 +71,10 @@ fn life_at(hertz: F64) -> Life {
 
 pub fn Tone.amplitude(self) -> F64 { F64(@energy).sqrt() }
 
-pub fn Tone.stiffen(edit self, stiffening: F64) { @tuning.stiffening = stiffening }
+pub fn Tone.stiffen(edit self, stiffening: F64) {
+  @hertz *= stiffening / @tuning.stiffening
+  @tuning.stiffening = stiffening
+}
 
 pub fn Tone.force_of(self, blow: Blow) -> Force {
   (F64(blow.force) / (1.0 + @tuning.flat / blow.brightness)).to_int_clamped(1, 2000)

@@ -1,0 +1,83 @@
+import test_tabs { BrowserTab, css, wait }
+import ./helpers {
+  NoSpeakers, click_at, color_at, open_smooth_studio, open_studio, pitch_shown, sound_shown,
+}
+import ./speakers { Speakers }
+
+with test_tabs, Speakers = NoSpeakers {}
+
+fn dents_shown(tab: BrowserTab) -> List<Text> {
+  wait(600ms)
+  List.filled_by(tab.count(css(".dent")), i => tab.name_of(css(".dent:nth-child({i + 1})")))
+}
+
+test "the old dents pop out as it arches and in as it flattens, once each way" {
+  tab = open_studio(frames_a_second: 4)
+  expect tab.texts(css(".dent b")) == ["1 in", "2 in", "3 in"]
+  tab.key_down("right")
+  wait(1s)
+  tab.key_up("right")
+  wait(1s)
+  expect tab.texts(css(".dent b")) == ["1 out", "2 out", "3 out"]
+  expect tab.texts(css(".dent small")) == ["1 pop", "1 pop", "1 pop"]
+  expect tab.count(css(".dent-mark.outward")) == 3
+  tab.key_down("left")
+  wait(1s)
+  expect tab.texts(css(".dent b")) == ["1 in", "2 in", "3 in"]
+  expect tab.texts(css(".dent small")) == ["2 pops", "2 pops", "2 pops"]
+}
+
+test "a dent's button pushes just that dent through, even when it's pressed twice in a frame" {
+  tab = open_studio(frames_a_second: 4)
+  tab.click(css(".dent:nth-child(2)"))
+  tab.double_click(css(".dent:nth-child(3)"))
+  expect dents_shown(tab) == [
+    "Dent 1, in, depth 1 of 3, 0 pops",
+    "Dent 2, out, depth 2 of 3, 1 pop",
+    "Dent 3, in, depth 3 of 3, 2 pops",
+  ]
+  expect sound_shown(tab) == "Ringing"
+}
+
+fn lightness_at(tab: BrowserTab, x: F64, y: F64) -> Int {
+  color = color_at(tab, x, y)
+  color.r + color.g + color.b
+}
+
+test "the hammer leaves a dent where it lands, which is lit as a hollow and then as a bulge" {
+  tab = open_smooth_studio(frames_a_second: 3)
+  click_at(tab, 700.0, 480.0)
+  expect dents_shown(tab) == []
+  tab.click("The hammer")
+  click_at(tab, 700.0, 480.0)
+  click_at(tab, 705.0, 485.0)
+  expect dents_shown(tab) == ["Dent 1, in, depth 2 of 3, 0 pops"]
+
+  // The lamp is above, so it lights the bottom of a hollow and the top of a bulge.
+  wait(2s)
+  expect lightness_at(tab, 700.0, 460.0) < lightness_at(tab, 700.0, 500.0)
+  tab.click(css(".dent"))
+  wait(2s)
+  expect lightness_at(tab, 700.0, 460.0) > lightness_at(tab, 700.0, 500.0)
+}
+
+test "dents change the sheet's voice, and smoothing them out gives it back" {
+  tab = open_studio(frames_a_second: 4)
+
+  // The three old dents add 0.8 * (0.206 + 2 * 0.610 + 3 * 0.360) semitones to 178 Hz.
+  expect pitch_shown(tab) == "Whoop at 200 Hz"
+  tab.click("Smooth them out")
+  expect dents_shown(tab) == [] and pitch_shown(tab) == "Whoop at 178 Hz"
+  expect tab.is_disabled("Smooth them out")
+}
+
+test "the page says when there's no room for another dent" {
+  tab = open_smooth_studio(frames_a_second: 4)
+  tab.click("The hammer")
+  for i in 0..10 {
+    click_at(tab, 280.0 + 110.0 * F64(i % 5), 200.0 + 250.0 * F64(i / 5))
+  }
+
+  expect dents_shown(tab).size == 8
+  expect tab.has_text(css(".advice"), "no room for another dent")
+}

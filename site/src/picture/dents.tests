@@ -1,0 +1,12 @@
+import ../steel/shape { bump_height }
+
+test "a dome is drawn with the slopes of the bump that's heard" {
+  var rightward = List.filled(1000, 0.0), downward = List.filled(1000, 0.0)
+  Dome { across: 0.5, down: 0.5, height: 2.0 }.add_slopes(0.53, edit rightward, edit downward)
+  for i in 0..1000 {
+    x = ((F64(i) + 0.5) / 1000.0 - 0.5) * 1.5
+    here = bump_height(x.hypot(0.03))
+    expect rightward[i].is_near(2.0 * (bump_height((x + 1e-7).hypot(0.03)) - here) / 1e-7, 0.001)
+    expect downward[i].is_near(2.0 * (bump_height(x.hypot(0.03 + 1e-7)) - here) / 1e-7, 0.001)
+  }
+}
