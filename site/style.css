@@ -51,6 +51,24 @@ h2 label {
 .scale { display: grid; grid-template-columns: 1fr auto 1fr; color: var(--dim); font-size: 0.75rem }
 .scale :last-child { text-align: end }
 
+.cues { display: grid; grid-template-columns: repeat(3, 1fr); gap: 0.4rem }
+.cue { position: relative; display: grid; gap: 0; height: auto; padding: 0.45rem 0; overflow: hidden; line-height: 1.25 }
+.cue.primary { grid-column: 1 / -1 }
+.cue small { color: inherit; font-size: 0.72rem; font-weight: 400; opacity: 0.8 }
+
+/* A bar along the bottom shows how far a cue has got. */
+.cue[aria-pressed="true"]::after {
+  content: "";
+  position: absolute;
+  inset: auto 0 0;
+  height: 4px;
+  background: #fff;
+  transform-origin: left;
+  animation: progress var(--seconds) linear;
+}
+
+@keyframes progress { from { transform: scaleX(0) } }
+
 .choices { display: grid; grid-template-columns: 1fr 1fr; gap: 0.4rem; margin-bottom: 0.5rem }
 .choices [aria-pressed="true"] { border-color: var(--amber); background: #f5b35022; color: var(--amber) }
 

@@ -24,6 +24,8 @@ view Page() {
       <Stage/>
       <p class="sound {@sound.name}">{@sound.word}</p>
     </div>
-    <div class="controls"><controls.BendSlider/><controls.Tools/><controls.Dents/></div>
+    <div class="controls">
+      <controls.Cues/><controls.BendSlider/><controls.Tools/><controls.Dents/>
+    </div>
   </main>
 }

@@ -1,11 +1,39 @@
 import icons { Icon }
 import ./player
 import ./playing
+import ./steel/cue { Cue }
 import ./steel/dent { Dent, max_depth }
 import ./steel/sheet { max_dents }
 
 // The second tone is the loudest in a whoop.
 live whoop_hertz = player.glimpse.hertz[1]
+
+pub view Cues() {
+  <section>
+    <header>
+      <h2>"Show me"</h2>
+      <button class="ghost small" on.click={player.send(:hush)}>
+        <Icon name={icons.hand}/>"Hush"
+      </button>
+    </header>
+    <div class="cues">
+      for cue in Cue.all {
+        <button
+          class="cue"
+          class.primary={cue == :storm}
+          aria-label={cue.title}
+          aria-pressed={player.glimpse.cue == cue}
+          disabled={not playing.can_perform(cue)}
+          style.--seconds="{cue.seconds}s"
+          on.click={playing.start_or_stop(cue)}
+        >
+          <b>{cue.title}</b>
+          <small>{cue.how}</small>
+        </button>
+      }
+    </div>
+  </section>
+}
 
 pub view BendSlider() {
   <section>

@@ -81,3 +81,34 @@ test "the page says when there's no room for another dent" {
   expect dents_shown(tab).size == 8
   expect tab.has_text(css(".advice"), "no room for another dent")
 }
+
+fn is_playing(tab: BrowserTab, cue: Str) -> Bool { tab.attribute(cue, "aria-pressed") == "true" }
+
+test "a cue plays until it's over, and Hush silences what's left" {
+  tab = open_studio(frames_a_second: 4)
+  tab.click("Thunder")
+  wait(1s)
+  expect is_playing(tab, "Thunder") and sound_shown(tab) == "Crash!"
+  wait(3500ms)
+  expect not is_playing(tab, "Thunder") and sound_shown(tab) == "Ringing"
+  tab.click("Hush")
+  wait(1s)
+  expect sound_shown(tab) == "Silent"
+}
+
+test "a cue stops for another, for a second press, and for the player's own bend" {
+  tab = open_studio(frames_a_second: 4)
+  for step in ["The whole storm", "Pop", "Pop", "Whoop"] {
+    was_playing = is_playing(tab, step)
+    tab.click(step)
+    wait(500ms)
+    expect is_playing(tab, step) != was_playing
+    expect tab.count(css(".cue[aria-pressed=true]")) == (if was_playing { 0 } else { 1 })
+  }
+
+  tab.type("Hold a bend", "20")
+  wait(500ms)
+  expect not is_playing(tab, "Whoop")
+}
+
+test "there's nothing to pop on a smooth sheet" { expect open_smooth_studio().is_disabled("Pop") }

@@ -2,6 +2,7 @@
 import ./hold { Arrow, Hold, Percent }
 import ./picture/outline { Point }
 import ./player
+import ./steel/cue { Cue }
 import ./steel/spot { Spot }
 
 pub type Tool = knuckle | hammer
@@ -23,6 +24,13 @@ pub fn strike(spot: Spot) {
       @swing = Swing { spot, count: (@swing?.count else 0) + 1 }
     }
   }
+}
+
+pub fn can_perform(cue: Cue) -> Bool { cue != :pop or not player.glimpse.dents.is_empty() }
+
+// Giving the hands back to the player stops a cue, and lets the sheet ring on.
+pub fn start_or_stop(cue: Cue) {
+  player.send(if player.glimpse.cue == cue { :move(@hold.pose()) } else { :perform(cue) })
 }
 
 fn change_hold(change: fn(edit Hold)) {

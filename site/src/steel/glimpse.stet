@@ -1,5 +1,6 @@
 // What the page gets to see of the sheet in each frame. The audio thread has to copy it, so it's a
 // few flat lists and not the sheet itself.
+import ./cue { Cue }
 import ./dent { Dent }
 import ./hands { Pose }
 import ./sheet { Sheet }
@@ -13,6 +14,9 @@ pub data Glimpse {
   swings: List<F64>,
   dents: List<Dent>,
   pose: Pose,
+
+  // What is being performed.
+  cue: Cue? = none,
 }
 
 pub fn Glimpse.of(sheet: Sheet) -> Glimpse {

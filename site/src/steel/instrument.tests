@@ -75,3 +75,20 @@ test "no tone is too high to play, even on the stiffest sheet" {
   expect seen.dents.size == max_dents and seen.dents.all(dent => dent.side == :outward)
   expect seen.hertz.all(hertz => hertz < 24_000.0)
 }
+
+test "a hush stops a cue and silences a crash within a second, and a tap lifts it" {
+  var instrument = Instrument(Sheet.battered())
+  _ = instrument.next_frame([:perform(:thunder)], 250)
+  hushed = instrument.next_frame([:hush], ticks_a_second)
+  expect hushed.cue is none and hushed.is_silent()
+  expect not instrument.next_frame([:hush, :tap(Spot { x: 310, y: 420 })], ticks_a_second)
+    .is_silent()
+}
+
+test "a cue gives the sheet back as it was held, and gives way to a player who moves" {
+  var instrument = Instrument(Sheet())
+  held = Pose { bend: 30_000 }
+  expect instrument.next_frame([:move(held), :perform(:whoop)], 3 * ticks_a_second).pose == held
+  expect instrument.next_frame([:perform(:storm), :tap(Spot { x: 9, y: 9 })], 5).cue == Cue.storm
+  expect instrument.next_frame([:move(Pose {})], 5).cue is none
+}

@@ -102,6 +102,11 @@ pub fn Sheet.remove_dents(edit self) {
   retune(edit @tones, @dents)
 }
 
+// One tick's worth of a palm pressed on the sheet.
+pub fn Sheet.muffle(edit self) {
+  for edit tone in @tones { tone.give_up(tone.energy.ceil_div(8)) }
+}
+
 spec fn has_clicked_once_a_change(before: [Dent], after: [Dent]) -> Bool {
   before.size <= after.size
     and every i, dent in before { after[i].clicks == dent.clicks + clicks_owed(dent, after[i]) }
