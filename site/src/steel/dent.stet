@@ -1,6 +1,6 @@
 // A dent is a small dome, which is at rest either pushed in or bulging out, and nowhere between.
 import ./spot { Spot }
-import ./tone { Blow, Tone, strike_all }
+import ./tone { Blow, Tone }
 
 pub const max_depth = 3
 pub type Depth = Int where 1 <= it <= max_depth
@@ -27,9 +27,17 @@ pub spec fn clicks_owed(before: Dent, after: Dent) -> Int {
   if before.side == after.side { 0 } else { 1 }
 }
 
-// A click is a small sharp blow from the dent itself.
+// The dome snaps hard, and gives the rest of the sheet a light knock.
 pub fn sound_click(edit tones: [Tone], spot: Spot) {
-  strike_all(edit tones, Blow { spot, force: 150, brightness: 6000.0 })
+  // A click is never silent: it rings every tone that moves the dent's spot.
+  claim every i, before in old tones {
+    before.energy > 0 or before.shape.reach_at(spot) == 0 or tones[i].energy > 0
+  }
+
+  for edit tone in tones {
+    force = if tone.shape == :bump(spot) { 400 } else { 60 }
+    tone.strike(Blow { spot, force, brightness: 6000.0 })
+  }
 }
 
 pub fn Dent.turn_over(edit self, edit tones: [Tone]) {

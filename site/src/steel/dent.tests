@@ -17,7 +17,7 @@ test "a click rings the sheet, and a dent that holds makes no sound" {
   dent.strain(10_000, edit tones)
   expect tones[0].energy == 0
   dent.strain(50_000, edit tones)
-  expect tones[0].amplitude() == 149_000.0
+  expect tones[0].amplitude() == 59_000.0
 }
 
 test "the hammer deepens a dent up to a limit, and only knocks in one that's out" {

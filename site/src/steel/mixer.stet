@@ -43,8 +43,9 @@ pub fn Mixer.mix(edit self, tones: [Tone], edit samples: [F32]) {
   for tone in tones {
     if tone.energy == 0 and tone.earlier_energy == 0 { continue }
     volume = full_scale * carrying(tone.hertz)
-    add_tone(tone, volume, edit @sums)
-    power += F64(tone.energy) * volume * volume
+    (left, right) = (volume * pickup(tone, left_ear), volume * pickup(tone, right_ear))
+    add_tone(tone, left, right, edit @sums)
+    power += F64(tone.energy) * (left * left + right * right)
   }
 
   wanted = 1.0 / (1.0 + power / 0.3).sqrt()
@@ -57,9 +58,7 @@ pub fn Mixer.mix(edit self, tones: [Tone], edit samples: [F32]) {
 }
 
 // A sine's next sample follows from its last two, which saves calling `sin` for each.
-fn add_tone(tone: Tone, volume: F64, edit sums: [F64]) {
-  left = volume * pickup(tone, left_ear)
-  right = volume * pickup(tone, right_ear)
+fn add_tone(tone: Tone, left: F64, right: F64, edit sums: [F64]) {
   step = tau * tone.hertz / F64(sample_rate)
   start = tone.phase - step * F64(frames_a_tick)
   twice_cosine = 2.0 * step.cos()

@@ -68,6 +68,14 @@ test "a tap is heard at once, and the sound ends in true silence" {
   expect peak_of(listen(edit sheet, 2)) == 0.0
 }
 
+test "a pop is a short sound, which stands out from the ringing that it leaves" {
+  var sheet = Sheet.battered()
+  sheet.push_dent(0)
+  pop = peak_of(listen(edit sheet, 20))
+  run_for(edit sheet, 0.5)
+  expect pop > 0.4 and peak_of(listen(edit sheet, 20)) < pop / 5.0
+}
+
 test "the hardest shaking and hammering together are loud, and don't clip" {
   var sheet = Sheet()
   shake_for(edit sheet, 1, 1.0)
