@@ -16,7 +16,7 @@ body { background: var(--night) }
 /* The stage fills the window, with the words and the controls down its right side. */
 .studio {
   display: grid;
-  grid-template: "scene header" auto "scene controls" 1fr / minmax(0, 1fr) 21.5rem;
+  grid-template: "scene header" auto "scene controls" minmax(0, 1fr) "score controls" auto / minmax(0, 1fr) 21.5rem;
   height: 100dvh;
   background: var(--panel);
   color: #e9edf3;
@@ -118,7 +118,7 @@ h2 label {
 .sound.crash { color: #d5e9ff; text-shadow: 0 0 0.8em #7db7ff }
 
 @media (max-width: 820px) {
-  .studio { grid-template: "header" "scene" "controls" / minmax(0, 1fr); height: auto; min-height: 100dvh; align-content: start }
+  .studio { grid-template: "header" "scene" "score" "controls" / minmax(0, 1fr); height: auto; min-height: 100dvh; align-content: start }
   .scene { aspect-ratio: 1000 / 760 }
   h1 { font-size: 1.3rem }
 }

@@ -1,6 +1,7 @@
 import ./controls
 import ./keys
 import ./player
+import ./score { Score }
 import ./speakers { BrowserSpeakers, Speakers }
 import ./stage { Stage }
 import ./steel/listening { sound_of }
@@ -24,6 +25,7 @@ view Page() {
       <Stage/>
       <p class="sound {@sound.name}">{@sound.word}</p>
     </div>
+    <Score/>
     <div class="controls">
       <controls.Cues/><controls.BendSlider/><controls.Tools/><controls.Dents/>
     </div>
