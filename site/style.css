@@ -83,11 +83,12 @@ h2 label {
   grid-area: scene;
   position: relative;
   display: grid;
-  place-items: center;
-  container-type: size;
+  grid-template-rows: minmax(0, 1fr) auto;
   overflow: hidden;
   background: radial-gradient(ellipse 75% 70% at 50% 42%, #2a3548, #121824 65%, var(--night));
 }
+
+.stage-room { display: grid; place-items: center; container-type: size }
 
 .stage {
   position: relative;
@@ -101,6 +102,24 @@ h2 label {
 .stage > svg { overflow: visible; touch-action: none; cursor: pointer }
 .stage.with-hammer > svg { cursor: crosshair }
 .stage.dragging svg, .stage.dragging svg * { cursor: grabbing }
+
+.hints {
+  position: relative;
+  display: flex;
+  justify-content: center;
+  gap: 0.75rem 2.2rem;
+  margin: 0;
+  padding: 0 1rem 1rem;
+  color: var(--dim);
+  font-size: 0.95rem;
+  list-style: none;
+}
+
+.hints li { display: flex; align-items: center; gap: 0.5rem; margin: 0 }
+.hints b { color: #e9edf3 }
+.hints svg { flex: none; width: 1.3rem; height: 1.3rem; color: var(--amber) }
+
+.scene .alert { position: absolute; inset: 0.7rem 0.7rem auto auto; max-width: 62%; margin: 0; padding: 0.4rem 0.7rem; font-size: 0.8rem; pointer-events: none }
 
 .sound {
   position: absolute;
@@ -119,6 +138,11 @@ h2 label {
 
 @media (max-width: 820px) {
   .studio { grid-template: "header" "scene" "score" "controls" / minmax(0, 1fr); height: auto; min-height: 100dvh; align-content: start }
-  .scene { aspect-ratio: 1000 / 760 }
+  .stage-room { aspect-ratio: 1000 / 660; max-height: 80dvh; width: 100% }
+  .hints { gap: 0.75rem; font-size: 0.8rem }
+  .hints li { flex: 1; flex-direction: column; gap: 0.2rem; text-align: center }
+  .hints b { display: block }
+  .scene .alert { position: relative; inset: 0; max-width: none; margin: 0 1rem 1rem }
+  .sound { inset: 0.6rem auto auto 1.4rem; font-size: 0.85rem }
   h1 { font-size: 1.3rem }
 }

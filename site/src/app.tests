@@ -1,4 +1,4 @@
-import test_tabs { BrowserTab, TestColor, role, wait }
+import test_tabs { BrowserTab, TestColor, css, role, wait }
 import ./helpers { NoSpeakers, click_at, color_at, open_studio, sound_shown }
 
 with test_tabs, Speakers = NoSpeakers {}
@@ -39,4 +39,13 @@ test "a browser with no sound is told so, once it's tried" {
   expect tab.count(role(:alert)) == 0
   click_at(tab, 400.0, 200.0)
   expect tab.has_text(role(:alert), "can’t make the sound")
+}
+
+test "the page fits a phone, where the sheet is drawn afresh at the new size" {
+  tab = open_studio()
+  tab.resize(360, 740, pixel_ratio: 2.0)
+  wait(300ms)
+  expect not tab.overflows_horizontally(css("html"))
+  expect tab.attribute(css(".stage canvas"), "width") == "720"
+  expect color_at(tab, 500.0, 330.0).a == 255
 }
