@@ -79,6 +79,11 @@ h2 label {
 .dent small { color: var(--dim); font-size: 0.7rem; font-weight: 400 }
 .dent.outward { border-color: var(--amber); color: var(--amber) }
 
+.key-list { margin-inline-start: -0.5rem }
+.keys { max-width: 26rem }
+.keys h2 { margin-bottom: 0.5rem }
+.keys .shortcuts { margin-block: 1rem }
+
 .scene {
   grid-area: scene;
   position: relative;

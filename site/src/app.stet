@@ -23,6 +23,7 @@ view Page() {
       <controls.BendSlider/>
       <controls.Tools/>
       <controls.Dents/>
+      <keys.KeyList/>
     </div>
   </main>
 }

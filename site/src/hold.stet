@@ -27,9 +27,10 @@ pub fn Hold.new() -> Hold { Hold {} }
 
 pub fn Hold.is_dragging(self) -> Bool { @drag is not none }
 
-// The first finger keeps hold, so that others are free to tap.
+// The first finger keeps hold, so that others are free to tap. If it presses again, then its
+// release was lost, as it is under a context menu.
 pub fn Hold.grab(edit self, pointer: Int, point: Point) {
-  if @drag is none { @drag = Drag { pointer, from: point, to: point } }
+  if @drag is none or @drag?.pointer == pointer { @drag = Drag { pointer, from: point, to: point } }
 }
 
 pub fn Hold.drag_to(edit self, pointer: Int, point: Point) {

@@ -36,3 +36,9 @@ test "the drag, the keys and the slider add up, and letting go leaves just the s
   hold.let_go()
   expect hold.pose() == Pose { bend: 20_000 }
 }
+
+test "a pointer whose release was lost starts afresh when it presses again" {
+  var hold = dragged(150.0, 80.0, 0.0)
+  hold.grab(1, Point { x: 700.0, y: 100.0 })
+  expect hold.pose() == Pose {}
+}

@@ -1,0 +1,49 @@
+import test_tabs { css, role, wait }
+import ./helpers { NoSpeakers, open_smooth_studio, open_studio, sound_shown }
+import ./speakers { Speakers }
+
+with test_tabs, Speakers = NoSpeakers {}
+
+test "the keys strike with whichever tool is held, and a held key strikes only once" {
+  tab = open_smooth_studio(frames_a_second: 4)
+  tab.press("s")
+  wait(500ms)
+  expect sound_shown(tab) == "Ringing" and tab.count(css(".dent")) == 0
+  tab.press("h")
+  tab.key_down("q")
+  tab.key_repeat("q")
+  tab.key_up("q")
+  wait(500ms)
+  expect tab.name_of(css(".dent")) == "Dent 1, in, depth 1 of 3, 0 pops"
+}
+
+test "a number starts its cue, and Escape hushes it" {
+  tab = open_studio(frames_a_second: 4)
+  tab.press("2")
+  wait(1s)
+  expect tab.texts(css(".cue[aria-pressed=true] b")) == ["Thunder"]
+  tab.press("escape")
+  wait(1500ms)
+  expect sound_shown(tab) == "Silent"
+}
+
+test "drumming on the up and down arrows shakes it into a crash" {
+  tab = open_smooth_studio()
+  for key in ["up", "down", "up", "down", "up", "down"] {
+    tab.key_down(key)
+    wait(100ms)
+    tab.key_up(key)
+  }
+
+  expect sound_shown(tab) == "Crash!"
+}
+
+test "the list of keys opens and closes, and nothing is struck through it" {
+  tab = open_studio()
+  tab.click("Play by keyboard")
+  expect tab.has_text(role(:dialog), "Strike the middle")
+  tab.press("s")
+  tab.press("escape")
+  wait(300ms)
+  expect tab.count(role(:dialog)) == 0 and sound_shown(tab) == "Silent"
+}
