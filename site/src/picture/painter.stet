@@ -27,11 +27,8 @@ pub fn Painter.new() -> Painter {
 }
 
 pub fn Painter.draw(self, canvas: HTMLCanvasElement, surface: Surface, glimpse: Glimpse) {
-  @light.data.update((edit pixels) => shade(surface, glimpse, @lamps, edit pixels))
-  @light_pen.put_image_data(@light, 0, 0)
-  @flat_pen.draw_image(@paint, 0, 0)
-  @flat_pen.draw_image(@light_pen.canvas, 0, 0, paint_width, paint_height)
-
+  // The sheet takes up about three quarters of the stage, and more pixels than that are wasted.
+  @light_paint(min(0.75 * F64(canvas.width), paint_width).ceil(), surface, glimpse)
   pen = canvas.get_context("2d") else return
   outline = surface.outline(glimpse)
   pen.reset()
@@ -40,9 +37,23 @@ pub fn Painter.draw(self, canvas: HTMLCanvasElement, surface: Surface, glimpse: 
   trim_to(pen, outline)
 }
 
+fn Painter.light_paint(self, width: F64, surface: Surface, glimpse: Glimpse) {
+  flat = @flat_pen.canvas
+  if F64(flat.width) != width {
+    flat.width = width
+    flat.height = (width * paint_height / paint_width).ceil()
+  }
+
+  @light.data.update((edit pixels) => shade(surface, glimpse, @lamps, edit pixels))
+  @light_pen.put_image_data(@light, 0, 0)
+  for layer in [@paint, @light_pen.canvas] {
+    @flat_pen.draw_image(layer, 0, 0, flat.width, flat.height)
+  }
+}
+
 // Each strip runs a little under the next and past the outline, so that no gap can show.
 fn draw_strips(pen: CanvasRenderingContext2D, flat: OffscreenCanvas, outline: Outline) {
-  width = paint_width / F64(strip_count)
+  width = F64(flat.width) / F64(strip_count)
   for i in 0..strip_count {
     (left, right) = (outline.columns[i], outline.columns[i + 1])
     height = (left.bottom - left.top + right.bottom - right.top) / 2.0 + 3.0
@@ -50,7 +61,7 @@ fn draw_strips(pen: CanvasRenderingContext2D, flat: OffscreenCanvas, outline: Ou
     drop = (right.top + right.bottom) / 2.0 - middle
     pen.save()
     pen.transform(right.x - left.x, drop, 0, height, left.x, middle)
-    pen.draw_image(flat, F64(i) * width, 0, 1.5 * width, paint_height, 0, -0.5, 1.5, 1)
+    pen.draw_image(flat, F64(i) * width, 0, 1.5 * width, flat.height, 0, -0.5, 1.5, 1)
     pen.restore()
   }
 }
