@@ -5,7 +5,7 @@ import ./hands { Pose }
 import ./mixer { Mixer, frames_a_tick }
 import ./sheet { Sheet }
 import ./spot { Spot }
-import ./tone { Blow }
+import ./tone { Blow, ticks_a_second }
 
 pub type Touch =
   | move(Pose)
@@ -65,6 +65,8 @@ fn Instrument.hand_back(edit self) {
 }
 
 fn Instrument.advance_by(edit self, ticks: Size) {
+  claim if old @routine is none and ticks >= 30 * ticks_a_second { @sheet.is_silent() }
+
   var ticks_left = ticks
   while ticks_left > 0 and @routine is some(routine) {
     @carry_on(routine)

@@ -1,6 +1,5 @@
 import ./hands { full_stretch }
 import ./sheet { max_dents }
-import ./tone { ticks_a_second }
 
 fn play(edit instrument: Instrument, size: Size) -> List<F32> {
   var block = List.filled(size, F32(0.0))

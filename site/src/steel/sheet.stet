@@ -140,18 +140,24 @@ pub fn Sheet.advance(edit self) {
   fade_all(edit @tones)
 }
 
-// However it was left ringing, a sheet whose hands have stopped is silent within half a minute.
+// However it was left, even in the middle of a shake, a sheet is silent within half a minute.
 pub fn Sheet.advance_by(edit self, ticks: Size) {
-  claim if old @hands.are_still() and ticks >= 30 * ticks_a_second { @is_silent() }
+  claim if ticks >= 30 * ticks_a_second { @is_silent() }
 
-  // The energy at least halves in each `longest_life` ticks, and it starts below 2^56.
+  // First the hands stop. They have under 2^19 to go, which at least halves in each 12 ticks.
+  settling = min(ticks, 240)
+  for tick in 0..settling {
+    invariant @hands.distance_left() * (12 + tick % 12) <= ((1 << 19) >> (tick / 12)) * 12
+
+    @advance()
+  }
+
+  // Then the energy drains. It's under 2^56, and at least halves in each `longest_life` ticks.
   spec var ceiling = 1 << 56
-  for tick in 0..ticks {
+  for tick in 0..ticks - settling {
     invariant ceiling == (1 << 56) >> min(tick / longest_life, 57)
-    invariant if old @hands.are_still() {
-      @hands.are_still()
-        and @energy() * (longest_life + tick % longest_life) <= ceiling * longest_life
-    }
+    invariant settling < 240 or @hands.are_still()
+    invariant @energy() * (longest_life + tick % longest_life) <= ceiling * longest_life
 
     @advance()
     spec ceiling = if (tick + 1) % longest_life == 0 { ceiling / 2 } else { ceiling }
