@@ -12,11 +12,17 @@ pub table Cue | title: Str        | how: Str                 | seconds: F64 {
   storm       | "The whole storm" | "Rain, wind and thunder" | 17.0
 }
 
-pub fn Cue.ticks(self) -> Int { (@seconds * F64(ticks_a_second)).to_int_clamped(0, 1 << 20) }
+// A time within a cue, which is at most a minute long.
+const longest_cue = 60 * ticks_a_second
+pub type Tick = Int where 0 <= it <= longest_cue
 
-fn seconds_at(tick: Int) -> F64 { F64(tick) / F64(ticks_a_second) }
+pub fn Cue.ticks(self) -> Tick {
+  (@seconds * F64(ticks_a_second)).to_int_clamped(0, longest_cue)
+}
 
-pub fn Cue.pose_at(self, tick: Int) -> Pose {
+fn seconds_at(tick: Tick) -> F64 { F64(tick) / F64(ticks_a_second) }
+
+pub fn Cue.pose_at(self, tick: Tick) -> Pose {
   time = seconds_at(tick)
   (bend, lift) = match self {
     :whoop => (whooping(time), 0.0)
@@ -58,8 +64,8 @@ fn wind(time: F64) -> F64 {
 
 // The storm's rain is a patter of fingertips. Multiplying by large numbers scatters it, and in the
 // same way each time.
-pub fn Cue.blow_at(self, tick: Int) -> Blow? {
+pub fn Cue.blow_at(self, tick: Tick) -> Blow? {
   if self != :storm or tick * tick % 1009 > 30 { return none }
-  spot = Spot { x: 60 + (tick * 7919).floor_mod(880), y: (tick * 104_729).floor_mod(1000) }
-  Blow { spot, force: 12 + (tick * 31).floor_mod(36), brightness: 3500.0 }
+  spot = Spot { x: 60 + tick * 7919 % 880, y: tick * 104_729 % 1000 }
+  Blow { spot, force: 12 + tick * 31 % 36, brightness: 3500.0 }
 }

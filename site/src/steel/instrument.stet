@@ -1,8 +1,9 @@
 // The sheet as it's kept on the audio thread: touches go in, and samples and glimpses come out.
-import ./cue { Cue }
+import ./cue { Cue, Tick }
+import ./dent { Dent }
 import ./glimpse { Glimpse }
 import ./hands { Pose }
-import ./mixer { Mixer, frames_a_tick }
+import ./mixer { Mixer, samples_a_tick }
 import ./sheet { Sheet }
 import ./spot { Spot }
 import ./tone { Blow, ticks_a_second }
@@ -17,12 +18,10 @@ pub type Touch =
   | hush
 
 // What the instrument is doing by itself, and for how many ticks it has been.
-type Routine = performing(Cue, Int) | hushing(Int)
+type Routine = performing(Cue, Tick) | hushing(Int)
 
 // This is long enough to take the loudest crash down to nothing.
 const hushing_ticks = 260
-
-const samples_a_tick = 2 * frames_a_tick
 
 pub type Instrument {
   sheet: Sheet,
@@ -36,6 +35,7 @@ pub type Instrument {
   samples: List<F32> = List.filled(samples_a_tick, F32(0.0)),
   played: Size = samples_a_tick,
 }
+  claim @samples.size == samples_a_tick and @played <= samples_a_tick
 
 pub fn Instrument.new(take sheet: Sheet) -> Instrument { Instrument { sheet } }
 
@@ -94,6 +94,10 @@ fn Instrument.carry_on(edit self, routine: Routine) {
 
 // The sheet's time passes as its sound is played. A block needn't be the size of a tick.
 pub fn Instrument.fill(edit self, edit block: [F32]) {
+  // A panic on the audio thread would end the sound for good. The one exception is for a dent's
+  // count of clicks, which would take millions of years to overflow.
+  claim never panics except [Dent.turn_over]
+
   for edit sample in block {
     if @played == samples_a_tick {
       @advance_by(1)
@@ -109,6 +113,8 @@ pub fn Instrument.fill(edit self, edit block: [F32]) {
 // Takes one frame's touches, and says how the sheet looks. When no sound is being played, the page
 // has to pass the sheet's time itself, in `unheard_ticks`.
 pub fn Instrument.next_frame(edit self, touches: [Touch], unheard_ticks: Size) -> Glimpse {
+  claim never panics except [Dent.turn_over]
+
   for touch in touches { @touch(touch) }
   @advance_by(unheard_ticks)
   cue = if @routine is some(:performing(playing, _)) { some(playing) } else { none }

@@ -5,6 +5,7 @@ import ./tone { Tone, ticks_a_second }
 
 pub const sample_rate = 48_000
 pub const frames_a_tick = sample_rate / ticks_a_second
+pub const samples_a_tick = 2 * frames_a_tick
 
 // Each ear listens to one spot. Because a tap's high tones get there before its low ones, a tap has
 // the falling chirp of real sheet metal.
@@ -27,17 +28,20 @@ fn pickup(tone: Tone, ear: Spot) -> F64 {
 const full_scale = 1.0 / 7_000_000.0
 
 pub type Mixer {
-  sums: List<F64> = List.filled(2 * frames_a_tick, 0.0),
+  sums: List<F64> = List.filled(samples_a_tick, 0.0),
 
   // This turns a crash down as a whole, which is kinder to it than rounding off its peaks.
   gain: F64 = 1.0,
 }
+  claim @sums.size == samples_a_tick
 
 pub fn Mixer.new() -> Mixer { Mixer {} }
 
 // Writes the sound of the tick that the tones have just been through, with the left and right
 // samples in turn.
 pub fn Mixer.mix(edit self, tones: [Tone], edit samples: [F32]) {
+  require samples.size == samples_a_tick
+
   @sums.fill(0.0)
   var power = 0.0
   for tone in tones {

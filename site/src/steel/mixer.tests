@@ -6,7 +6,7 @@ import ./tuning { resting_curve }
 
 // The left ear's samples for the next ticks.
 pub fn listen(edit sheet: Sheet, ticks: Int) -> List<F64> {
-  var mixer = Mixer(), samples = List.filled(2 * frames_a_tick, F32(0.0)), heard = List<F64>()
+  var mixer = Mixer(), samples = List.filled(samples_a_tick, F32(0.0)), heard = List<F64>()
   for _ in 0..ticks {
     sheet.advance()
     mixer.mix(sheet.tones, edit samples)
@@ -37,7 +37,7 @@ test "a still sheet makes no sound at all" {
 
 test "a tone is heard as a smooth sine at its own pitch, from one tick into the next" {
   var tones = [Tone.of_wave(1, 1)]
-  var mixer = Mixer(), samples = List.filled(2 * frames_a_tick, F32(0.0)), heard = List<F64>()
+  var mixer = Mixer(), samples = List.filled(samples_a_tick, F32(0.0)), heard = List<F64>()
   tones[0].strike(knock_at(500, 0))
   for _ in 0..ticks_a_second {
     tones[0].swing(resting_curve)

@@ -37,8 +37,7 @@ pub fn retune(edit tones: [Tone], dents: [Dent]) {
 
 fn semitones_added(shape: Shape, dents: [Dent]) -> F64 {
   if shape is :bump(middle) {
-    dent = dents.first_where(dent => dent.spot == middle) else panic("a bump is a dent's")
-    return F64(dent.note())
+    return math.sum_of(dents, dent => if dent.spot == middle { F64(dent.note()) } else { 0.0 })
   }
 
   // A stiff spot raises a wave by the square of how much that wave moves it. More than an octave
