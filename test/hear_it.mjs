@@ -11,7 +11,7 @@ const prelude = `
   const connect = AudioNode.prototype.connect
   AudioNode.prototype.connect = function (target) {
     if (target instanceof AudioDestinationNode) {
-      window.ear = new AnalyserNode(this.context, { fftSize: 32768 })
+      window.ear = new AnalyserNode(this.context, { fftSize: 32768, smoothingTimeConstant: 0 })
       connect.call(this, window.ear)
     }
     return connect.call(this, target)
@@ -20,6 +20,11 @@ const prelude = `
     const samples = new Float32Array(32768)
     window.ear?.getFloatTimeDomainData(samples)
     return samples.reduce((most, sample) => Math.max(most, Math.abs(sample)), 0)
+  }
+  window.loudestAbove = hertz => {
+    const decibels = new Float32Array(16384)
+    window.ear.getFloatFrequencyData(decibels)
+    return Math.max(...decibels.slice(Math.round(hertz / 24000 * 16384)))
   }
 `
 
@@ -49,10 +54,18 @@ async function hearATap(page) {
   await until(page, `peak() === 0 && ${word} === "Silent"`)
 }
 
+async function hearThunder(page) {
+  await click(page, "[aria-label=Thunder]")
+  await until(page, `peak() > 0.3 && loudestAbove(5000) > -75`)
+  assert.ok((await page.evaluate("peak()")) < 1, "the crash clips")
+  await until(page, `peak() === 0 && ${word} === "Silent"`)
+}
+
 const chromium = findChromium()
 if (chromium) {
   await withPage({ chromium, site: process.env.SITE, prelude }, async page => {
     await hearATap(page)
+    await hearThunder(page)
     assert.equal(await page.evaluate(`document.querySelector(".alert")`), null)
     assert.deepEqual(page.errors, [])
   })

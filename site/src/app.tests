@@ -49,3 +49,8 @@ test "the page fits a phone, where the sheet is drawn afresh at the new size" {
   expect tab.attribute(css(".stage canvas"), "width") == "720"
   expect color_at(tab, 500.0, 330.0).a == 255
 }
+
+test "nothing that a person clicks or presses breaks the page" {
+  set_time_limit(3m)
+  open_studio(frames_a_second: 2).run_random_steps(40)
+}

@@ -76,3 +76,12 @@ test "the slider holds a bend, and keeps the arrow keys while it has the focus" 
   tab.press_in("Hold a bend", "left")
   expect tab.value("Hold a bend") == "95"
 }
+
+test "a key that's held when the window is left is let go" {
+  tab = open_smooth_studio(frames_a_second: 4)
+  tab.key_down("right")
+  expect settled_pitch(tab) == arched
+  tab.hide()
+  tab.show()
+  expect settled_pitch(tab) == at_rest
+}
