@@ -1,5 +1,5 @@
 import test_tabs { BrowserTab, TestColor, css, role, wait }
-import ./helpers { NoSpeakers, click_at, color_at, open_studio, sound_shown }
+import ./helpers { NoSpeakers, click_at, color_at, open_smooth_studio, open_studio, sound_shown }
 
 with test_tabs, Speakers = NoSpeakers {}
 
@@ -14,7 +14,7 @@ test "the first screen shows the drum's red paint and its cream band, with nothi
 }
 
 fn row_of_colors(tab: BrowserTab) -> List<TestColor> {
-  List.filled_by(6, i => color_at(tab, 350.0 + 25.0 * F64(i), 190.0))
+  List.filled_by(6, i => color_at(tab, 340.0 + 15.0 * F64(i), 190.0))
 }
 
 test "a tap ripples the picture, which is as it was once the sheet is silent" {
@@ -25,6 +25,15 @@ test "a tap ripples the picture, which is as it was once the sheet is silent" {
   expect sound_shown(tab) == "Ringing" and row_of_colors(tab) != at_rest
   wait(10s)
   expect sound_shown(tab) == "Silent" and row_of_colors(tab) == at_rest
+}
+
+test "a tap bends the reflections around it" {
+  tab = open_smooth_studio(frames_a_second: 30)
+  before = row_of_colors(tab)
+  click_at(tab, 400.0, 200.0)
+  wait(150ms)
+  after = row_of_colors(tab)
+  expect List.filled_by(6, i => (after[i].g - before[i].g).abs()).any(change => change > 40)
 }
 
 test "a click beside the sheet doesn't ring it" {

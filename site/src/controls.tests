@@ -1,6 +1,6 @@
 import test_tabs { BrowserTab, css, wait }
 import ./helpers {
-  NoSpeakers, click_at, color_at, open_smooth_studio, open_studio, pitch_shown, sound_shown,
+  NoSpeakers, click_at, color_at, open_smooth_studio, open_studio, pitch_shown, sound_shown, stage,
 }
 import ./speakers { Speakers }
 
@@ -112,3 +112,21 @@ test "a cue stops for another, for a second press, and for the player's own bend
 }
 
 test "there's nothing to pop on a smooth sheet" { expect open_smooth_studio().is_disabled("Pop") }
+
+test "a new dent's number is beside it, and its button shows it sagging and then bulging" {
+  tab = open_studio(frames_a_second: 4)
+  tab.click("The hammer")
+  click_at(tab, 700.0, 480.0)
+  wait(2s)
+  room = tab.bounding_box(css(stage))
+  tag = tab.bounding_box(css(".tag", text: "4"))
+  expect ((tag.x - room.x) * 1000.0 / room.width).is_near(720.0, 5.0)
+  expect ((tag.y - room.y) * 660.0 / room.height).is_near(500.0, 5.0)
+
+  // In a drawing, y runs downward.
+  profile = css(".dent:nth-child(4) path")
+  expect (tab.attribute(profile, "d") else "").contains(" 22 4 ")
+  tab.click(css(".dent:nth-child(4)"))
+  wait(500ms)
+  expect (tab.attribute(profile, "d") else "").contains(" 22 -4 ")
+}

@@ -1,4 +1,7 @@
+import ../steel/instrument { Instrument }
 import ../steel/shape { bump_height }
+import ../steel/sheet { Sheet }
+import ../steel/spot { Spot }
 
 test "a dome is drawn with the slopes of the bump that's heard" {
   var rightward = List.filled(1000, 0.0), downward = List.filled(1000, 0.0)
@@ -9,4 +12,12 @@ test "a dome is drawn with the slopes of the bump that's heard" {
     expect rightward[i].is_near(2.0 * (bump_height((x + 1e-7).hypot(0.03)) - here) / 1e-7, 0.001)
     expect downward[i].is_near(2.0 * (bump_height(x.hypot(0.03 + 1e-7)) - here) / 1e-7, 0.001)
   }
+}
+
+test "a tapped dent is seen to ring, and the others keep still" {
+  var instrument = Instrument(Sheet.battered())
+  before = domes_of(instrument.next_frame([], 0))
+  after = domes_of(instrument.next_frame([:tap(Spot { x: 340, y: 150 })], 10))
+  expect (after[1].height - before[1].height).abs() > 0.002
+  expect after[0] == before[0] and after[2] == before[2]
 }

@@ -28,3 +28,7 @@ test "a point off the sheet is no spot" {
   (x, y) = each((100.0, 330.0), (900.0, 330.0), (500.0, 60.0), (500.0, 640.0))
   expect still_outline(Pose {}).spot_at(Point { x, y }) is none
 }
+
+test "lifting the hands raises the sheet" {
+  expect still_outline(Pose { bend: -full_stretch, lift: full_stretch }).columns[0].top == 47.5
+}

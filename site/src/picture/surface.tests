@@ -7,7 +7,7 @@ pub fn glimpse_after_tap(spot: Spot, ticks: Size) -> Glimpse {
   instrument.next_frame([:tap(spot)], ticks)
 }
 
-fn surface_of(glimpse: Glimpse) -> Surface {
+pub fn surface_of(glimpse: Glimpse) -> Surface {
   var surface = Surface()
   surface.follow(glimpse)
   surface
@@ -44,4 +44,11 @@ test "just after a tap, the sheet has moved most where it was tapped" {
 
 test "a silent sheet is smooth" {
   expect surface_of(Glimpse.of(Sheet())).heights(0.3).all(height => height == 0.0)
+}
+
+test "a tap on the top edge moves that edge far more than the bottom one, which only flaps" {
+  glimpse = glimpse_after_tap(Spot { x: 500, y: 0 }, 5)
+  tapped = surface_of(glimpse).outline(glimpse).columns[48]
+  still = Surface().outline(glimpse).columns[48]
+  expect tapped.top - still.top > 3.0 * (tapped.bottom - still.bottom).abs()
 }

@@ -85,3 +85,13 @@ test "the hardest shaking and hammering together are loud, and don't clip" {
 
   expect 0.5 < peak_of(listen(edit sheet, 100)) < 1.0
 }
+
+test "a dent on the left pops louder in the left ear" {
+  var sheet = Sheet.battered(), mixer = Mixer(), samples = List.filled(samples_a_tick, F32(0.0))
+  sheet.push_dent(0)
+  sheet.advance()
+  mixer.mix(sheet.tones, edit samples)
+  left = peak_of(List.filled_by(frames_a_tick, frame => F64(samples[2 * frame])))
+  right = peak_of(List.filled_by(frames_a_tick, frame => F64(samples[2 * frame + 1])))
+  expect left > 1.2 * right
+}

@@ -124,3 +124,10 @@ test "hard shaking rattles the dents, and even so the sheet falls silent" {
   run_for(edit sheet, 12.0)
   expect sheet.is_silent()
 }
+
+test "a dent that the bend pops takes up its new note at once" {
+  var sheet = sheet_dented_at([(500, 500)])
+  sheet.move_hands(Pose { bend: full_stretch })
+  while sheet.dents[0].side == :inward { sheet.advance() }
+  expect sheet.tones[wave_count].tuning.hertz(0.4) == 440.0
+}
