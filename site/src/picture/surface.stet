@@ -2,6 +2,7 @@
 import math { pi }
 import ../steel/glimpse { Glimpse }
 import ../steel/shape { wave_across, wave_down }
+import ../steel/sheet { flap_of_full_curve }
 import ../steel/spot { aspect }
 import ../steel/voice { most_across, most_down, wave_tones }
 import ./outline { Outline, strip_count }
@@ -9,7 +10,7 @@ import ./outline { Outline, strip_count }
 pub const column_count = strip_count + 1
 
 // How far one unit of the slowest tone's amplitude moves the sheet, in the sheet's heights.
-const movement = 0.45 / 8_000_000.0
+const movement = 0.45 / flap_of_full_curve
 
 data Wave { across: Size, down: Size, scale: F64 }
 

@@ -52,6 +52,7 @@ pub fn Mixer.mix(edit self, tones: [Tone], edit samples: [F32]) {
     power += F64(tone.energy) * (left * left + right * right)
   }
 
+  // The gain falls at once, and comes back slowly.
   wanted = 1.0 / (1.0 + power / 0.3).sqrt()
   change = (wanted - @gain) * (if wanted < @gain { 0.5 } else { 0.02 })
   for i, edit sample in samples {

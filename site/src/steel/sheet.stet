@@ -12,6 +12,12 @@ import ./voice { dent_tones, retune, tones_a_dent, wave_count, wave_tones }
 
 pub const max_dents = 8
 
+// With this amplitude, the slowest tone would curve the sheet as much as the hands can.
+pub const flap_of_full_curve = 8_000_000.0
+
+// Two dents are at least this far apart, in heights of the sheet.
+const dent_spacing = 0.14
+
 // The tones are the waves, from the lowest up, and then the dents' own.
 pub type Sheet {
   pub readonly tones: List<Tone>,
@@ -79,9 +85,9 @@ fn Sheet.add_dent(edit self, dent: Dent) {
 fn dentable(spot: Spot) -> Spot { Spot { x: spot.x.clamp(90, 910), y: spot.y.clamp(100, 900) } }
 
 // The nearest dent, if it's too close to leave room for another.
-pub fn Sheet.dent_near(self, spot: Spot) -> Int? {
+fn Sheet.dent_near(self, spot: Spot) -> Int? {
   nearest = try @dents.min_by(dent => dent.spot.distance_to(spot))
-  if nearest.spot.distance_to(spot) > 0.14 { return none }
+  if nearest.spot.distance_to(spot) > dent_spacing { return none }
   @dents.find_where(dent => dent.spot == nearest.spot)
 }
 
@@ -114,9 +120,11 @@ spec fn has_clicked_once_a_change(before: [Dent], after: [Dent]) -> Bool {
 
 // The slowest tone is the whole sheet flapping, so it bends the sheet just as the hands do. That's
 // the wobble in the pitch of all the others.
-fn Sheet.flap(self) -> F64 { @tones[0].amplitude() * @tones[0].phase.sin() / 8_000_000.0 }
+fn Sheet.flap(self) -> F64 {
+  @tones[0].amplitude() * @tones[0].phase.sin() / flap_of_full_curve
+}
 
-pub fn Sheet.curve(self) -> F64 { (@hands.pose.curve() + @flap()).clamp(0.0, 1.2) }
+fn Sheet.curve(self) -> F64 { (@hands.pose.curve() + @flap()).clamp(0.0, 1.2) }
 
 // Lets one tick pass.
 pub fn Sheet.advance(edit self) {
@@ -164,6 +172,7 @@ pub fn Sheet.advance_by(edit self, ticks: Size) {
   }
 }
 
+// The flap counts for a lot, so that hard shaking rattles the shallow dents.
 fn Sheet.strain_dents(edit self) {
   bend = @hands.pose.bend + stretch_of(3.0 * @flap())
   var has_turned = false

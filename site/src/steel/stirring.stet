@@ -6,12 +6,17 @@ import ./tone { Tone, max_energy }
 // The hands are slow and broad, so they reach only this many of the lowest tones.
 const slow_tones = 14
 
+// These set how hard the player has to work. A shake starts to spill at about a third of its full
+// size, five times a second.
+const shaking_power = 2700.0
+const flexing_power = 30_000_000.0
+
 // Shaking throws the whole sheet about, and its work goes with the square of the hands' speed.
 // Bending sings mostly through the tones of one hump. It never fills a tone past its brim, which
 // keeps the whoop clean.
 pub fn stir(edit tones: [Tone], motion: Motion) {
-  shaking = 2700.0 * F64(motion.lift).powi(2)
-  flexing = 30_000_000.0 * F64(motion.bend.abs())
+  shaking = shaking_power * F64(motion.lift).powi(2)
+  flexing = flexing_power * F64(motion.bend.abs())
   for edit tone in tones[..slow_tones] {
     below_brim = max(tone.brim - tone.energy, 0)
     tone.absorb((flexing * share_of_flexing(tone.shape)).to_int_clamped(0, below_brim))
