@@ -141,6 +141,14 @@ h2 label {
 .sound.thunder { color: var(--amber) }
 .sound.crash { color: #d5e9ff; text-shadow: 0 0 0.8em #7db7ff }
 
+@media (min-width: 821px) and (max-height: 760px) {
+  h1 { font-size: 1.2rem }
+  .studio > header { padding-block: 0.9rem 0.6rem }
+  .studio > header p { margin-top: 0.3rem }
+  .controls section { padding-block: 0.45rem 0.55rem }
+  .controls header { margin-bottom: 0.3rem }
+}
+
 @media (max-width: 820px) {
   .studio { grid-template: "header" "scene" "score" "controls" / minmax(0, 1fr); height: auto; min-height: 100dvh; align-content: start }
   .stage-room { aspect-ratio: 1000 / 660; max-height: 80dvh; width: 100% }
