@@ -48,6 +48,7 @@ pub fn Sheet.move_hands(edit self, goal: Pose) { @hands.goal = goal }
 
 pub fn Sheet.tap(edit self, blow: Blow) {
   claim @tones.size == old @tones.size and identical(@dents, old @dents)
+  claim every i, before in old @tones { identical(@tones[i], before.after_blow(blow)) }
   claim every i, before in old @tones {
     reach = before.shape.reach_at(blow.spot)
     amplitude = before.force_of(blow) * reach

@@ -80,21 +80,62 @@ pub fn Tone.force_of(self, blow: Blow) -> Force {
   (F64(blow.force) / (1.0 + @tuning.flat / blow.brightness)).to_int_clamped(1, 2000)
 }
 
+// How hard a blow is on a tone doesn't depend on where it lands, so only the tone's reach does.
+pub proof fn force_ignores_the_spot(tone: Tone, blow: Blow, spot: Spot) {
+  claim tone.force_of(Blow { ..blow, spot }) == tone.force_of(blow)
+}
+
+// A tone's energy is its speed squared, plus what's stored in how far it has swung. A blow keeps
+// what's stored, and adds to the speed its force times how far the tone moves the spot.
+pub spec fn Tone.after_blow(self, blow: Blow) -> Tone {
+  push = @force_of(blow) * @shape.reach_at(blow.spot)
+  if push == 0 { return self }
+  stored = @energy - @speed() * @speed()
+  Tone {
+    ..self,
+    energy: min(stored + (@speed() + push) * (@speed() + push), max_energy),
+    phase: kicked(@phase, @amplitude(), F64(push)),
+    slow_phase: kicked(@slow_phase, @amplitude(), F64(push)),
+  }
+}
+
 // A blow changes the tone's speed at once, so it can also check a tone that's swinging toward it.
 pub fn Tone.strike(edit self, blow: Blow) {
   spec reach = old @shape.reach_at(blow.spot)
   spec amplitude = old @force_of(blow) * reach
+  claim identical(self, old @after_blow(blow))
   claim if old @energy == 0 { @energy == amplitude * amplitude }
   claim if reach == 0 { identical(self, old self) }
+
+  // A light tap can't blast a ringing tone, or stop it dead.
+  claim @energy == max_energy or differ_in_amplitude_by_at_most(old @energy, @energy, amplitude)
 
   kick = @force_of(blow) * @shape.reach_at(blow.spot)
   if kick == 0 { return }
 
   speed = @speed()
   new_speed = speed + kick
+  proof kick_is_bounded(@energy, speed, kick)
   @phase = kicked(@phase, @amplitude(), F64(kick))
   @slow_phase = kicked(@slow_phase, @amplitude(), F64(kick))
-  @energy = (@energy - speed * speed + new_speed * new_speed).clamp(0, max_energy)
+  @energy = min(@energy - speed * speed + new_speed * new_speed, max_energy)
+}
+
+// The square roots of two energies are at most `gap` apart. It's squared out, to keep it exact.
+spec fn differ_in_amplitude_by_at_most(a: Int, b: Int, gap: Int) -> Bool {
+  excess = a + b - gap * gap
+  excess <= 0 or excess * excess <= 4 * a * b
+}
+
+proof fn kick_is_bounded(energy: Int, speed: Int, kick: Int) {
+  require speed * speed <= energy
+
+  spec kicked_energy = energy - speed * speed + (speed + kick) * (speed + kick)
+  claim differ_in_amplitude_by_at_most(energy, kicked_energy, kick)
+
+  spec overlap = energy + speed * kick
+  prove energy + kicked_energy - kick * kick == 2 * overlap
+  prove energy * kicked_energy - overlap * overlap == kick * kick * (energy - speed * speed)
 }
 
 // The phase at which the tone is in the same place as before, and is moving faster by `kick`.
@@ -103,8 +144,23 @@ fn kicked(phase: F64, amplitude: F64, kick: F64) -> F64 {
 }
 
 fn Tone.speed(self) -> Int {
-  if @energy == 0 { return 0 }
-  (@amplitude() * @phase.cos()).to_int_clamped(-max_amplitude, max_amplitude)
+  claim result * result <= @energy
+
+  fastest = @top_speed()
+  (@amplitude() * @phase.cos()).to_int_clamped(-fastest, fastest)
+}
+
+// The amplitude, rounded down. The steps show that the square root's own rounding can't spoil that.
+fn Tone.top_speed(self) -> Size {
+  claim result * result <= @energy
+
+  amplitude = @amplitude()
+  fastest = amplitude.to_int_clamped(0, max_amplitude)
+  prove 0.0 <= amplitude <= 10_000_001.0
+  prove amplitude * amplitude <= F64(@energy) + 0.25
+  prove F64(fastest) <= amplitude
+  prove F64(fastest) * F64(fastest) <= F64(@energy) + 0.5
+  fastest
 }
 
 // Begins a tick, by swinging for that long at the pitch that this curve gives.

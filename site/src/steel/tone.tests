@@ -48,6 +48,49 @@ test "a tap doesn't make the sheet jump, which would crackle" {
   expect (tone.amplitude() * tone.phase.sin()).is_near(before, 2.0)
 }
 
+type Humps = Int where 1 <= it <= 24
+type StillLines = Int where 0 <= it <= 15
+type Degrees = Int where 0 <= it < 360
+type Amplitude = Int where 0 <= it <= 7_000_000
+
+// The claims take a tone's reach, its speed and its new phase from the code. This works them out
+// afresh, as the place and the speed of a weight on a spring.
+test "a tap keeps a ringing tone in its place, and adds to its speed by how it moves the spot" (
+  across: Humps,
+  down: StillLines,
+  amplitude: Amplitude,
+  degrees: Degrees,
+  spot: Spot,
+  force: Force,
+) {
+  angle = F64(degrees) * pi / 180.0
+  var tone = Tone {
+    ..Tone.of_wave(across, down),
+    energy: amplitude * amplitude,
+    phase: angle,
+    slow_phase: angle,
+  }
+
+  tone.strike(Blow { spot, force, brightness: 1e30 })
+  height = (F64(across * spot.x) * pi / 1000.0).sin() * (F64(down * spot.y) * pi / 1000.0).cos()
+  kick = F64(force) * (1000.0 * height).round()
+  place = F64(amplitude) * angle.sin()
+  speed = F64(amplitude) * angle.cos() + kick
+
+  // The old speed is cut to a whole number, which can put the energy out by twice the kick.
+  rounding = 0.001 + 2.0 * kick.abs() / max(tone.amplitude(), 1.0)
+  for phase in [tone.phase, tone.slow_phase] {
+    expect (tone.amplitude() * phase.sin()).is_near(place, rounding)
+    expect (tone.amplitude() * phase.cos()).is_near(speed, rounding)
+  }
+}
+
+test "a tap on a tone that's at its limit leaves it there" {
+  var tone = Tone { ..Tone.of_wave(1, 0), energy: max_energy }
+  tone.strike(tap_at(500, 500))
+  expect tone.energy == max_energy
+}
+
 test "more bend raises every tone" {
   tuning = Tuning.of_wave(each(1, 2, 24), each(0, 1, 15))
   for step in 0..20 {
