@@ -28,22 +28,38 @@ pub spec fn clicks_owed(before: Dent, after: Dent) -> Int {
 }
 
 // The dome snaps hard, and gives the rest of the sheet a light knock.
+fn blow_of_click(tone: Tone, spot: Spot) -> Blow {
+  claim result.spot == spot
+
+  Blow { spot, force: if tone.shape == :bump(spot) { 400 } else { 60 }, brightness: 6000.0 }
+}
+
+pub spec fn after_click(tone: Tone, spot: Spot) -> Tone {
+  tone.after_blow(blow_of_click(tone, spot))
+}
+
+spec fn has_rung_one_click(before: [Tone], after: [Tone], spot: Spot) -> Bool {
+  after.size == before.size
+    and every i, tone in before { identical(after[i], after_click(tone, spot)) }
+}
+
 pub fn sound_click(edit tones: [Tone], spot: Spot) {
+  // It strikes every tone once, and a ringing one as hard as a silent one.
+  claim has_rung_one_click(old tones, tones, spot)
+
   // A click is never silent: it rings every tone that moves the dent's spot.
   claim every i, before in old tones {
     before.energy > 0 or before.shape.reach_at(spot) == 0 or tones[i].energy > 0
   }
 
-  for edit tone in tones {
-    force = if tone.shape == :bump(spot) { 400 } else { 60 }
-    tone.strike(Blow { spot, force, brightness: 6000.0 })
-  }
+  for edit tone in tones { tone.strike(blow_of_click(tone, spot)) }
 }
 
 pub fn Dent.turn_over(edit self, edit tones: [Tone]) {
   claim @side != old @side and @clicks == old @clicks + 1
   claim sound_click.calls.size == 1
   claim before sound_click(_, spot) { spot == old @spot }
+  claim has_rung_one_click(old tones, tones, @spot)
 
   @side = if @side == :inward { :outward } else { :inward }
   @clicks += 1
@@ -65,6 +81,11 @@ fn Dent.gives_way(self, bend: Int) -> Bool {
 pub fn Dent.strain(edit self, bend: Int, edit tones: [Tone]) {
   claim @clicks == old @clicks + clicks_owed(old self, self)
   claim sound_click.calls.size == clicks_owed(old self, self)
+  claim if @side == old @side {
+    identical(self, old self) and identical(tones, old tones)
+  } else {
+    has_rung_one_click(old tones, tones, @spot)
+  }
 
   // It doesn't chatter under a steady bend, or turn over on a sheet that's hardly bent.
   claim not @gives_way(bend)
@@ -81,6 +102,11 @@ pub fn Dent.strain(edit self, bend: Int, edit tones: [Tone]) {
 pub fn Dent.hammer(edit self, edit tones: [Tone]) {
   claim @side == :inward and @clicks == old @clicks + clicks_owed(old self, self)
   claim sound_click.calls.size == clicks_owed(old self, self)
+  claim if @side == old @side {
+    @depth == min(old @depth + 1, max_depth) and identical(tones, old tones)
+  } else {
+    @depth == old @depth and has_rung_one_click(old tones, tones, @spot)
+  }
 
   if @side == :outward { @turn_over(edit tones) } else { @depth = min(@depth + 1, max_depth) }
 }

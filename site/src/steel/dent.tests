@@ -1,3 +1,5 @@
+import ./voice { dent_tones }
+
 fn middle_dent() -> Dent { Dent(Spot { x: 500, y: 500 }) }
 
 test "a dent stays on its side until it's bent well past the middle" {
@@ -18,6 +20,13 @@ test "a click rings the sheet, and a dent that holds makes no sound" {
   expect tones[0].energy == 0
   dent.strain(50_000, edit tones)
   expect tones[0].amplitude() == 59_000.0
+}
+
+// The claims say that a click strikes the tones that move its spot, but not that there are any.
+test "a click rings all of a dent's own tones, wherever the dent is" (spot: Spot) {
+  var dent = Dent(spot), tones = dent_tones(spot)
+  dent.turn_over(edit tones)
+  expect tones.all(tone => tone.amplitude() > 300_000.0)
 }
 
 test "the hammer deepens a dent up to a limit, and only knocks in one that's out" {

@@ -1,8 +1,10 @@
+import ./cue { Cue }
 import ./hands { Pose, full_stretch }
 import ./sheet { Sheet, knock_at, run_for }
 import ./spill { shake_for }
 import ./tone { Blow }
 import ./tuning { resting_curve }
+import ./voice { wave_count }
 
 // The left ear's samples for the next ticks.
 pub fn listen(edit sheet: Sheet, ticks: Int) -> List<F64> {
@@ -74,6 +76,39 @@ test "a pop is a short sound, which stands out from the ringing that it leaves" 
   pop = peak_of(listen(edit sheet, 20))
   run_for(edit sheet, 0.5)
   expect pop > 0.4 and peak_of(listen(edit sheet, 20)) < pop / 5.0
+}
+
+test "a pop stands out just as well from a sheet that's still ringing" {
+  var sheet = Sheet.battered()
+  sheet.push_dent(0)
+  run_for(edit sheet, 0.3)
+  ringing = peak_of(listen(edit sheet, 20))
+  expect sheet.tones[wave_count].energy > 0
+  sheet.push_dent(0)
+  pop = peak_of(listen(edit sheet, 20))
+  expect pop > 0.4 and ringing < pop / 5.0
+}
+
+// A pop sharpens the sound by at least 0.06 from one tick to the next, and ringing by 0.02 at most.
+test "slow bends are heard to pop just when a dent changes side" {
+  var sheet = Sheet.battered(), mixer = Mixer(), samples = List.filled(samples_a_tick, F32(0.0))
+  var popped_at = List<Int>(), heard_at = List<Int>(), sharpness = 0.0
+  for tick in 0..Cue.pop.ticks() {
+    sides = sheet.dents.map(dent => dent.side)
+    sheet.move_hands(Cue.pop.pose_at(tick))
+    sheet.advance()
+    mixer.mix(sheet.tones, edit samples)
+    if sheet.dents.map(dent => dent.side) != sides { popped_at.push(tick) }
+    earlier = replace(edit sharpness, sharpness_of(samples))
+    if sharpness > earlier + 0.04 { heard_at.push(tick) }
+  }
+
+  expect popped_at.size == 12 and heard_at == popped_at
+}
+
+// The largest step from one of the left ear's samples to the next.
+fn sharpness_of(samples: [F32]) -> F64 {
+  peak_of(List.filled_by(frames_a_tick - 1, i => F64(samples[2 * i + 2] - samples[2 * i])))
 }
 
 test "the hardest shaking and hammering together are loud, and don't clip" {

@@ -1,6 +1,6 @@
 // The sheet itself: its tones, and the hands that hold it. Both the sound and the picture are made
 // from this one value.
-import ./dent { Dent, clicks_owed, sound_click }
+import ./dent { Dent, after_click, clicks_owed, sound_click }
 import ./hands { Hands, Pose, stretch_of }
 import ./spill { Dice, spill }
 import ./spot { Spot }
@@ -97,6 +97,11 @@ pub fn Sheet.push_dent(edit self, index: Size) {
   claim has_clicked_once_a_change(old @dents, @dents)
   claim sound_click.calls.size == @clicks() - old @clicks()
   claim every i, dent in old @dents { (@dents[i].side != dent.side) == (i == index) }
+  claim if index < old @dents.size {
+    every i, tone in old @tones {
+      @tones[i].energy == after_click(tone, @dents[index].spot).energy
+    }
+  }
 
   if index >= @dents.size { return }
   @dents[index].turn_over(edit @tones)
