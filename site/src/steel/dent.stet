@@ -99,13 +99,21 @@ pub fn Dent.strain(edit self, bend: Int, edit tones: [Tone]) {
 }
 
 // The hammer knocks a bulge back in, and drives a hollow deeper.
+pub spec fn Dent.after_hammer(self) -> Dent {
+  match @side {
+    :outward => Dent { ..self, side: :inward, clicks: @clicks + 1 }
+    :inward => Dent { ..self, depth: min(@depth + 1, max_depth) }
+  }
+}
+
 pub fn Dent.hammer(edit self, edit tones: [Tone]) {
+  claim identical(self, old @after_hammer())
   claim @side == :inward and @clicks == old @clicks + clicks_owed(old self, self)
   claim sound_click.calls.size == clicks_owed(old self, self)
   claim if @side == old @side {
-    @depth == min(old @depth + 1, max_depth) and identical(tones, old tones)
+    identical(tones, old tones)
   } else {
-    @depth == old @depth and has_rung_one_click(old tones, tones, @spot)
+    has_rung_one_click(old tones, tones, @spot)
   }
 
   if @side == :outward { @turn_over(edit tones) } else { @depth = min(@depth + 1, max_depth) }

@@ -8,7 +8,7 @@ import ./stirring { stir }
 import ./tone {
   Blow, Tone, fade_all, longest_life, strike_all, swing_all, ticks_a_second, total_energy,
 }
-import ./voice { dent_tones, retune, tones_a_dent, wave_count, wave_tones }
+import ./voice { are_in_tune, dent_tones, retune, tones_a_dent, wave_count, wave_tones }
 
 pub const max_dents = 8
 
@@ -26,8 +26,18 @@ pub type Sheet {
   dice: Dice = Dice(),
 }
   claim @dents.size <= max_dents and @tones.size == wave_count + tones_a_dent * @dents.size
+  // No code can change a dent and leave the voice as it was.
+  claim are_in_tune(@tones, @dents)
+  // Every dent has its own tones, for a click to ring and the picture to draw.
+  claim every i in wave_count..@tones.size {
+    @tones[i].shape == :bump(@dents[(i - wave_count) / tones_a_dent].spot)
+  }
 
-pub fn Sheet.new() -> Sheet { Sheet { tones: wave_tones() } }
+pub fn Sheet.new() -> Sheet {
+  var tones = wave_tones()
+  retune(edit tones, [])
+  Sheet { tones }
+}
 
 // An old drum has had a few knocks, so there's something to pop from the start.
 pub fn Sheet.battered() -> Sheet {
@@ -61,8 +71,21 @@ pub fn Sheet.tap(edit self, blow: Blow) {
 
 // A blow of the hammer lands as any other does, and then leaves its mark.
 pub fn Sheet.hammer(edit self, blow: Blow) {
+  spec target = old @dent_near(dentable(blow.spot))
   claim has_clicked_once_a_change(old @dents, @dents)
   claim sound_click.calls.size == @clicks() - old @clicks()
+  claim @has_heard_hammer(old self, blow)
+
+  // It works on the dent that it hits and no other, or else makes a new one if there's room.
+  claim every i, dent in old @dents {
+    identical(@dents[i], if target == some(i) { dent.after_hammer() } else { dent })
+  }
+
+  claim if target is none and old @dents.size < max_dents {
+    identical(@dents, old @dents + [Dent(dentable(blow.spot))])
+  } else {
+    @dents.size == old @dents.size
+  }
 
   @tap(blow)
   spot = dentable(blow.spot)
@@ -71,6 +94,19 @@ pub fn Sheet.hammer(edit self, blow: Blow) {
     retune(edit @tones, @dents)
   } else if @dents.size < max_dents {
     @add_dent(Dent(spot))
+  }
+}
+
+// Every tone has had the blow, and then a click if that knocked a dent in.
+pub spec fn Sheet.has_heard_hammer(self, before: Sheet, blow: Blow) -> Bool {
+  target = before.dent_near(dentable(blow.spot))
+  @tones.size >= before.tones.size and every i, tone in before.tones {
+    struck = tone.after_blow(blow)
+    if target is some(hit) and before.dents[hit].side == :outward {
+      @tones[i].energy == after_click(struck, before.dents[hit].spot).energy
+    } else {
+      @tones[i].energy == struck.energy
+    }
   }
 }
 
@@ -183,6 +219,8 @@ fn Sheet.strain_dents(edit self) {
   bend = @hands.pose.bend + stretch_of(3.0 * @flap())
   var has_turned = false
   for edit dent in @dents {
+    invariant has_turned or identical(@dents, old @dents) and identical(@tones, old @tones)
+
     side = dent.side
     dent.strain(bend, edit @tones)
     if dent.side != side { has_turned = true }

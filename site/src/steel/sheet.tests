@@ -84,6 +84,60 @@ test "a dent raises the tones that move its spot, and leaves the others" {
   expect sheet.tones.map(tone => tone.tuning) == plain.tones.map(tone => tone.tuning)
 }
 
+// How many semitones a wave has risen, and the first dent's note. The sheet is stilled first, since
+// its flap would wobble them.
+fn pitches_of(edit sheet: Sheet) -> (F64, F64) {
+  while not sheet.is_silent() { sheet.muffle() }
+  sheet.advance()
+  ratio = tone_of(sheet, 3, 2).hertz / tone_of(Sheet(), 3, 2).hertz
+  (12.0 * ratio.log2(), sheet.tones[wave_count].hertz)
+}
+
+test "deepening a dent, or knocking it back in, changes the voice at once" {
+  var sheet = sheet_dented_at([(500, 500)])
+  for (is_pushed, semitones, note) in [
+    (false, 1.6, 392.0),
+    (true, 2.6, 523.25),
+    (false, 1.6, 392.0),
+    (false, 2.4, 440.0),
+    (false, 2.4, 440.0),
+  ] {
+    if is_pushed { sheet.push_dent(0) } else { sheet.hammer(knock_at(500, 500)) }
+    pitches = pitches_of(edit sheet)
+    expect pitches.0.is_near(semitones, 0.01) and pitches.1.is_near(note, 0.01)
+  }
+}
+
+test "the hammer rings the sheet as a tap would, with or without room for a dent" {
+  var hammered = sheet_dented_at(List.filled_by(each(0, 8), i => (100 + 100 * i, 100)))
+  var tapped = copy hammered
+  hammered.hammer(knock_at(310, 720))
+  tapped.tap(knock_at(310, 720))
+  expect not tapped.is_silent()
+  expect every i, tone in tapped.tones { hammered.tones[i].energy == tone.energy }
+}
+
+test "wherever the hammer lands, a dent is near, and no two dents crowd each other" (
+  spots: List<Spot>,
+) {
+  var sheet = Sheet()
+  for spot in spots {
+    had_room = sheet.dents.size < 8
+    sheet.hammer(knock_at(spot.x, spot.y))
+    inside = Spot { x: spot.x.clamp(90, 910), y: spot.y.clamp(100, 900) }
+    expect not had_room or sheet.dents.any(dent => dent.spot.distance_to(inside) <= 0.14)
+  }
+
+  for i, dent in sheet.dents {
+    expect sheet.dents[..i].all(other => other.spot.distance_to(dent.spot) > 0.14)
+  }
+}
+
+test "a blow between two dents deepens the nearer one" {
+  sheet = sheet_dented_at([(400, 500), (520, 500), (470, 500)])
+  expect sheet.dents.map(dent => dent.depth) == [1, 2]
+}
+
 test "a dent's own note rings when it's tapped, and not when the tap is elsewhere" {
   var sheet = sheet_dented_at([(500, 500)])
   sheet.tap(knock_at(200, 500))

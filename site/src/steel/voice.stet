@@ -29,7 +29,16 @@ pub fn dent_tones(middle: Spot) -> List<Tone> {
   ]
 }
 
+// Each tone is stiffened by just what these dents add to it.
+pub spec fn are_in_tune(tones: [Tone], dents: [Dent]) -> Bool {
+  every tone in tones {
+    identical(tone.tuning.stiffening, (semitones_added(tone.shape, dents) / 12.0).exp2())
+  }
+}
+
 pub fn retune(edit tones: [Tone], dents: [Dent]) {
+  claim are_in_tune(tones, dents)
+
   for edit tone in tones {
     tone.stiffen((semitones_added(tone.shape, dents) / 12.0).exp2())
   }
