@@ -6,9 +6,13 @@ import ./score { Score }
 import ./sky { Sky }
 import ./speakers { BrowserSpeakers, Speakers }
 import ./stage { Stage }
+import ./steel/dent { Dent, sound_click }
 import ./steel/listening { sound_of }
 
 with Speakers = BrowserSpeakers {}
+
+// Nothing on the page or the audio thread sounds a click, except a dent that's changing sides.
+claim never uses sound_click except [Dent.turn_over]
 
 view Page() {
   <main class="studio dark" on.keydown={keys.key_down(event)} on.keyup={keys.key_up(event)}>

@@ -1,10 +1,10 @@
 // The sheet as it's kept on the audio thread: touches go in, and samples and glimpses come out.
 import ./cue { Cue, Tick }
-import ./dent { Dent }
+import ./dent { Dent, sound_click }
 import ./glimpse { Glimpse }
 import ./hands { Pose }
 import ./mixer { Mixer, samples_a_tick }
-import ./sheet { Sheet }
+import ./sheet { Sheet, has_clicked_once_a_change }
 import ./spot { Spot }
 import ./tone { Blow, ticks_a_second }
 
@@ -39,7 +39,39 @@ pub type Instrument {
 
 pub fn Instrument.new(take sheet: Sheet) -> Instrument { Instrument { sheet } }
 
+fn knuckle_at(spot: Spot) -> Blow {
+  claim result.spot == spot
+
+  Blow { spot, force: 430, brightness: 1000.0 }
+}
+
+fn hammer_at(spot: Spot) -> Blow {
+  claim result.spot == spot
+
+  Blow { spot, force: 700, brightness: 4500.0 }
+}
+
 pub fn Instrument.touch(edit self, touch: Touch) {
+  // Only the hammer and a push can turn a dent, and nothing else sounds a click.
+  claim match touch {
+    :hammer(_) | :push_dent(_) => has_clicked_once_a_change(old @sheet.dents, @sheet.dents)
+      and sound_click.calls.size == @sheet.clicks() - old @sheet.clicks()
+    :remove_dents => @sheet.dents.is_empty() and sound_click never called
+    else => identical(@sheet.dents, old @sheet.dents) and sound_click never called
+  }
+
+  // A blow lands where it was aimed, and a push turns the dent that it was meant for.
+  claim match touch {
+    :tap(spot) => every i, tone in old @sheet.tones {
+      identical(@sheet.tones[i], tone.after_blow(knuckle_at(spot)))
+    }
+    :hammer(spot) => @sheet.has_heard_hammer(old @sheet, hammer_at(spot))
+    :push_dent(index) => every i, dent in old @sheet.dents {
+      (@sheet.dents[i].side != dent.side) == (i == index)
+    }
+    else => true
+  }
+
   // A player can tap along with a cue, and any touch lifts the hush.
   if @routine is some(:hushing(_)) { @routine = none }
   match touch {
@@ -47,8 +79,8 @@ pub fn Instrument.touch(edit self, touch: Touch) {
       @players_pose = pose
       @hand_back()
     }
-    :tap(spot) => @sheet.tap(Blow { spot, force: 430, brightness: 1000.0 })
-    :hammer(spot) => @sheet.hammer(Blow { spot, force: 700, brightness: 4500.0 })
+    :tap(spot) => @sheet.tap(knuckle_at(spot))
+    :hammer(spot) => @sheet.hammer(hammer_at(spot))
     :push_dent(index) => @sheet.push_dent(index)
     :remove_dents => @sheet.remove_dents()
     :perform(cue) => @routine = :performing(cue, 0)
@@ -65,6 +97,7 @@ fn Instrument.hand_back(edit self) {
 }
 
 fn Instrument.advance_by(edit self, ticks: Size) {
+  claim sound_click.calls.size == @sheet.clicks() - old @sheet.clicks()
   claim if old @routine is none and ticks >= 30 * ticks_a_second { @sheet.is_silent() }
 
   var ticks_left = ticks
@@ -97,6 +130,7 @@ pub fn Instrument.fill(edit self, edit block: [F32]) {
   // A panic on the audio thread would end the sound for good. The one exception is for a dent's
   // count of clicks, which would take millions of years to overflow.
   claim never panics except [Dent.turn_over]
+  claim sound_click.calls.size == @sheet.clicks() - old @sheet.clicks()
 
   for edit sample in block {
     if @played == samples_a_tick {
@@ -115,7 +149,22 @@ pub fn Instrument.fill(edit self, edit block: [F32]) {
 pub fn Instrument.next_frame(edit self, touches: [Touch], unheard_ticks: Size) -> Glimpse {
   claim never panics except [Dent.turn_over]
 
-  for touch in touches { @touch(touch) }
+  // Each touch is taken once, and in order.
+  claim Instrument.touch.calls.size == touches.size
+  claim before Instrument.touch(_, touch) { touches.get(Instrument.touch.calls.size) == touch }
+
+  // Smoothing the dents out takes their counts with them. `touch` covers that case.
+  claim touches.has(:remove_dents)
+    or sound_click.calls.size == @sheet.clicks() - old @sheet.clicks()
+
+  for i, touch in touches {
+    invariant Instrument.touch.calls.size == i
+    invariant touches[..i].has(:remove_dents)
+      or sound_click.calls.size == @sheet.clicks() - old @sheet.clicks()
+
+    @touch(touch)
+  }
+
   @advance_by(unheard_ticks)
   cue = if @routine is some(:performing(playing, _)) { some(playing) } else { none }
   Glimpse { ..Glimpse.of(@sheet), cue }

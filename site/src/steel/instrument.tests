@@ -1,3 +1,4 @@
+import ./dent { Side }
 import ./hands { full_stretch }
 import ./sheet { max_dents }
 
@@ -62,6 +63,31 @@ test "whatever is done to it, each change of side is one click, and the sound st
   }
 
   expect play(edit instrument, samples_a_tick).all(sample => sample.abs() <= 1.0)
+}
+
+test "the knuckle and the hammer are both heard, and the hammer is the louder" {
+  spot = Spot { x: 310, y: 420 }
+  peaks = [Touch.tap(spot), :hammer(spot)].map(touch => {
+    var instrument = Instrument(Sheet())
+    instrument.touch(touch)
+    play(edit instrument, 20 * samples_a_tick).map(sample => sample.abs()).max() else 0.0
+  })
+
+  expect 0.1 < peaks[0] < peaks[1]
+}
+
+test "smoothing a silent sheet makes no sound, even if a dent is out" {
+  var instrument = Instrument(Sheet.battered())
+  expect instrument.next_frame([:push_dent(1)], 10 * ticks_a_second).is_silent()
+  expect instrument.next_frame([:remove_dents], 0).dents.is_empty()
+  expect play(edit instrument, 4 * samples_a_tick).all(sample => sample == 0.0)
+}
+
+test "a frame's touches are taken in order" {
+  var instrument = Instrument(Sheet.battered())
+  spot = Spot { x: 500, y: 500 }
+  seen = instrument.next_frame([:remove_dents, :hammer(spot), :push_dent(0), :push_dent(1)], 0)
+  expect seen.dents.map(dent => (dent.spot, dent.side)) == [(spot, Side.outward)]
 }
 
 test "no tone is too high to play, even on the stiffest sheet" {

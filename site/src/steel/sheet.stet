@@ -58,6 +58,7 @@ pub fn Sheet.move_hands(edit self, goal: Pose) { @hands.goal = goal }
 
 pub fn Sheet.tap(edit self, blow: Blow) {
   claim @tones.size == old @tones.size and identical(@dents, old @dents)
+  claim sound_click never called
   claim every i, before in old @tones { identical(@tones[i], before.after_blow(blow)) }
   claim every i, before in old @tones {
     reach = before.shape.reach_at(blow.spot)
@@ -144,7 +145,11 @@ pub fn Sheet.push_dent(edit self, index: Size) {
   retune(edit @tones, @dents)
 }
 
+// Smoothing makes no sound, and the waves ring on.
 pub fn Sheet.remove_dents(edit self) {
+  claim @dents.is_empty() and sound_click never called
+  claim every i, tone in @tones { tone.energy == old @tones[i].energy }
+
   @dents.clear()
   @tones.truncate(wave_count)
   retune(edit @tones, @dents)
@@ -155,9 +160,15 @@ pub fn Sheet.muffle(edit self) {
   for edit tone in @tones { tone.give_up(tone.energy.ceil_div(8)) }
 }
 
-spec fn has_clicked_once_a_change(before: [Dent], after: [Dent]) -> Bool {
-  before.size <= after.size
-    and every i, dent in before { after[i].clicks == dent.clicks + clicks_owed(dent, after[i]) }
+// No dent has moved or gone, and a new one hasn't clicked yet.
+pub spec fn has_clicked_once_a_change(before: [Dent], after: [Dent]) -> Bool {
+  before.size <= after.size and every i, dent in after {
+    if i < before.size {
+      dent.spot == before[i].spot and dent.clicks == before[i].clicks + clicks_owed(before[i], dent)
+    } else {
+      dent.clicks == 0
+    }
+  }
 }
 
 // The slowest tone is the whole sheet flapping, so it bends the sheet just as the hands do. That's
@@ -192,12 +203,14 @@ pub fn Sheet.advance(edit self) {
 
 // However it was left, even in the middle of a shake, a sheet is silent within half a minute.
 pub fn Sheet.advance_by(edit self, ticks: Size) {
+  claim sound_click.calls.size == @clicks() - old @clicks()
   claim if ticks >= 30 * ticks_a_second { @is_silent() }
 
   // First the hands stop. They have under 2^19 to go, which at least halves in each 12 ticks.
   settling = min(ticks, 240)
   for tick in 0..settling {
     invariant @hands.distance_left() * (12 + tick % 12) <= ((1 << 19) >> (tick / 12)) * 12
+    invariant sound_click.calls.size == @clicks() - old @clicks()
 
     @advance()
   }
@@ -208,6 +221,7 @@ pub fn Sheet.advance_by(edit self, ticks: Size) {
     invariant ceiling == (1 << 56) >> min(tick / longest_life, 57)
     invariant settling < 240 or @hands.are_still()
     invariant @energy() * (longest_life + tick % longest_life) <= ceiling * longest_life
+    invariant sound_click.calls.size == @clicks() - old @clicks()
 
     @advance()
     spec ceiling = if (tick + 1) % longest_life == 0 { ceiling / 2 } else { ceiling }
