@@ -17,6 +17,9 @@ const longest_cue = 60 * ticks_a_second
 pub type Tick = Int where 0 <= it <= longest_cue
 
 pub fn Cue.ticks(self) -> Tick {
+  // The time within which an untouched sheet is silent has to allow for the longest cue.
+  claim result < 19 * ticks_a_second
+
   (@seconds * F64(ticks_a_second)).to_int_clamped(0, longest_cue)
 }
 

@@ -4,7 +4,7 @@ import ./dent { Dent, sound_click }
 import ./glimpse { Glimpse }
 import ./hands { Pose }
 import ./mixer { Mixer, samples_a_tick }
-import ./sheet { Sheet, has_clicked_once_a_change }
+import ./sheet { Sheet, has_clicked_once_a_change, longest_ring }
 import ./spot { Spot }
 import ./tone { Blow, ticks_a_second }
 
@@ -18,10 +18,12 @@ pub type Touch =
   | hush
 
 // What the instrument is doing by itself, and for how many ticks it has been.
-type Routine = performing(Cue, Tick) | hushing(Int)
+type Routine = performing(Cue, Tick) | hushing(Size)
 
 // This is long enough to take the loudest crash down to nothing.
 const hushing_ticks = 260
+
+pub const samples_a_second = ticks_a_second * samples_a_tick
 
 pub type Instrument {
   sheet: Sheet,
@@ -38,6 +40,33 @@ pub type Instrument {
   claim @samples.size == samples_a_tick and @played <= samples_a_tick
 
 pub fn Instrument.new(take sheet: Sheet) -> Instrument { Instrument { sheet } }
+
+// If it's left alone, any cue or hush is over and the sheet is silent within this many ticks.
+spec fn Instrument.ticks_to_silence(self) -> Int {
+  claim 0 <= result < @seconds_to_silence() * ticks_a_second
+
+  match @routine {
+    none => @sheet.ticks_to_silence()
+    some(:performing(cue, tick)) => max(cue.ticks() - tick, 0) + 1 + longest_ring
+    some(:hushing(tick)) => max(hushing_ticks - tick, 0) + 1 + longest_ring
+  }
+}
+
+// If it's left alone, every sample after this many is zero.
+pub spec fn Instrument.samples_to_silence(self) -> Int {
+  claim 0 <= result <= @seconds_to_silence() * samples_a_second
+
+  if @ticks_to_silence() == 0 and every i in @played..samples_a_tick { @samples[i] == 0.0 } {
+    return 0
+  }
+
+  samples_a_tick - @played + @ticks_to_silence() * samples_a_tick
+}
+
+// A cue that's under way is played to its end first.
+pub spec fn Instrument.seconds_to_silence(self) -> Int {
+  if @routine is some(:performing(_, _)) { 45 } else { 30 }
+}
 
 fn knuckle_at(spot: Spot) -> Blow {
   claim result.spot == spot
@@ -99,9 +128,13 @@ fn Instrument.hand_back(edit self) {
 fn Instrument.advance_by(edit self, ticks: Size) {
   claim sound_click.calls.size == @sheet.clicks() - old @sheet.clicks()
   claim if old @routine is none and ticks >= 30 * ticks_a_second { @sheet.is_silent() }
+  claim @ticks_to_silence() <= max(old @ticks_to_silence() - ticks, 0)
+  claim if ticks > 0 and old @ticks_to_silence() == 0 { @sheet.tones.all(tone => tone.is_still()) }
 
   var ticks_left = ticks
   while ticks_left > 0 and @routine is some(routine) {
+    invariant @ticks_to_silence() <= old @ticks_to_silence() - (ticks - ticks_left)
+
     @carry_on(routine)
     @sheet.advance()
     ticks_left -= 1
@@ -132,7 +165,14 @@ pub fn Instrument.fill(edit self, edit block: [F32]) {
   claim never panics except [Dent.turn_over]
   claim sound_click.calls.size == @sheet.clicks() - old @sheet.clicks()
 
-  for edit sample in block {
+  // Every block brings the silence that much nearer, and it lasts once it has come.
+  claim @samples_to_silence() <= max(old @samples_to_silence() - block.size, 0)
+  claim every i, sample in block { i < old @samples_to_silence() or sample == 0.0 }
+
+  for at, edit sample in block {
+    invariant @samples_to_silence() <= max(old @samples_to_silence() - at, 0)
+    invariant every i in 0..at { i < old @samples_to_silence() or block[i] == 0.0 }
+
     if @played == samples_a_tick {
       @advance_by(1)
       @mixer.mix(@sheet.tones, edit @samples)
@@ -157,6 +197,14 @@ pub fn Instrument.next_frame(edit self, touches: [Touch], unheard_ticks: Size) -
   claim touches.has(:remove_dents)
     or sound_click.calls.size == @sheet.clicks() - old @sheet.clicks()
 
+  // Looking at the sheet doesn't put its silence off, and it falls silent even if it's never heard.
+  claim if touches.is_empty() {
+    @samples_to_silence() <= old @samples_to_silence()
+      and @ticks_to_silence() <= max(old @ticks_to_silence() - unheard_ticks, 0)
+  }
+
+  claim if @ticks_to_silence() == 0 { result.is_silent() and result.cue is none }
+
   for i, touch in touches {
     invariant Instrument.touch.calls.size == i
     invariant touches[..i].has(:remove_dents)
@@ -168,4 +216,30 @@ pub fn Instrument.next_frame(edit self, touches: [Touch], unheard_ticks: Size) -
   @advance_by(unheard_ticks)
   cue = if @routine is some(:performing(playing, _)) { some(playing) } else { none }
   Glimpse { ..Glimpse.of(@sheet), cue }
+}
+
+// What the instrument is asked for while nobody touches it.
+pub type Request = block(samples: Size) | frame(unheard_ticks: Size)
+
+// The rule about silence, from end to end. Only tests run this.
+pub fn Instrument.leave_alone(edit self, requests: [Request]) -> List<F32> {
+  spec deadline = old @seconds_to_silence() * samples_a_second
+  claim every i, sample in result { i < deadline or sample == 0.0 }
+
+  var heard = List<F32>()
+  for request in requests {
+    invariant @samples_to_silence() <= max(deadline - heard.size, 0)
+    invariant every i, sample in heard { i < deadline or sample == 0.0 }
+
+    match request {
+      :block(samples) => {
+        var block = List.filled(samples, F32(0.0))
+        @fill(edit block)
+        heard.extend(block)
+      }
+      :frame(unheard_ticks) => _ = @next_frame([], unheard_ticks)
+    }
+  }
+
+  heard
 }

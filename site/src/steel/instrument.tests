@@ -26,6 +26,26 @@ test "the page sees the same sheet whether it was heard or not" {
   expect heard.next_frame([], 0) == unheard.next_frame([], 20)
 }
 
+// A sheet that never made a sound would meet the claims about silence too.
+test "a tap is heard for seconds, and dies away to zeros without being cut off" {
+  var instrument = tapped()
+
+  // A browser asks for about six blocks in each frame.
+  requests = List.filled_by(7 * 10 * 62, i => if i % 7 == 6 {
+    Request.frame(0)
+  } else {
+    :block(samples_a_tick)
+  })
+
+  heard = instrument.leave_alone(requests)
+  end = heard.find_last_where(sample => sample != 0.0) else panic("nothing was heard")
+  expect 7 * samples_a_second < end < 9 * samples_a_second
+  expect heard[samples_a_second..][..1000].any(sample => sample.abs() > 0.003)
+
+  // Its last half second is below the smallest step of 16-bit sound.
+  expect heard[end - samples_a_second / 2..].all(sample => sample.abs() < 1.0 / 32_768.0)
+}
+
 test "the slowest wobble is shown at its true speed, and a fast tone is slowed for the eye" {
   var instrument = tapped(), crossings = [0, 0], before = instrument.next_frame([], 1)
   for _ in 0..ticks_a_second {

@@ -41,11 +41,12 @@ pub fn Mixer.new() -> Mixer { Mixer {} }
 // samples in turn.
 pub fn Mixer.mix(edit self, tones: [Tone], edit samples: [F32]) {
   require samples.size == samples_a_tick
+  claim if tones.all(tone => tone.is_still()) { samples.all(sample => sample == 0.0) }
 
   @sums.fill(0.0)
   var power = 0.0
   for tone in tones {
-    if tone.energy == 0 and tone.earlier_energy == 0 { continue }
+    if tone.is_still() { continue }
     volume = full_scale * carrying(tone.hertz)
     (left, right) = (volume * pickup(tone, left_ear), volume * pickup(tone, right_ear))
     add_tone(tone, left, right, edit @sums)
@@ -55,8 +56,12 @@ pub fn Mixer.mix(edit self, tones: [Tone], edit samples: [F32]) {
   // The gain falls at once, and comes back slowly.
   wanted = 1.0 / (1.0 + power / 0.3).sqrt()
   change = (wanted - @gain) * (if wanted < @gain { 0.5 } else { 0.02 })
-  for i, edit sample in samples {
-    sample = F32(soften(@sums[i] * (@gain + change * F64(i) / F64(samples.size))))
+  if tones.all(tone => tone.is_still()) {
+    samples.fill(0.0)
+  } else {
+    for i, edit sample in samples {
+      sample = F32(soften(@sums[i] * (@gain + change * F64(i) / F64(samples.size))))
+    }
   }
 
   @gain += change

@@ -1,6 +1,7 @@
 // The sheet itself: its tones, and the hands that hold it. Both the sound and the picture are made
 // from this one value.
 import ./dent { Dent, after_click, clicks_owed, sound_click }
+import ./dwindling { goes_by_halves, losing_a_share_saves_a_tick, ticks_to_lose }
 import ./hands { Hands, Pose, stretch_of }
 import ./spill { Dice, spill }
 import ./spot { Spot }
@@ -53,6 +54,24 @@ pub spec fn Sheet.energy(self) -> Int { total_energy(@tones) }
 pub spec fn Sheet.clicks(self) -> Int { @dents.sum(dent => dent.clicks) }
 
 pub fn Sheet.is_silent(self) -> Bool { @tones.all(tone => tone.energy == 0) }
+
+// No sheet rings for longer than this once its hands have stopped, or once it's left alone.
+const longest_fade = 56 * longest_life
+pub const longest_ring = 25 * ticks_a_second
+
+// If it's left alone, the sheet is silent and its hands are still within this many ticks. First the
+// hands stop, stirring it as they go, and then the energy drains.
+pub spec fn Sheet.ticks_to_silence(self) -> Int {
+  claim 0 <= result <= longest_ring
+  claim (result == 0) == (@is_silent() and @hands.are_still())
+  claim if @hands.are_still() { result <= longest_fade }
+
+  proof goes_by_halves(@energy(), 56, longest_life)
+  proof goes_by_halves(@hands.distance_left(), 19, 12)
+
+  if @hands.are_still() { return ticks_to_lose(@energy(), longest_life) }
+  ticks_to_lose(@hands.distance_left(), 12) + longest_fade
+}
 
 pub fn Sheet.move_hands(edit self, goal: Pose) { @hands.goal = goal }
 
@@ -190,6 +209,9 @@ pub fn Sheet.advance(edit self) {
       and @energy() * longest_life <= old @energy() * (longest_life - 1)
   }
 
+  claim @ticks_to_silence() <= max(old @ticks_to_silence() - 1, 0)
+  claim if old @ticks_to_silence() == 0 { @tones.all(tone => tone.is_still()) }
+
   // Only moving hands can turn a dent. If the sheet's own ringing could, each click would pay for
   // the next, and it might never stop.
   motion = if @hands.are_still() { none } else { some(@hands.glide()) }
@@ -199,32 +221,25 @@ pub fn Sheet.advance(edit self) {
   if motion is some(moved) { stir(edit @tones, moved) }
   spill(edit @tones, edit @dice)
   fade_all(edit @tones)
+  proof if motion is none {
+    losing_a_share_saves_a_tick(old @energy(), @energy(), longest_life)
+  } else {
+    losing_a_share_saves_a_tick(old @hands.distance_left(), @hands.distance_left(), 12)
+  }
 }
 
 // However it was left, even in the middle of a shake, a sheet is silent within half a minute.
 pub fn Sheet.advance_by(edit self, ticks: Size) {
   claim sound_click.calls.size == @clicks() - old @clicks()
   claim if ticks >= 30 * ticks_a_second { @is_silent() }
+  claim @ticks_to_silence() <= max(old @ticks_to_silence() - ticks, 0)
+  claim if ticks > 0 and old @ticks_to_silence() == 0 { @tones.all(tone => tone.is_still()) }
 
-  // First the hands stop. They have under 2^19 to go, which at least halves in each 12 ticks.
-  settling = min(ticks, 240)
-  for tick in 0..settling {
-    invariant @hands.distance_left() * (12 + tick % 12) <= ((1 << 19) >> (tick / 12)) * 12
+  for tick in 0..ticks {
+    invariant @ticks_to_silence() <= max(old @ticks_to_silence() - tick, 0)
     invariant sound_click.calls.size == @clicks() - old @clicks()
 
     @advance()
-  }
-
-  // Then the energy drains. It's under 2^56, and at least halves in each `longest_life` ticks.
-  spec var ceiling = 1 << 56
-  for tick in 0..ticks - settling {
-    invariant ceiling == (1 << 56) >> min(tick / longest_life, 57)
-    invariant settling < 240 or @hands.are_still()
-    invariant @energy() * (longest_life + tick % longest_life) <= ceiling * longest_life
-    invariant sound_click.calls.size == @clicks() - old @clicks()
-
-    @advance()
-    spec ceiling = if (tick + 1) % longest_life == 0 { ceiling / 2 } else { ceiling }
   }
 }
 

@@ -71,6 +71,9 @@ fn life_at(hertz: F64) -> Life {
 
 pub fn Tone.amplitude(self) -> F64 { F64(@energy).sqrt() }
 
+// It had no energy at any time in the latest tick.
+pub fn Tone.is_still(self) -> Bool { @energy == 0 and @earlier_energy == 0 }
+
 pub fn Tone.stiffen(edit self, stiffening: F64) {
   @hertz *= stiffening / @tuning.stiffening
   @tuning.stiffening = stiffening
@@ -210,12 +213,14 @@ pub fn strike_all(edit tones: [Tone], blow: Blow) {
 
 pub fn swing_all(edit tones: [Tone], curve: F64) {
   claim total_energy(tones) == old total_energy(tones)
+  claim if old total_energy(tones) == 0 { tones.all(tone => tone.is_still()) }
 
   for edit tone in tones { tone.swing(curve) }
 }
 
 pub fn fade_all(edit tones: [Tone]) {
   claim total_energy(tones) * longest_life <= old total_energy(tones) * (longest_life - 1)
+  claim if old tones.all(tone => tone.is_still()) { tones.all(tone => tone.is_still()) }
 
   for edit tone in tones { tone.fade() }
 }
