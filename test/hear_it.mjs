@@ -26,6 +26,17 @@ const prelude = `
     window.ear.getFloatFrequencyData(decibels)
     return Math.max(...decibels.slice(Math.round(hertz / 24000 * 16384)))
   }
+  window.loudestHertz = () => {
+    const decibels = new Float32Array(16384)
+    window.ear.getFloatFrequencyData(decibels)
+    return decibels.indexOf(Math.max(...decibels)) * window.ear.context.sampleRate / 32768
+  }
+  window.timeCue = button => {
+    const start = window.ear.context.currentTime
+    new MutationObserver(() => {
+      if (button.ariaPressed === "false") window.cueSeconds = window.ear.context.currentTime - start
+    }).observe(button, { attributeFilter: ["aria-pressed"] })
+  }
 `
 
 const word = `document.querySelector(".sound")?.textContent`
@@ -55,10 +66,33 @@ async function hearATap(page) {
 }
 
 async function hearThunder(page) {
+  await page.evaluate(`timeCue(document.querySelector("[aria-label=Thunder]"))`)
   await click(page, "[aria-label=Thunder]")
   await until(page, `peak() > 0.3 && loudestAbove(5000) > -75`)
   assert.ok((await page.evaluate("peak()")) < 1, "the crash clips")
+
+  // The cue is four seconds long. A slow machine can only see its end late, and never early.
+  await until(page, "window.cueSeconds")
+  const seconds = await page.evaluate("cueSeconds")
+  assert.ok(seconds > 3.9, `the cue was over after ${seconds} s of sound, so some went unheard`)
   await until(page, `peak() === 0 && ${word} === "Silent"`)
+}
+
+// A browser can stop the sound by itself, as a phone does for a call.
+async function fadeUnheard(page) {
+  await click(page, ".stage svg")
+  await until(page, `${word} !== "Silent"`)
+  await page.evaluate("ear.context.suspend()")
+  await until(page, `ear.context.state === "suspended" && ${word} === "Silent"`)
+}
+
+// Once a full bend is held, the loudest tone is the one with two still lines, at
+// hypot(54.1, 576) * 1.18 Hz. That would be off if the sound were played at the wrong speed.
+async function hearAFullBend(page) {
+  await click(page, "section:has(.dents) header button")
+  await until(page, `ear.context.state === "running" && !document.querySelector(".dent")`)
+  await page.send("Input.dispatchKeyEvent", { type: "keyDown", key: "ArrowRight", code: "ArrowRight" })
+  await until(page, `Math.abs(loudestHertz() - 682.7) < 2`)
 }
 
 const chromium = findChromium()
@@ -66,6 +100,8 @@ if (chromium) {
   await withPage({ chromium, site: process.env.SITE, prelude }, async page => {
     await hearATap(page)
     await hearThunder(page)
+    await fadeUnheard(page)
+    await hearAFullBend(page)
     assert.equal(await page.evaluate(`document.querySelector(".alert")`), null)
     assert.deepEqual(page.errors, [])
   })

@@ -126,6 +126,7 @@ fn Instrument.hand_back(edit self) {
 }
 
 fn Instrument.advance_by(edit self, ticks: Size) {
+  claim if succeeds { Sheet.advance.calls.size == ticks }
   claim sound_click.calls.size == @sheet.clicks() - old @sheet.clicks()
   claim if old @routine is none and ticks >= 30 * ticks_a_second { @sheet.is_silent() }
   claim @ticks_to_silence() <= max(old @ticks_to_silence() - ticks, 0)
@@ -134,6 +135,7 @@ fn Instrument.advance_by(edit self, ticks: Size) {
   var ticks_left = ticks
   while ticks_left > 0 and @routine is some(routine) {
     invariant @ticks_to_silence() <= old @ticks_to_silence() - (ticks - ticks_left)
+    invariant Sheet.advance.calls.size == ticks - ticks_left
 
     @carry_on(routine)
     @sheet.advance()
@@ -165,6 +167,9 @@ pub fn Instrument.fill(edit self, edit block: [F32]) {
   claim never panics except [Dent.turn_over]
   claim sound_click.calls.size == @sheet.clicks() - old @sheet.clicks()
 
+  // The sheet lives through one tick for each tick's worth of samples.
+  claim Sheet.advance.calls.size * samples_a_tick == old @played + block.size - @played
+
   // Every block brings the silence that much nearer, and it lasts once it has come.
   claim @samples_to_silence() <= max(old @samples_to_silence() - block.size, 0)
   claim every i, sample in block { i < old @samples_to_silence() or sample == 0.0 }
@@ -188,6 +193,7 @@ pub fn Instrument.fill(edit self, edit block: [F32]) {
 // has to pass the sheet's time itself, in `unheard_ticks`.
 pub fn Instrument.next_frame(edit self, touches: [Touch], unheard_ticks: Size) -> Glimpse {
   claim never panics except [Dent.turn_over]
+  claim if succeeds { Sheet.advance.calls.size == unheard_ticks }
 
   // Each touch is taken once, and in order.
   claim Instrument.touch.calls.size == touches.size

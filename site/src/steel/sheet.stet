@@ -230,6 +230,7 @@ pub fn Sheet.advance(edit self) {
 
 // However it was left, even in the middle of a shake, a sheet is silent within half a minute.
 pub fn Sheet.advance_by(edit self, ticks: Size) {
+  claim Sheet.advance.calls.size == ticks
   claim sound_click.calls.size == @clicks() - old @clicks()
   claim if ticks >= 30 * ticks_a_second { @is_silent() }
   claim @ticks_to_silence() <= max(old @ticks_to_silence() - ticks, 0)
