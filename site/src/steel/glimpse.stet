@@ -25,7 +25,15 @@ pub fn Glimpse.of(sheet: Sheet) -> Glimpse {
     identical(result.amplitudes[i], tone.amplitude()) and identical(result.hertz[i], tone.hertz)
   }
 
-  claim identical(result.dents, sheet.dents)
+  claim result.swings.size == sheet.tones.size
+  claim every i, tone in sheet.tones {
+    identical(result.swings[i], result.amplitudes[i] * tone.slow_phase.sin())
+  }
+
+  claim identical(result.dents, sheet.dents) and result.pose == sheet.hands.pose
+
+  // The page says "Silent" just when it's true.
+  claim result.is_silent() == sheet.is_silent()
 
   Glimpse {
     amplitudes: sheet.tones.map(tone => tone.amplitude()),

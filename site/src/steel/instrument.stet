@@ -3,7 +3,7 @@ import ./cue { Cue, Tick }
 import ./dent { Dent, sound_click }
 import ./glimpse { Glimpse }
 import ./hands { Pose }
-import ./mixer { Mixer, samples_a_tick }
+import ./mixer { Mixer, clips, samples_a_tick }
 import ./sheet { Sheet, has_clicked_once_a_change, longest_ring }
 import ./spot { Spot }
 import ./tone { Blow, ticks_a_second }
@@ -38,6 +38,7 @@ pub type Instrument {
   played: Size = samples_a_tick,
 }
   claim @samples.size == samples_a_tick and @played <= samples_a_tick
+  claim @samples.all(sample => not clips(sample))
 
 pub fn Instrument.new(take sheet: Sheet) -> Instrument { Instrument { sheet } }
 
@@ -166,6 +167,7 @@ pub fn Instrument.fill(edit self, edit block: [F32]) {
   // count of clicks, which would take millions of years to overflow.
   claim never panics except [Dent.turn_over]
   claim sound_click.calls.size == @sheet.clicks() - old @sheet.clicks()
+  claim block.all(sample => not clips(sample))
 
   // The sheet lives through one tick for each tick's worth of samples.
   claim Sheet.advance.calls.size * samples_a_tick == old @played + block.size - @played
@@ -194,6 +196,9 @@ pub fn Instrument.fill(edit self, edit block: [F32]) {
 pub fn Instrument.next_frame(edit self, touches: [Touch], unheard_ticks: Size) -> Glimpse {
   claim never panics except [Dent.turn_over]
   claim if succeeds { Sheet.advance.calls.size == unheard_ticks }
+
+  // The picture is of the very sheet that's being heard, as it is now.
+  claim identical(result, Glimpse { ..Glimpse.of(@sheet), cue: result.cue })
 
   // Each touch is taken once, and in order.
   claim Instrument.touch.calls.size == touches.size

@@ -26,6 +26,23 @@ test "the page sees the same sheet whether it was heard or not" {
   expect heard.next_frame([], 0) == unheard.next_frame([], 20)
 }
 
+test "what's played is the sound of every tone that's shown, tick for tick" {
+  var instrument = Instrument(Sheet.battered()), sheet = Sheet.battered(), mixer = Mixer()
+  (spot, pose) = (Spot { x: 340, y: 150 }, Pose { bend: full_stretch, lift: 60_000 })
+  _ = instrument.next_frame([:hammer(spot), :move(pose)], 0)
+  sheet.hammer(hammer_at(spot))
+  sheet.move_hands(pose)
+  var samples = List.filled(samples_a_tick, F32(0.0))
+  for _ in 0..40 {
+    sheet.advance()
+    mixer.mix(sheet.tones, edit samples)
+    expect play(edit instrument, samples_a_tick) == samples
+    expect instrument.next_frame([], 0) == Glimpse.of(sheet)
+  }
+
+  expect sheet.dents.all(dent => dent.side == :outward)
+}
+
 // A sheet that never made a sound would meet the claims about silence too.
 test "a tap is heard for seconds, and dies away to zeros without being cut off" {
   var instrument = tapped()
@@ -83,6 +100,7 @@ test "whatever is done to it, each change of side is one click, and the sound st
   }
 
   expect play(edit instrument, samples_a_tick).all(sample => sample.abs() <= 1.0)
+  expect every i, swing in before.swings { swing.abs() <= before.amplitudes[i] }
 }
 
 test "the knuckle and the hammer are both heard, and the hammer is the louder" {

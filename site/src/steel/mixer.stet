@@ -37,11 +37,15 @@ pub type Mixer {
 
 pub fn Mixer.new() -> Mixer { Mixer {} }
 
+// A NaN doesn't count, so only tests say that there are none.
+pub spec fn clips(sample: F32) -> Bool { sample.abs() > 1.0 }
+
 // Writes the sound of the tick that the tones have just been through, with the left and right
 // samples in turn.
 pub fn Mixer.mix(edit self, tones: [Tone], edit samples: [F32]) {
   require samples.size == samples_a_tick
   claim if tones.all(tone => tone.is_still()) { samples.all(sample => sample == 0.0) }
+  claim samples.all(sample => not clips(sample))
 
   @sums.fill(0.0)
   var power = 0.0

@@ -54,6 +54,36 @@ test "a tone is heard as a smooth sine at its own pitch, from one tick into the 
   expect strength_at(heard, 178.0) > 10.0 * strength_at(heard, each(165.0, 191.0))
 }
 
+// The slow way, with a sine for each tone. The tick ends at the tone's own phase and energy.
+fn plain_sample(tones: [Tone], ear: Spot, frame: Int) -> F64 {
+  var sum = 0.0
+  for tone in tones {
+    part = F64(frame) / 128.0
+    amplitude = (1.0 - part) * F64(tone.earlier_energy).sqrt() + part * F64(tone.energy).sqrt()
+    phase = tone.phase - tau * tone.hertz * F64(128 - frame) / 48_000.0
+    sum += amplitude * phase.sin() * carrying(tone.hertz) * pickup(tone, ear)
+  }
+
+  sum / 7_000_000.0
+}
+
+type Ticks = Int where 1 <= it <= 30
+
+// The blows are so light that nothing is turned down or rounded off, beyond a fixed twentieth.
+test "a quiet sound is the plain sum of all the tones" (spot: Spot, ticks: Ticks) {
+  var sheet = Sheet.battered(), mixer = Mixer(), samples = List.filled(samples_a_tick, F32(0.0))
+  sheet.tap(Blow { spot, force: 2, brightness: 1e9 })
+  sheet.tap(Blow { spot: sheet.dents[2].spot, force: 2, brightness: 1e9 })
+  sheet.advance_by(ticks)
+  mixer.mix(sheet.tones, edit samples)
+  for frame in [0, 1, 77, 127] {
+    for side, ear in [left_ear, right_ear] {
+      plain = 0.95 * plain_sample(sheet.tones, ear, frame)
+      expect F64(samples[2 * frame + side]).is_near(plain, 1e-9 + 0.001 * plain.abs())
+    }
+  }
+}
+
 test "the whoop is heard at the pitch that the bend gives it" {
   var sheet = Sheet()
   sheet.move_hands(Pose { bend: full_stretch })
