@@ -21,3 +21,12 @@ test "a tapped dent is seen to ring, and the others keep still" {
   expect (after[1].height - before[1].height).abs() > 0.002
   expect after[0] == before[0] and after[2] == before[2]
 }
+
+test "each of a dent's own tones moves its dome, and no other" {
+  still = Glimpse.of(Sheet.battered())
+  var ringing = copy still
+  ringing.swings[wave_count + tones_a_dent + each(0, 1, 2)] = 1e6
+  (before, after) = (domes_of(still), domes_of(ringing))
+  expect (after[1].height - before[1].height).is_near(0.015, 1e-9)
+  expect after[0] == before[0] and after[2] == before[2]
+}

@@ -26,6 +26,12 @@ test "the thunder and the storm both roll and crash" {
   expect sounds.has(:thunder) and sounds.has(:crash)
 }
 
+test "the storm's rain rings the sheet before the hands have moved" {
+  var instrument = Instrument(Sheet())
+  seen = instrument.next_frame([:perform(:storm)], ticks_a_second)
+  expect seen.pose == Pose {} and sound_of(seen) == :ringing
+}
+
 test "the slow bends pop every dent out and in, twice" {
   last = performance_of(:pop, Sheet.battered()).last() else panic("there are glimpses")
   expect last.dents.map(dent => dent.clicks) == [4, 4, 4]

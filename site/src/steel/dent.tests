@@ -14,6 +14,15 @@ test "a dent stays on its side until it's bent well past the middle" {
   expect dent.clicks == 2
 }
 
+test "a deep dent takes more bend to turn, and so does one near an edge" {
+  (x, depth, bend) = each((500, 2, 52_000), (500, 3, 71_000), (90, 1, 49_400), (910, 3, 87_400))
+  var dent = Dent(Spot { x, y: 500 }, depth: depth), tones = List<Tone>()
+  dent.strain(bend, edit tones)
+  expect dent.side == :inward
+  dent.strain(bend + 1, edit tones)
+  expect dent.side == :outward
+}
+
 test "a click rings the sheet, and a dent that holds makes no sound" {
   var dent = middle_dent(), tones = [Tone.of_wave(1, 0)]
   dent.strain(10_000, edit tones)

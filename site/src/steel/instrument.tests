@@ -103,15 +103,29 @@ test "whatever is done to it, each change of side is one click, and the sound st
   expect every i, swing in before.swings { swing.abs() <= before.amplitudes[i] }
 }
 
+fn peak_after(edit instrument: Instrument, touch: Touch) -> F32 {
+  instrument.touch(touch)
+  play(edit instrument, 20 * samples_a_tick).map(sample => sample.abs()).max() else 0.0
+}
+
 test "the knuckle and the hammer are both heard, and the hammer is the louder" {
   spot = Spot { x: 310, y: 420 }
   peaks = [Touch.tap(spot), :hammer(spot)].map(touch => {
     var instrument = Instrument(Sheet())
-    instrument.touch(touch)
-    play(edit instrument, 20 * samples_a_tick).map(sample => sample.abs()).max() else 0.0
+    peak_after(edit instrument, touch)
   })
 
   expect 0.1 < peaks[0] < peaks[1]
+}
+
+test "after a crash, a tap is as loud as ever" {
+  var fresh = Instrument(Sheet()), used = Instrument(Sheet())
+  _ = used.next_frame([:perform(:thunder)], 250)
+  _ = play(edit used, 20 * samples_a_tick)
+  used.touch(:hush)
+  _ = play(edit used, 2 * samples_a_second)
+  tap = Touch.tap(Spot { x: 310, y: 420 })
+  expect peak_after(edit used, tap).is_near(peak_after(edit fresh, tap), 0.001)
 }
 
 test "smoothing a silent sheet makes no sound, even if a dent is out" {

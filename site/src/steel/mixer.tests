@@ -151,6 +151,13 @@ test "the hardest shaking and hammering together are loud, and don't clip" {
   expect 0.5 < peak_of(listen(edit sheet, 100)) < 1.0
 }
 
+test "a crash is turned down as a whole, so that its peaks aren't flattened" {
+  var sheet = Sheet()
+  shake_for(edit sheet, 1, 1.0)
+  heard = listen(edit sheet, 40)[10 * frames_a_tick..]
+  expect 0.4 < peak_of(heard) < 0.75
+}
+
 test "a dent on the left pops louder in the left ear" {
   var sheet = Sheet.battered(), mixer = Mixer(), samples = List.filled(samples_a_tick, F32(0.0))
   sheet.push_dent(0)

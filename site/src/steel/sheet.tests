@@ -147,6 +147,12 @@ test "a dent's own note rings when it's tapped, and not when the tap is elsewher
   expect sheet.tones[wave_count].tuning.hertz(0.4).is_near(329.63, 0.01)
 }
 
+test "two dents in one column each keep their own note, its octave and a snap" {
+  sheet = sheet_dented_at([(500, 200), (500, 800), (500, 800)])
+  expect sheet.tones[wave_count..].map(tone => tone.hertz.round())
+    == [330.0, 663.0, 2077.0, 392.0, 788.0, 2470.0]
+}
+
 test "hammering beside a dent deepens it, and one at the edge is moved in to fit" {
   sheet = sheet_dented_at([(500, 500), (540, 520), (0, 1000), (5, 990)])
   expect sheet.dents.map(dent => (dent.spot.x, dent.spot.y, dent.depth))
@@ -169,6 +175,28 @@ test "the dents pop out as the sheet arches, and stay out until it's flattened" 
   }
 
   expect seen == ["out 1, in 0", "out 1, out 1", "out 1, out 1", "in 2, in 2"]
+}
+
+test "a full bend turns even the toughest dent, on a sheet that's flapping hard" {
+  var sheet = sheet_dented_at([(0, 500), (0, 500), (0, 500)])
+  shake_for(edit sheet, 1, 1.0)
+  run_for(edit sheet, each(0.0, 0.05, 0.1, 0.15))
+  for (bend, side) in [(full_stretch, "out"), (-full_stretch, "in")] {
+    sheet.move_hands(Pose { bend })
+    run_for(edit sheet, 0.5)
+    expect sheet.dents[0].side.word == side
+  }
+}
+
+test "the sheet's flapping wobbles the pitch of the other tones" {
+  var sheet = Sheet()
+  shake_for(edit sheet, 1, 0.3)
+  pitches = List.filled_by(ticks_a_second / 4, _ => {
+    sheet.advance()
+    tone_of(sheet, 1, 1).hertz
+  })
+
+  expect pitches.any(hertz => hertz < 173.0) and pitches.any(hertz => hertz > 183.0)
 }
 
 test "hard shaking rattles the dents, and even so the sheet falls silent" {

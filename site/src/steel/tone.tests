@@ -22,6 +22,17 @@ test "a tap on a tone's still line, or on a held edge, doesn't ring it" {
   expect amplitude_after(tap_at(each(0, 1000), 300), 7, 4) == 0.0
 }
 
+// Halfway out to its rim, a dome moves by (1 - 1/4)^2 of what its middle does.
+test "a tap rings a dent's own tone less toward its rim, and not at all beyond" {
+  amplitudes = [(500, 500), (520, 530), (500, 415), (557, 500)].map(((x, y)) => {
+    var tone = Tone.of_bump(Spot { x: 500, y: 500 }, 220.0, 30)
+    tone.strike(tap_at(x, y))
+    tone.amplitude()
+  })
+
+  expect amplitudes == [100_000.0, 56_400.0, 0.0, 0.0]
+}
+
 test "a soft tap does less to the high tones" {
   soft = Blow { ..tap_at(500, 0), brightness: 500.0 }
   expect amplitude_after(soft, 1, 0) > 95_000.0
