@@ -39,6 +39,16 @@ test "a dent's button pushes just that dent through, even when it's pressed twic
   expect sound_shown(tab) == "Ringing"
 }
 
+test "a pop is marked on the dent that turned, and not on one that's just been made" {
+  tab = open_studio(frames_a_second: 4)
+  tab.click("The hammer")
+  click_at(tab, 700.0, 480.0)
+  expect dents_shown(tab).size == 4 and tab.count(css(".dent-mark .pop")) == 0
+  tab.click(css(".dent:nth-child(2)"))
+  wait(500ms)
+  expect tab.count(css(".dent-mark .pop")) == 1 and tab.count(css(".dent-mark.outward .pop")) == 1
+}
+
 fn lightness_at(tab: BrowserTab, x: F64, y: F64) -> Int {
   color = color_at(tab, x, y)
   color.r + color.g + color.b
