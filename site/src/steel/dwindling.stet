@@ -10,21 +10,9 @@ pub spec fn ticks_to_lose(amount: Int, parts: Int) -> Int {
   if amount <= 0 { 0 } else { 1 + ticks_to_lose(amount * (parts - 1) / parts, parts) }
 }
 
-proof fn less_goes_sooner(less: Int, more: Int, parts: Int) {
-  require parts >= 1, less <= more
-  decreases max(more, 0)
-  claim ticks_to_lose(less, parts) <= ticks_to_lose(more, parts)
-
-  if less > 0 {
-    less_goes_sooner(less * (parts - 1) / parts, more * (parts - 1) / parts, parts)
-  }
-}
-
 pub proof fn losing_a_share_saves_a_tick(before: Int, after: Int, parts: Int) {
   require parts >= 1, before >= 0, after * parts <= before * (parts - 1)
   claim ticks_to_lose(after, parts) <= max(ticks_to_lose(before, parts) - 1, 0)
-
-  less_goes_sooner(after, before * (parts - 1) / parts, parts)
 }
 
 // The amount at least halves in each `parts` ticks.

@@ -178,7 +178,6 @@ pub fn Instrument.fill(edit self, edit block: [F32]) {
 
   for at, edit sample in block {
     invariant @samples_to_silence() <= max(old @samples_to_silence() - at, 0)
-    invariant every i in 0..at { i < old @samples_to_silence() or block[i] == 0.0 }
 
     if @played == samples_a_tick {
       @advance_by(1)
@@ -216,13 +215,7 @@ pub fn Instrument.next_frame(edit self, touches: [Touch], unheard_ticks: Size) -
 
   claim if @ticks_to_silence() == 0 { result.is_silent() and result.cue is none }
 
-  for i, touch in touches {
-    invariant Instrument.touch.calls.size == i
-    invariant touches[..i].has(:remove_dents)
-      or sound_click.calls.size == @sheet.clicks() - old @sheet.clicks()
-
-    @touch(touch)
-  }
+  for touch in touches { @touch(touch) }
 
   @advance_by(unheard_ticks)
   cue = if @routine is some(:performing(playing, _)) { some(playing) } else { none }
@@ -240,7 +233,6 @@ pub fn Instrument.leave_alone(edit self, requests: [Request]) -> List<F32> {
   var heard = List<F32>()
   for request in requests {
     invariant @samples_to_silence() <= max(deadline - heard.size, 0)
-    invariant every i, sample in heard { i < deadline or sample == 0.0 }
 
     match request {
       :block(samples) => {

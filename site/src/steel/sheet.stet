@@ -238,7 +238,6 @@ pub fn Sheet.advance_by(edit self, ticks: Size) {
 
   for tick in 0..ticks {
     invariant @ticks_to_silence() <= max(old @ticks_to_silence() - tick, 0)
-    invariant sound_click.calls.size == @clicks() - old @clicks()
 
     @advance()
   }

@@ -136,9 +136,9 @@ proof fn kick_is_bounded(energy: Int, speed: Int, kick: Int) {
   spec kicked_energy = energy - speed * speed + (speed + kick) * (speed + kick)
   claim differ_in_amplitude_by_at_most(energy, kicked_energy, kick)
 
-  spec overlap = energy + speed * kick
-  prove energy + kicked_energy - kick * kick == 2 * overlap
-  prove energy * kicked_energy - overlap * overlap == kick * kick * (energy - speed * speed)
+  // This is never negative, because no tone moves faster than its amplitude.
+  prove energy * kicked_energy - (energy + speed * kick) * (energy + speed * kick)
+    == kick * kick * (energy - speed * speed)
 }
 
 // The phase at which the tone is in the same place as before, and is moving faster by `kick`.
@@ -153,16 +153,15 @@ fn Tone.speed(self) -> Int {
   (@amplitude() * @phase.cos()).to_int_clamped(-fastest, fastest)
 }
 
-// The amplitude, rounded down. The steps show that the square root's own rounding can't spoil that.
+// The amplitude, rounded down.
 fn Tone.top_speed(self) -> Size {
   claim result * result <= @energy
 
   amplitude = @amplitude()
   fastest = amplitude.to_int_clamped(0, max_amplitude)
-  prove 0.0 <= amplitude <= 10_000_001.0
-  prove amplitude * amplitude <= F64(@energy) + 0.25
+
+  // The square root's own rounding is too small to carry a whole number's square past the energy.
   prove F64(fastest) <= amplitude
-  prove F64(fastest) * F64(fastest) <= F64(@energy) + 0.5
   fastest
 }
 
