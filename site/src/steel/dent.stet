@@ -1,4 +1,5 @@
 // A dent is a small dome, which is at rest either pushed in or bulging out, and nowhere between.
+import ./shape { Shape }
 import ./spot { Spot }
 import ./tone { Blow, Tone }
 
@@ -28,14 +29,14 @@ pub spec fn clicks_owed(before: Dent, after: Dent) -> Int {
 }
 
 // The dome snaps hard, and gives the rest of the sheet a light knock.
-fn blow_of_click(tone: Tone, spot: Spot) -> Blow {
+fn blow_of_click(shape: Shape, spot: Spot) -> Blow {
   claim result.spot == spot
 
-  Blow { spot, force: if tone.shape == :bump(spot) { 400 } else { 60 }, brightness: 6000.0 }
+  Blow { spot, force: if shape == :bump(spot) { 400 } else { 60 }, brightness: 6000.0 }
 }
 
 pub spec fn after_click(tone: Tone, spot: Spot) -> Tone {
-  tone.after_blow(blow_of_click(tone, spot))
+  tone.after_blow(blow_of_click(tone.shape, spot))
 }
 
 spec fn has_rung_one_click(before: [Tone], after: [Tone], spot: Spot) -> Bool {
@@ -52,7 +53,7 @@ pub fn sound_click(edit tones: [Tone], spot: Spot) {
     before.energy > 0 or before.shape.reach_at(spot) == 0 or tones[i].energy > 0
   }
 
-  for edit tone in tones { tone.strike(blow_of_click(tone, spot)) }
+  for edit tone in tones { tone.strike(blow_of_click(tone.shape, spot)) }
 }
 
 pub fn Dent.turn_over(edit self, edit tones: [Tone]) {

@@ -83,9 +83,11 @@ pub fn Tone.force_of(self, blow: Blow) -> Force {
   (F64(blow.force) / (1.0 + @tuning.flat / blow.brightness)).to_int_clamped(1, 2000)
 }
 
-// How hard a blow is on a tone doesn't depend on where it lands, so only the tone's reach does.
-pub proof fn force_ignores_the_spot(tone: Tone, blow: Blow, spot: Spot) {
-  claim tone.force_of(Blow { ..blow, spot }) == tone.force_of(blow)
+// How hard a blow is on a tone depends neither on where it lands, nor on how the tone is ringing.
+pub proof fn force_goes_by_pitch_alone(tone: Tone, other: Tone, blow: Blow, spot: Spot) {
+  require identical(tone.tuning.flat, other.tuning.flat)
+
+  claim other.force_of(Blow { ..blow, spot }) == tone.force_of(blow)
 }
 
 // A tone's energy is its speed squared, plus what's stored in how far it has swung. A blow keeps
