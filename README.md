@@ -23,38 +23,64 @@ kept after a reload. A browser that can't make the sound says so, and still show
 
 ## The rules that it keeps
 
+The proofs are about the model, from the touches that it's sent to the samples and glimpses that it gives
+back. They use its own formulas for how far a tone moves a spot, how fast it's moving and how much a dent
+stiffens it. Those formulas are only tested, against answers that were worked out separately.
+
 **Each dent is either in or out, and it clicks exactly once per change.**
-- Proved: a dent that has clicked an odd number of times is out, and any other is in. Each hammer blow,
-  push and tick of time sounds one click for each dent that changes side, and no others. A dent doesn't
-  chatter under a steady strain, and the strain of a full bend turns any dent.
-- Only tested: how much the hands and the wobble strain each dent, that a click is heard as a pop, and
-  that the page shows the right side and count.
-- Making a dent and smoothing it out aren't changes of side, so they don't click.
+- Proved: a dent that has clicked an odd number of times is out, and any other is in. Each touch and each
+  tick of time sounds one click for each dent that changes side, and no others, and nothing else on the page
+  can sound one. So tapping, making a dent and smoothing one out never click. A frame's touches are each
+  taken once, in order.
+- Proved: a click strikes every tone that moves the dent's spot, and a ringing tone as hard as a silent one.
+  A dent doesn't chatter under a steady strain, and the strain of a full bend turns any dent.
+- Only tested: how much the hands and the wobble strain each dent, that the clicks from a bend reach all of the
+  sheet's tones, that a click is heard as a pop, and that the page shows the right side and count.
+- Clicks that fall in the same instant are all sounded, but are heard as one pop.
 
 **A tap excites each tone according to how much that tone moves the spot.**
-- Proved: a tap gives a silent tone an amplitude of the tap's force on it times how far it moves the spot.
-  A tone that doesn't move the spot is left exactly as it was.
-- Only tested: how far each tone moves each spot, that a soft tap has less force on the high tones, how
-  a tap adds to or checks a tone that's already ringing, and finding the spot under the pointer.
+- Proved: a tap adds to each tone's speed its force on that tone times how far the tone moves the spot, up
+  to a limit on the tone's energy. The force depends on the tone's pitch, and not on how it's ringing. So a
+  silent tone gets just that amplitude, a ringing one's changes by no more than that, and a tone that doesn't
+  move the spot is left exactly as it was. The hammer rings the sheet in the same way.
+- Only tested: that a tap doesn't make a ringing tone jump, how hard the knuckle and the hammer are, that a
+  soft tap has less force on the high tones, and finding the spot under the pointer.
 
 **An untouched sheet always fades to silence.**
-- Proved: however the sheet was left, every tone has exactly no energy within 30 seconds of the sheet's
-  time. Spilling never makes or loses energy, and no dent turns by itself once the hands have stopped. That's
+- Proved: however the sheet was left, every sample is exactly zero after 30 seconds of sound, or 45 if a cue
+  was playing. That holds for blocks of any sizes, with frames drawn at any time between them. If no sound is
+  being played, the picture is silent and any cue is over after as much of the sheet's time.
+- Proved: spilling never makes or loses energy, and no dent turns by itself once the hands have stopped. That's
   why only moving hands can pop a dent: if ringing could, each click might set off the next.
-- Only tested: that it really takes about ten seconds, that no energy means samples of exactly zero, and that
-  every cue ends.
+- Only tested: that it really takes about ten seconds, that the sound dies away and isn't cut off, and that the
+  page sends no touches by itself.
 
-It's also proved that making the sound and taking a touch can't panic, short of a dent's count of clicks
-overflowing. Everything else is only tested: the pitches, that energy spills upward, that the sound doesn't clip,
-and that the picture is the sum of the tones being heard. The voice was tuned from spectrograms, and not by ear.
+**Dents change the sheet's voice.**
+- Proved: after any change, every tone is stiffened by just what the dents now add to it, and each dent has
+  tones of its own. The hammer deepens a dent that's in, up to three blows, or knocks in one that's out. If it
+  hits none, it makes one if there's room. It leaves the others alone.
+- Only tested: which dent a blow hits, and that a stiffer tone is heard at a higher pitch.
+
+**The picture shows the same vibrations that are being heard.**
+- Proved: each frame gets every tone's amplitude, pitch and slow-motion swing, and the dents and the hands, from
+  the sheet that's being played. It counts as silent just when no tone has any energy. The sheet lives through
+  one tick for each tick's worth of samples, and otherwise only through the ticks that a frame passes to it.
+- Only tested: that the page passes those ticks just when the sound isn't running, the speed of the slow
+  motion, and that the sound and the drawn surface are each the sum of the tones.
+
+It's also proved that no sample is too loud for the speakers, and that making the sound and taking a touch
+can't panic, short of a dent's count of clicks overflowing. Everything else is only tested: the pitches, that
+energy spills upward, that no sample is a NaN, and how soon a hush works. No rule is left to a check at run
+time. The voice was tuned from spectrograms, and not by ear.
 
 ## The code
 
 - site/src/steel has the model and its claims, with no vars or views. Start at sheet.stet.
 - site/src/picture turns a glimpse of the model into an outline, light and paint.
 - site/src has the page. player.stet keeps the model on the audio thread.
-- A page test can't run the audio thread, so those tests use the silent sheet. test/hear_it.mjs opens the
-  built page in Chromium, and listens to what it sends to the speakers.
+- In a page test the audio thread never asks for samples, so most of those tests use the silent sheet.
+  test/hear_it.mjs opens the built page in Chromium, and listens to what it sends to the speakers.
+- proofs/found has the proofs that took a long search. `stet prove` keeps it up to date.
 
 To check it, run `stet prove --thorough`, and then `stet test --thorough --scripts`.
 
