@@ -52,8 +52,8 @@ stiffens it. Those formulas are only tested, against answers that were worked ou
   being played, the picture is silent and any cue is over after as much of the sheet's time.
 - Proved: spilling never makes or loses energy, and no dent turns by itself once the hands have stopped. That's
   why only moving hands can pop a dent: if ringing could, each click might set off the next.
-- Only tested: that it really takes about ten seconds, that the sound dies away and isn't cut off, and that the
-  page sends no touches by itself.
+- Only tested: that it really takes about ten seconds, that the sound dies away and isn't cut off, and that an
+  idle page sends no touches.
 
 **Dents change the sheet's voice.**
 - Proved: after any change, every tone is stiffened by just what the dents now add to it, and each dent has

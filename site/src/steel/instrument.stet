@@ -96,6 +96,7 @@ pub fn Instrument.touch(edit self, touch: Touch) {
       identical(@sheet.tones[i], tone.after_blow(knuckle_at(spot)))
     }
     :hammer(spot) => @sheet.has_heard_hammer(old @sheet, hammer_at(spot))
+      and @sheet.has_mark_of_hammer(old @sheet, spot)
     :push_dent(index) => every i, dent in old @sheet.dents {
       (@sheet.dents[i].side != dent.side) == (i == index)
     }

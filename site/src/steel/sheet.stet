@@ -91,21 +91,10 @@ pub fn Sheet.tap(edit self, blow: Blow) {
 
 // A blow of the hammer lands as any other does, and then leaves its mark.
 pub fn Sheet.hammer(edit self, blow: Blow) {
-  spec target = old @dent_near(dentable(blow.spot))
   claim has_clicked_once_a_change(old @dents, @dents)
   claim sound_click.calls.size == @clicks() - old @clicks()
   claim @has_heard_hammer(old self, blow)
-
-  // It works on the dent that it hits and no other, or else makes a new one if there's room.
-  claim every i, dent in old @dents {
-    identical(@dents[i], if target == some(i) { dent.after_hammer() } else { dent })
-  }
-
-  claim if target is none and old @dents.size < max_dents {
-    identical(@dents, old @dents + [Dent(dentable(blow.spot))])
-  } else {
-    @dents.size == old @dents.size
-  }
+  claim @has_mark_of_hammer(old self, blow.spot)
 
   @tap(blow)
   spot = dentable(blow.spot)
@@ -127,6 +116,18 @@ pub spec fn Sheet.has_heard_hammer(self, before: Sheet, blow: Blow) -> Bool {
     } else {
       @tones[i].energy == struck.energy
     }
+  }
+}
+
+// The hammer has worked on the dent that it hit and no other, or made a new one if there was room.
+pub spec fn Sheet.has_mark_of_hammer(self, before: Sheet, spot: Spot) -> Bool {
+  target = before.dent_near(dentable(spot))
+  if target is none and before.dents.size < max_dents {
+    return identical(@dents, before.dents + [Dent(dentable(spot))])
+  }
+
+  @dents.size == before.dents.size and every i, dent in before.dents {
+    identical(@dents[i], if target == some(i) { dent.after_hammer() } else { dent })
   }
 }
 
