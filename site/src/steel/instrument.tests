@@ -135,6 +135,45 @@ test "smoothing a silent sheet makes no sound, even if a dent is out" {
   expect play(edit instrument, 4 * samples_a_tick).all(sample => sample == 0.0)
 }
 
+// How far one of an ear's samples is from the line through the two before it.
+fn swerve_at(heard: [F32], at: Int) -> F32 {
+  (heard[at] - 2.0 * heard[at - 2] + heard[at - 4]).abs()
+}
+
+// A jump is heard as a click. This looks for one where the second of two ticks begins, as a swerve
+// that stands out from those of the ringing itself.
+fn jumps_between(first: [F32], second: [F32]) -> Bool {
+  heard = first + second
+  var ringing = F32(0.0)
+  for tick in [first, second] {
+    for at in 4..tick.size { ringing = max(ringing, swerve_at(tick, at)) }
+  }
+
+  // Anything less than the smallest step of 16-bit sound can't be heard.
+  limit = 2.0 * ringing + 1.0 / 32_768.0
+  swerve_at(heard, first.size) > limit or swerve_at(heard, first.size + 1) > limit
+}
+
+fn jumps_at(edit instrument: Instrument, touch: Touch) -> Bool {
+  before = play(edit instrument, samples_a_tick)
+  instrument.touch(touch)
+  jumps_between(before, play(edit instrument, samples_a_tick))
+}
+
+test "smoothing out a dent that's still ringing doesn't click" {
+  var instrument = Instrument(Sheet.battered())
+  instrument.touch(:push_dent(0))
+  _ = play(edit instrument, 75 * samples_a_tick)
+  expect not jumps_at(edit instrument, :remove_dents)
+}
+
+test "a hush doesn't crackle" {
+  var instrument = Instrument(Sheet())
+  instrument.touch(:move(Pose { bend: 30_000 }))
+  _ = play(edit instrument, 120 * samples_a_tick)
+  expect not jumps_at(edit instrument, :hush)
+}
+
 test "a frame's touches are taken in order" {
   var instrument = Instrument(Sheet.battered())
   spot = Spot { x: 500, y: 500 }
