@@ -174,6 +174,19 @@ test "a hush doesn't crackle" {
   expect not jumps_at(edit instrument, :hush)
 }
 
+// Even a blow or a pop only changes how fast the sheet is moving.
+test "whatever is done to it, the sound never jumps" (steps: List<(Touch, Pause)>) {
+  var instrument = Instrument(Sheet.battered()), earlier = play(edit instrument, samples_a_tick)
+  for (touch, ticks) in steps {
+    instrument.touch(touch)
+    for _ in 0..=ticks {
+      later = play(edit instrument, samples_a_tick)
+      expect not jumps_between(earlier, later)
+      earlier = later
+    }
+  }
+}
+
 test "a frame's touches are taken in order" {
   var instrument = Instrument(Sheet.battered())
   spot = Spot { x: 500, y: 500 }
