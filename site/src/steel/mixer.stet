@@ -28,12 +28,13 @@ fn pickup(tone: Tone, ear: Spot) -> F64 {
 const full_scale = 1.0 / 7_000_000.0
 
 pub type Mixer {
-  sums: List<F64> = List.filled(samples_a_tick, 0.0),
+  // These go one frame past the tick, to where the next one has to begin.
+  sums: List<F64> = List.filled(samples_a_tick + 2, 0.0),
 
   // This turns a crash down as a whole, which is kinder to it than rounding off its peaks.
   gain: F64 = 1.0,
 }
-  claim @sums.size == samples_a_tick
+  claim @sums.size == samples_a_tick + 2
 
 pub fn Mixer.new() -> Mixer { Mixer {} }
 
@@ -47,6 +48,7 @@ pub fn Mixer.mix(edit self, tones: [Tone], edit samples: [F32]) {
   claim if tones.all(tone => tone.is_still()) { samples.all(sample => sample == 0.0) }
   claim samples.all(sample => not clips(sample))
 
+  left_off = [@sums[samples_a_tick], @sums[samples_a_tick + 1]]
   @sums.fill(0.0)
   var power = 0.0
   for tone in tones {
@@ -56,6 +58,8 @@ pub fn Mixer.mix(edit self, tones: [Tone], edit samples: [F32]) {
     add_tone(tone, left, right, edit @sums)
     power += F64(tone.energy) * (left * left + right * right)
   }
+
+  ease_from(left_off, edit @sums)
 
   // The gain falls at once, and comes back slowly.
   wanted = 1.0 / (1.0 + power / 0.3).sqrt()
@@ -79,7 +83,7 @@ fn add_tone(tone: Tone, left: F64, right: F64, edit sums: [F64]) {
   var amplitude = F64(tone.earlier_energy).sqrt()
   growth = (tone.amplitude() - amplitude) / F64(frames_a_tick)
   var previous = (start - step).sin(), current = start.sin()
-  for frame in 0..frames_a_tick {
+  for frame in 0..=frames_a_tick {
     height = amplitude * current
     sums[2 * frame] += left * height
     sums[2 * frame + 1] += right * height
@@ -87,6 +91,17 @@ fn add_tone(tone: Tone, left: F64, right: F64, edit sums: [F64]) {
     previous = current
     current = next
     amplitude += growth
+  }
+}
+
+// Between two ticks a tone can be muffled, slide to a pitch that carries less, or go with its dent.
+// A jump would be heard as a click, so the difference is spread over the tick.
+fn ease_from(left_off: [F64; 2], edit sums: [F64]) {
+  for side in 0..2 {
+    jump = sums[side] - left_off[side]
+    for frame in 0..frames_a_tick {
+      sums[2 * frame + side] -= jump * F64(frames_a_tick - frame) / F64(frames_a_tick)
+    }
   }
 }
 

@@ -74,11 +74,20 @@ test "a quiet sound is the plain sum of all the tones" (spot: Spot, ticks: Ticks
   var sheet = Sheet.battered(), mixer = Mixer(), samples = List.filled(samples_a_tick, F32(0.0))
   sheet.tap(Blow { spot, force: 2, brightness: 1e9 })
   sheet.tap(Blow { spot: sheet.dents[2].spot, force: 2, brightness: 1e9 })
-  sheet.advance_by(ticks)
-  mixer.mix(sheet.tones, edit samples)
-  for frame in [0, 1, 77, 127] {
-    for side, ear in [left_ear, right_ear] {
-      plain = 0.95 * plain_sample(sheet.tones, ear, frame)
+  var earlier = List<Tone>()
+  for _ in 0..ticks {
+    earlier = sheet.tones
+    sheet.advance()
+    mixer.mix(sheet.tones, edit samples)
+  }
+
+  for side, ear in [left_ear, right_ear] {
+    // The tick begins where the last one left off, which for steady ringing is next to no change.
+    left_off = if ticks == 1 { 0.0 } else { plain_sample(earlier, ear, 128) }
+    jump = plain_sample(sheet.tones, ear, 0) - left_off
+    expect jump.abs() < 1e-6
+    for frame in [0, 1, 77, 127] {
+      plain = 0.95 * (plain_sample(sheet.tones, ear, frame) - jump * F64(128 - frame) / 128.0)
       expect F64(samples[2 * frame + side]).is_near(plain, 1e-9 + 0.001 * plain.abs())
     }
   }
