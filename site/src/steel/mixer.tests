@@ -176,3 +176,19 @@ test "a dent on the left pops louder in the left ear" {
   right = peak_of(List.filled_by(frames_a_tick, frame => F64(samples[2 * frame + 1])))
   expect left > 1.2 * right
 }
+
+// What one speaker plays, as on many phones, is the mean of the two ears.
+test "the whoop's main tone is heard on a single speaker too" {
+  var sheet = Sheet(), mixer = Mixer(), samples = List.filled(samples_a_tick, F32(0.0))
+  var left = List<F64>(), single = List<F64>()
+  sheet.move_hands(Pose { bend: full_stretch })
+  run_for(edit sheet, 0.4)
+  for _ in 0..100 {
+    sheet.advance()
+    mixer.mix(sheet.tones, edit samples)
+    left.extend(samples.chunks(2).map(ears => F64(ears[0])))
+    single.extend(samples.chunks(2).map(ears => F64(ears.sum()) / 2.0))
+  }
+
+  expect strength_at(single, 523.0) > 0.5 * strength_at(left, 523.0)
+}
