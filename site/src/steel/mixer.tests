@@ -192,3 +192,16 @@ test "the whoop's main tone is heard on a single speaker too" {
 
   expect strength_at(single, 523.0) > 0.5 * strength_at(left, 523.0)
 }
+
+test "every tone is heard in each ear, and on a single speaker at half its height or more" {
+  for tone in Sheet.battered().tones {
+    var tones = [tone], mixer = Mixer(), samples = List.filled(samples_a_tick, F32(0.0))
+    tones[0].absorb(1_000_000_000)
+    tones[0].swing(resting_curve)
+    mixer.mix(tones, edit samples)
+    left = peak_of(samples.chunks(2).map(ears => F64(ears[0])))
+    right = peak_of(samples.chunks(2).map(ears => F64(ears[1])))
+    single = peak_of(samples.chunks(2).map(ears => F64(ears.sum()) / 2.0))
+    expect min(left, right) > 0.0 and single >= 0.5 * max(left, right)
+  }
+}
