@@ -20,8 +20,10 @@ fn pickup(tone: Tone, ear: Spot) -> F64 {
   if tone.shape is :bump(middle) { return 7.0 - 4.0 * (middle.across() - ear.across()).abs() }
 
   // No wave is lost altogether by having a still line at the ear.
-  height = tone.shape.height_at(ear)
-  (0.4 + 0.6 * height.abs()).copysign(height)
+  strength = 0.4 + 0.6 * tone.shape.height_at(ear).abs()
+
+  // Both ears hear it swing the same way, or they would cancel on a single speaker.
+  strength.copysign(tone.shape.height_at(left_ear))
 }
 
 // How loud a tone is, for each unit of its amplitude.
