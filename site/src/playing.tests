@@ -61,6 +61,15 @@ test "a second finger can tap while the first bends, and an interrupted touch le
   expect settled_pitch(tab) == at_rest
 }
 
+test "a finger can take a glove while another is still down from a tap" {
+  tab = open_smooth_studio(frames_a_second: 4)
+  tab.finger_down(css(stage), 600.0, 250.0)
+  tab.finger_down(css(stage), 130.0, 330.0, finger: 2)
+  tab.finger_up()
+  tab.finger_move(css(stage), 320.0, 330.0, finger: 2)
+  expect settled_pitch(tab) == arched
+}
+
 test "the arrow keys bend it while they're held" {
   tab = open_smooth_studio(frames_a_second: 4)
   tab.key_down("left")
