@@ -42,3 +42,28 @@ test "a pointer whose release was lost starts afresh when it presses again" {
   hold.grab(1, Point { x: 700.0, y: 100.0 })
   expect hold.pose() == Pose {}
 }
+
+type OtherFinger = Int where 2 <= it <= 4
+type Tapping = down(OtherFinger) | up(OtherFinger)
+
+fn tap_along(edit hold: Hold, taps: [Tapping]) {
+  for tap in taps {
+    match tap {
+      :down(finger) => hold.grab(finger, Point { x: 200.0 * F64(finger), y: 250.0 })
+      :up(finger) => hold.drop(finger)
+    }
+  }
+}
+
+test "a drag does the same whenever other fingers land and lift" (taps: [List<Tapping>; 4]) {
+  var hold = Hold()
+  tap_along(edit hold, taps[0])
+  hold.grab(1, Point { x: 150.0, y: 300.0 })
+  tap_along(edit hold, taps[1])
+  hold.drag_to(1, Point { x: 230.0, y: 250.0 })
+  tap_along(edit hold, taps[2])
+  expect hold.pose() == dragged(150.0, 80.0, -50.0).pose()
+  hold.drop(1)
+  tap_along(edit hold, taps[3])
+  expect hold.pose() == Pose {}
+}
