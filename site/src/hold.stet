@@ -21,23 +21,35 @@ pub type Percent = Int where -100 <= it <= 100
 
 data Drag { pointer: Int, from: Point, to: Point }
 
-pub type Hold { drag: Drag? = none, arrows: Set<Arrow> = Set(), pub slider: Percent = 0 }
+pub type Hold {
+  // Where each pointer that's down was pressed. One of them may be dragging.
+  presses: Map<Int, Point> = Map(),
+  drag: Drag? = none,
+  arrows: Set<Arrow> = Set(),
+  pub slider: Percent = 0,
+}
 
 pub fn Hold.new() -> Hold { Hold {} }
 
-pub fn Hold.is_dragging(self) -> Bool { @drag is not none }
+pub fn Hold.is_dragging(self) -> Bool { not @presses.is_empty() }
 
-// The first finger keeps hold, so that others are free to tap. If it presses again, then its
-// release was lost, as it is under a context menu.
+// If the pointer is down already, then its release was lost, as it is under a context menu.
 pub fn Hold.grab(edit self, pointer: Int, point: Point) {
-  if @drag is none or @drag?.pointer == pointer { @drag = Drag { pointer, from: point, to: point } }
+  @drop(pointer)
+  @presses[pointer] = point
 }
 
+// The first finger to move keeps hold, so that others are free to tap.
 pub fn Hold.drag_to(edit self, pointer: Int, point: Point) {
-  if edit @drag is some(drag) and drag.pointer == pointer { drag.to = point }
+  from = @presses.get(pointer) else return
+  has_moved = max((point.x - from.x).abs(), (point.y - from.y).abs()) > slack
+  if @drag?.pointer == pointer or @drag is none and has_moved {
+    @drag = Drag { pointer, from, to: point }
+  }
 }
 
 pub fn Hold.drop(edit self, pointer: Int) {
+  _ = @presses.swap_remove(pointer)
   if @drag?.pointer == pointer { @drag = none }
 }
 
