@@ -1,6 +1,6 @@
 import test_tabs { BrowserTab, css, wait }
 import ./helpers {
-  NoSpeakers, click_at, color_at, open_smooth_studio, pitch_shown, sound_shown, stage,
+  NoSpeakers, click_at, color_at, open_smooth_studio, open_studio, pitch_shown, sound_shown, stage,
 }
 import ./speakers { Speakers }
 
@@ -68,6 +68,24 @@ test "a finger can take a glove while another is still down from a tap" {
   tab.finger_up()
   tab.finger_move(css(stage), 320.0, 330.0, finger: 2)
   expect settled_pitch(tab) == arched
+}
+
+// Taps along with the storm, in a window of this width, with a finger that slips by some pixels.
+fn storm_survives_slip(width: Int, rightward: F64, downward: F64) -> Bool {
+  tab = open_studio(frames_a_second: 4)
+  tab.resize(width, 900)
+  tab.click("The whole storm")
+  wait(500ms)
+  units_a_pixel = 1000.0 / tab.bounding_box(css(stage)).width
+  tab.finger_down(css(stage), 600.0, 250.0)
+  tab.finger_move(css(stage), 600.0 + rightward * units_a_pixel, 250.0 + downward * units_a_pixel)
+  tab.finger_up()
+  wait(500ms)
+  tab.attribute("The whole storm", "aria-pressed") == "true"
+}
+
+test "on a phone, a tap that slips by three pixels doesn't stop a cue" {
+  expect storm_survives_slip(390, 3.0, 0.0)
 }
 
 test "the arrow keys bend it while they're held" {
