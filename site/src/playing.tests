@@ -88,6 +88,14 @@ test "on a phone, a tap that slips by three pixels doesn't stop a cue" {
   expect storm_survives_slip(390, 3.0, 0.0)
 }
 
+// Phones let a tap slip by about eight pixels.
+test "in a window of any size, a slip is still a tap and a longer move takes the sheet" {
+  width = each(320, 820, 1920)
+  (rightward, downward) = each((1.0, 0.0), (0.0, -1.0), (-0.7, 0.7))
+  pixels = each(8.0, 16.0)
+  expect storm_survives_slip(width, rightward * pixels, downward * pixels) == (pixels == 8.0)
+}
+
 test "the arrow keys bend it while they're held" {
   tab = open_smooth_studio(frames_a_second: 4)
   tab.key_down("left")
