@@ -7,8 +7,9 @@ import ./steel/hands { Pose, stretch_of }
 const bending_travel = 150.0
 const lifting_travel = 90.0
 
-// A click that slips by no more than this is only a tap.
-const slack = 5.0
+// A press that slips by no more than this is only a tap. It's in the screen's pixels, since a
+// finger is no steadier on a small stage.
+const slack_pixels = 10.0
 
 pub table Arrow | key: Str     | bend: F64 | lift: F64 {
   left          | "ArrowLeft"  | -1.0      | 0.0
@@ -40,9 +41,9 @@ pub fn Hold.grab(edit self, pointer: Int, point: Point) {
 }
 
 // The first finger to move keeps hold, so that others are free to tap.
-pub fn Hold.drag_to(edit self, pointer: Int, point: Point) {
+pub fn Hold.drag_to(edit self, pointer: Int, point: Point, units_a_pixel: F64) {
   from = @presses.get(pointer) else return
-  has_moved = max((point.x - from.x).abs(), (point.y - from.y).abs()) > slack
+  has_moved = (point.x - from.x).hypot(point.y - from.y) > slack_pixels * units_a_pixel
   if @drag?.pointer == pointer or @drag is none and has_moved {
     @drag = Drag { pointer, from, to: point }
   }
@@ -70,11 +71,9 @@ pub fn Hold.pose(self) -> Pose {
   if @drag is some(drag) {
     // From either side, pushing toward the middle arches the sheet.
     inward = if drag.from.x < stage_width / 2.0 { 1.0 } else { -1.0 }
-    bend += inward * past_slack(drag.to.x - drag.from.x) / bending_travel
-    lift += past_slack(drag.from.y - drag.to.y) / lifting_travel
+    bend += inward * (drag.to.x - drag.from.x) / bending_travel
+    lift += (drag.from.y - drag.to.y) / lifting_travel
   }
 
   Pose { bend: stretch_of(bend), lift: stretch_of(lift) }
 }
-
-fn past_slack(distance: F64) -> F64 { distance - distance.clamp(-slack, slack) }

@@ -44,7 +44,9 @@ pub fn grab(pointer: Int, point: Point) {
   change_hold((edit it) => it.grab(pointer, point))
 }
 
-pub fn drag_to(pointer: Int, point: Point) { change_hold((edit it) => it.drag_to(pointer, point)) }
+pub fn drag_to(pointer: Int, point: Point, units_a_pixel: F64) {
+  change_hold((edit it) => it.drag_to(pointer, point, units_a_pixel))
+}
 
 pub fn drop(pointer: Int) {
   player.wake()

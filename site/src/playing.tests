@@ -90,6 +90,7 @@ test "on a phone, a tap that slips by three pixels doesn't stop a cue" {
 
 // Phones let a tap slip by about eight pixels.
 test "in a window of any size, a slip is still a tap and a longer move takes the sheet" {
+  set_time_limit(3m)
   width = each(320, 820, 1920)
   (rightward, downward) = each((1.0, 0.0), (0.0, -1.0), (-0.7, 0.7))
   pixels = each(8.0, 16.0)

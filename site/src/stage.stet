@@ -62,7 +62,7 @@ pub view Stage() {
       role="img"
       aria-label="A panel cut from an oil drum"
       on.pointerdown={press(event)}
-      on.pointermove={playing.drag_to(event.id, point_of(event))}
+      on.pointermove={playing.drag_to(event.id, point_of(event), stage_width / event.width)}
       on.pointerup={playing.drop(event.id)}
       on.pointercancel={playing.drop(event.id)}
     >
