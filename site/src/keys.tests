@@ -1,4 +1,4 @@
-import test_tabs { css, role, wait }
+import test_tabs { BrowserTab, css, role, wait }
 import ./helpers { NoSpeakers, open_smooth_studio, open_studio, sound_shown }
 import ./speakers { Speakers }
 
@@ -15,6 +15,26 @@ test "the keys strike with whichever tool is held, and a held key strikes only o
   tab.key_up("q")
   wait(500ms)
   expect tab.name_of(css(".dent")) == "Dent 1, in, depth 1 of 3, 0 pops"
+}
+
+// The aim starts in the middle, and each step is a twentieth of the sheet.
+fn aim_by(tab: BrowserTab, rightward: Int, downward: Int) {
+  for _ in 0..rightward.abs() {
+    tab.press(if rightward > 0 { "shift+right" } else { "shift+left" })
+  }
+
+  for _ in 0..downward.abs() {
+    tab.press(if downward > 0 { "shift+down" } else { "shift+up" })
+  }
+}
+
+test "the keys can hammer one of the old dents deeper" {
+  tab = open_studio(frames_a_second: 2)
+  tab.press("h")
+  aim_by(tab, -7, 7)
+  tab.press("x")
+  wait(1s)
+  expect tab.name_of(css(".dent:nth-child(1)")) == "Dent 1, in, depth 2 of 3, 0 pops"
 }
 
 test "a number starts its cue, and Escape hushes it" {
