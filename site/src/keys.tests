@@ -1,6 +1,8 @@
 import test_tabs { BrowserTab, css, role, wait }
-import ./helpers { NoSpeakers, open_smooth_studio, open_studio, sound_shown }
+import ./helpers { NoSpeakers, click_at, open_smooth_studio, open_studio, sound_shown }
+import ./picture/outline { still_outline }
 import ./speakers { Speakers }
+import ./steel/hands { Pose }
 
 with test_tabs, Speakers = NoSpeakers {}
 
@@ -35,6 +37,23 @@ test "the keys can hammer one of the old dents deeper" {
   tab.press("x")
   wait(1s)
   expect tab.name_of(css(".dent:nth-child(1)")) == "Dent 1, in, depth 2 of 3, 0 pops"
+}
+
+test "all over the sheet, the keys strike the same places as the mouse" {
+  tab = open_smooth_studio(frames_a_second: 2)
+  tab.press("h")
+  var last = Spot { x: 500, y: 500 }
+  for i in 0..8 {
+    spot = Spot { x: [100, 350, 650, 900][i / 2], y: [100, 900, 700, 300][i % 4] }
+    aim_by(tab, (spot.x - last.x) / 50, (spot.y - last.y) / 50)
+    last = spot
+    tab.press("x")
+    point = still_outline(Pose {}).point_of(spot)
+    click_at(tab, point.x, point.y)
+    tab.press("escape")
+    wait(1s)
+    expect tab.name_of(css(".dent:last-child")) == "Dent {i + 1}, in, depth 2 of 3, 0 pops"
+  }
 }
 
 test "a number starts its cue, and Escape hushes it" {
