@@ -1,4 +1,4 @@
-// The keyboard. The arrows are held, and every other key is a command.
+// The keyboard. The arrows are held, or aim with Shift, and every other key is a command.
 import icons { Icon }
 import widgets/dialog
 import widgets/shortcuts { Command }
@@ -8,7 +8,7 @@ import ./playing
 import ./steel/cue { Cue }
 import ./steel/spot { Spot }
 
-type Action = strike(Spot) | swap_tool | perform(Cue) | hush | list_keys
+type Action = strike(Spot) | strike_at_aim | swap_tool | perform(Cue) | hush | list_keys
 
 const commands: List<Command<Action>> = [
   Command { id: :strike(Spot { x: 190, y: 160 }), label: "Strike the top left", keys: "q" },
@@ -16,6 +16,7 @@ const commands: List<Command<Action>> = [
   Command { id: :strike(Spot { x: 500, y: 500 }), label: "Strike the middle", keys: "s" },
   Command { id: :strike(Spot { x: 370, y: 870 }), label: "Strike the bottom left", keys: "z" },
   Command { id: :strike(Spot { x: 810, y: 840 }), label: "Strike the bottom right", keys: "c" },
+  Command { id: :strike_at_aim, label: "Strike where you’ve aimed", keys: "x" },
   Command { id: :swap_tool, label: "Pick up or put down the hammer", keys: "h" },
   Command { id: :perform(:whoop), label: Cue.whoop.title, keys: "1" },
   Command { id: :perform(:thunder), label: Cue.thunder.title, keys: "2" },
@@ -31,6 +32,7 @@ var is_listing = false
 fn run(command: Action) {
   match command {
     :strike(spot) => playing.strike(spot)
+    :strike_at_aim => playing.strike_at_aim()
     :swap_tool => playing.pick_up(if playing.tool == :hammer { :knuckle } else { :hammer })
     :perform(cue) => if playing.can_perform(cue) { playing.start_or_stop(cue) }
     :hush => player.send(:hush)
@@ -44,7 +46,7 @@ fn arrow_of(event: KeyEvent) -> Arrow? { Arrow.all.first_where(arrow => arrow.ke
 pub fn key_down(event: KeyEvent) {
   if arrow_of(event) is some(arrow) and not (event.alt or event.ctrl or event.meta) {
     event.prevent_default()
-    playing.press(arrow)
+    if event.shift { playing.move_aim(arrow) } else { playing.press(arrow) }
   } else if not event.repeat and @listener.press(event, commands) is some(command) {
     run(command)
   }
@@ -63,7 +65,8 @@ pub view KeyList() {
       <h2>"Keys"</h2>
       <p>
         "Hold " <kbd>"→"</kbd> " to arch the sheet and " <kbd>"←"</kbd> " to flatten it. Drum on "
-        <kbd>"↑"</kbd> " and " <kbd>"↓"</kbd> " to shake it."
+        <kbd>"↑"</kbd> " and " <kbd>"↓"</kbd> " to shake it. Hold " <kbd>"Shift"</kbd>
+        " to aim with the arrows."
       </p>
       <shortcuts.Sheet commands={commands}/>
       <button on.click={@is_listing = false}>"Close"</button>

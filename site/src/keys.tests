@@ -40,6 +40,7 @@ test "the keys can hammer one of the old dents deeper" {
 }
 
 test "all over the sheet, the keys strike the same places as the mouse" {
+  set_time_limit(3m)
   tab = open_smooth_studio(frames_a_second: 2)
   tab.press("h")
   var last = Spot { x: 500, y: 500 }
@@ -54,6 +55,23 @@ test "all over the sheet, the keys strike the same places as the mouse" {
     wait(1s)
     expect tab.name_of(css(".dent:last-child")) == "Dent {i + 1}, in, depth 2 of 3, 0 pops"
   }
+}
+
+test "the aim shows once it's moved, stops at the edges, and doesn't bend the sheet" {
+  set_time_limit(3m)
+  tab = open_studio(frames_a_second: 2)
+  expect tab.count(css(".aim")) == 0
+  for (steps, corner) in [(12, Spot { x: 1000, y: 0 }), (-22, Spot { x: 0, y: 1000 })] {
+    aim_by(tab, steps, -steps)
+    wait(1s)
+    expect tab.attribute(css(".aim"), "transform")
+      == still_outline(Pose {}).point_of(corner).translation()
+  }
+
+  tab.key_down("shift")
+  tab.key_down("right")
+  wait(1s)
+  expect sound_shown(tab) == "Silent"
 }
 
 test "a number starts its cue, and Escape hushes it" {

@@ -16,6 +16,8 @@ text { font: 700 14px Arial, sans-serif; text-anchor: middle }
   to { opacity: 0; transform: scale(1.45) }
 }
 
+.aim { fill: none; stroke: #fff; stroke-width: 3; filter: drop-shadow(0 0 1px #000) drop-shadow(0 0 1px #000) }
+
 .hammer { opacity: 0; transform-origin: 190px 40px; animation: rebound 0.5s cubic-bezier(0.2, 0.7, 0.4, 1) }
 .handle { fill: #b9874a; stroke: #452a0b; stroke-width: 2.5 }
 .head { fill: #8d97a5; stroke: #232933; stroke-width: 2.5; stroke-linejoin: round }

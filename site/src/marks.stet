@@ -1,4 +1,5 @@
-// What's drawn over the sheet: each dent's number, its pops, and the swing of the hammer.
+// What's drawn over the sheet: each dent's number, its pops, the keyboard's aim, and the swing of
+// the hammer.
 import ./picture/outline { Outline, Point }
 import ./steel/dent { Dent }
 
@@ -12,6 +13,10 @@ pub view DentMarks(outline: Outline, dents: [Dent]) {
       <g class="tag" transform="translate(32 30)"><circle r="11"/><text y="5">{i + 1}</text></g>
     </g>
   }
+}
+
+pub view Aim(point: Point) {
+  <g class="aim" transform={point.translation()}><circle r="13"/><circle r="1.5"/></g>
 }
 
 // Its face is on the point.

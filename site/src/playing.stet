@@ -10,9 +10,17 @@ pub type Tool = knuckle | hammer
 // The hammer's latest swing, and how many there have been.
 pub data Swing { spot: Spot, count: Int }
 
+const middle = Spot { x: 500, y: 500 }
+
+// This is fine enough to land on any dent's dome.
+const aiming_step = 50
+
 pub var hold = Hold()
 pub var tool = Tool.knuckle
 pub var swing: Swing? = none
+
+// Where the keyboard is aiming, once it has been used to.
+pub var aim: Spot? = none
 
 pub fn pick_up(tool: Tool) { @tool = tool }
 
@@ -25,6 +33,18 @@ pub fn strike(spot: Spot) {
     }
   }
 }
+
+pub fn move_aim(arrow: Arrow) {
+  Spot { x, y } = (@aim else middle)
+  @aim = match arrow {
+    :left => Spot { x: max(x - aiming_step, 0), y }
+    :right => Spot { x: min(x + aiming_step, 1000), y }
+    :up => Spot { x, y: max(y - aiming_step, 0) }
+    :down => Spot { x, y: min(y + aiming_step, 1000) }
+  }
+}
+
+pub fn strike_at_aim() { strike(@aim else middle) }
 
 pub fn can_perform(cue: Cue) -> Bool { cue != :pop or not player.glimpse.dents.is_empty() }
 

@@ -1,7 +1,7 @@
 // The stage, where the sheet is drawn and touched.
 import browser
 import ./gloves { Gloves }
-import ./marks { DentMarks, Hammer }
+import ./marks { Aim, DentMarks, Hammer }
 import ./picture/outline { Outline, Point, stage_height, stage_width }
 import ./picture/painter { Painter }
 import ./picture/surface { Surface }
@@ -69,6 +69,7 @@ pub view Stage() {
       if @outline is some(outline) {
         <DentMarks outline={outline} dents={player.glimpse.dents}/>
         <Gloves outline={outline}/>
+        if playing.aim is some(aim) { <Aim point={outline.point_of(aim)}/> }
         if playing.swing is some(swing) {
           <Hammer key={swing.count} point={outline.point_of(swing.spot)}/>
         }
