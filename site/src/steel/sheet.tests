@@ -213,3 +213,19 @@ test "a dent that the bend pops takes up its new note at once" {
   while sheet.dents[0].side == :inward { sheet.advance() }
   expect sheet.tones[wave_count].tuning.hertz(0.4) == 440.0
 }
+
+test "a dent pops when the sheet has bent far enough, and not as the hands set off" {
+  var sheet = sheet_dented_at([(500, 500)])
+  sheet.move_hands(Pose { bend: 50_000 })
+  while not sheet.hands.are_still() {
+    // The flap would add a strain of its own.
+    while not sheet.is_silent() { sheet.muffle() }
+    sheet.advance()
+    expect (sheet.dents[0].side == :outward) == (sheet.hands.pose.bend > 33_000)
+  }
+}
+
+test "enough dents raise a wave by an octave, and no further" {
+  sheet = sheet_dented_at(List.filled_by(24, i => (300 + 130 * (i / 3 % 4), 100 + 800 * (i / 12))))
+  expect tone_of(sheet, 1, 1).tuning.stiffening == 2.0
+}
