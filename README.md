@@ -7,19 +7,30 @@ sheet can ring, and the sound and the picture are both made from it as you play.
 
 It's written in Stet, whose pages are experimental. It has been tried only in Chromium.
 
+## Questions for the owner
+
+- **Should dents be kept?** A reload brings back the three old ones, and "Smooth them out" can't be undone.
+  They could be saved in the browser.
+- **Should a held bend pop a dent?** Only moving hands do, which is how the sheet is sure to fall silent. So a
+  dent that's hammered into a fully arched sheet stays in, and then pops out as the sheet is let go.
+- **Should pops that fall together be spread out?** Two dents that take the same bend turn in the same instant,
+  and are heard as one pop. They could be made to turn a moment apart.
+
 ## Playing it
 
 - **Drag a glove sideways** to bend the sheet, which slides its tones up and down. The slider holds a bend.
 - **Shake it up and down** for a rumble. Harder shaking spills into the high tones, as thunder and then a crash.
 - **Tap it anywhere.** On a touch screen, one finger can bend while others tap.
 - **Pick up the hammer** to make up to eight dents, each up to three blows deep. A dent raises the tones
-  that move its spot, and has a note of its own. It pops out when the sheet is arched, and in when it's flattened.
+  that move its spot, by up to an octave for all the dents together, and has a note of its own. It pops out when
+  the sheet is arched, and in when it's flattened.
 - **Show me** has the hands perform a whoop, thunder, pops or a whole storm, and **Hush** puts a palm on the sheet.
-- Press **?** for the keys.
+  You can tap along. A press that moves more than ten pixels is a drag, and takes the sheet back.
+- Press **?** for the keys. Shift and the arrows aim at any part of the sheet, and **X** strikes there.
 
 The picture shows each tone with the shape and the amplitude that it has in the sound. All but the
-slowest wobble are in slow motion, since no screen could keep up, and all are exaggerated. Dents aren't
-kept after a reload. A browser that can't make the sound says so, and still shows the sheet moving.
+slowest wobble are in slow motion, since no screen could keep up, and all are exaggerated.
+A browser that can't make the sound says so, and still shows the sheet moving.
 
 ## The rules that it keeps
 
@@ -30,13 +41,13 @@ stiffens it. Those formulas are only tested, against answers that were worked ou
 **Each dent is either in or out, and it clicks exactly once per change.**
 - Proved: a dent that has clicked an odd number of times is out, and any other is in. Each touch and each
   tick of time sounds one click for each dent that changes side, and no others, and nothing else on the page
-  can sound one. So tapping, making a dent and smoothing one out never click. A frame's touches are each
-  taken once, in order.
+  can sound one. So tapping, making a dent and smoothing one out never strike a click. A frame's touches
+  are each taken once, in order.
 - Proved: a click strikes every tone that moves the dent's spot, and a ringing tone as hard as a silent one.
   A dent doesn't chatter under a steady strain, and the strain of a full bend turns any dent.
 - Only tested: how much the hands and the wobble strain each dent, that the clicks from a bend reach all of the
   sheet's tones, that a click is heard as a pop, and that the page shows the right side and count.
-- Clicks that fall in the same instant are all sounded, but are heard as one pop.
+- Also only tested: that the sound never jumps, which would be heard as a click with no change of side.
 
 **A tap excites each tone according to how much that tone moves the spot.**
 - Proved: a tap adds to each tone's speed its force on that tone times how far the tone moves the spot, up
@@ -56,9 +67,9 @@ stiffens it. Those formulas are only tested, against answers that were worked ou
   idle page sends no touches.
 
 **Dents change the sheet's voice.**
-- Proved: after any change, every tone is stiffened by just what the dents now add to it, and each dent has
-  tones of its own. The hammer deepens a dent that's in, up to three blows, or knocks in one that's out. If it
-  hits none, it makes one if there's room. It leaves the others alone.
+- Proved: after any change, every tone is stiffened by just what the dents now add to it, up to their limit,
+  and each dent has tones of its own. The hammer deepens a dent that's in, up to three blows, or knocks in one
+  that's out. If it hits none, it makes one if there's room. It leaves the others alone.
 - Only tested: which dent a blow hits, and that a stiffer tone is heard at a higher pitch.
 
 **The picture shows the same vibrations that are being heard.**
@@ -66,7 +77,8 @@ stiffens it. Those formulas are only tested, against answers that were worked ou
   the sheet that's being played. It counts as silent just when no tone has any energy. The sheet lives through
   one tick for each tick's worth of samples, and otherwise only through the ticks that a frame passes to it.
 - Only tested: that the page passes those ticks just when the sound isn't running, the speed of the slow
-  motion, and that the sound and the drawn surface are each the sum of the tones.
+  motion, that the sound and the drawn surface are each the sum of the tones, and that every tone is heard in
+  both ears and on a single speaker.
 
 It's also proved that no sample is too loud for the speakers, and that making the sound and taking a touch
 can't panic, short of a dent's count of clicks overflowing. Everything else is only tested: the pitches, that
