@@ -1,7 +1,7 @@
 # Wobbling a Steel Sheet
 
 A panel cut from an oil drum, which you can flex, shake, tap and dent. It's a model of 384 ways that a
-sheet can ring, and the sound and the picture are both made from it as you play. There are no recordings.
+sheet can ring, and the sound and the picture are both made from it as you play. No sound is sampled.
 
     stet run    # serves it at http://127.0.0.1:8080
 
@@ -9,12 +9,10 @@ It's written in Stet, whose pages are experimental. It has been tried only in Ch
 
 ## Questions for the owner
 
-- **Should dents be kept?** A reload brings back the three old ones, and "Smooth them out" can't be undone.
-  They could be saved in the browser.
-- **Should a held bend pop a dent?** Only moving hands do, which is how the sheet is sure to fall silent. So a
-  dent that's hammered into a fully arched sheet stays in, and then pops out as the sheet is let go.
-- **Should pops that fall together be spread out?** Two dents that take the same bend turn in the same instant,
-  and are heard as one pop. They could be made to turn a moment apart.
+- **Should a take keep the silence before Stop?** It ends when its last touch has died away, so a tap and a Stop
+  half a minute later make a take of seven seconds. Silence between two touches is kept.
+- **Should Hush begin a take?** At "Ready" it has nothing to hush, so it doesn't. Any other touch does, even a
+  silent one such as smoothing.
 
 ## Playing it
 
@@ -23,7 +21,8 @@ It's written in Stet, whose pages are experimental. It has been tried only in Ch
 - **Tap it anywhere.** On a touch screen, one finger can bend while others tap.
 - **Pick up the hammer** to make up to eight dents, each up to three blows deep. A dent raises the tones
   that move its spot, by up to an octave for all the dents together, and has a note of its own. It pops out when
-  the sheet is arched, and in when it's flattened.
+  the sheet is arched, and in when it's flattened. A held bend doesn't pop one, and those that turn together pop
+  together. A reload brings back the three old dents.
 - **Show me** has the hands perform a whoop, thunder, pops or a whole storm, and **Hush** puts a palm on the sheet.
   You can tap along. A press that moves more than ten pixels is a drag, and takes the sheet back.
 - Press **?** for the keys. Shift and the arrows aim at any part of the sheet, and **X** strikes there.
@@ -31,6 +30,28 @@ It's written in Stet, whose pages are experimental. It has been tried only in Ch
 The picture shows each tone with the shape and the amplitude that it has in the sound. All but the
 slowest wobble are in slow motion, since no screen could keep up, and all are exaggerated.
 A browser that can't make the sound says so, and still shows the sheet moving.
+
+## Takes
+
+- **Record,** or R, hushes the sheet, which takes no touches until the page says "Ready". The take begins at the
+  first touch or cue, and has everything that's done to the sheet.
+- **Stop,** or Record or R again, closes it to new touches, and so does reaching 60 seconds. It runs on as the sheet
+  would if left alone, down to silence. Stopping before the first touch makes no take.
+- **The list** has room for eight, and is kept in the browser. A new take is numbered one above the highest.
+  One that can't be stored can be played and saved until a reload, and the page says so.
+- **Play** hushes the sheet, and performs the take from the dents and the bend that it began with. The sheet takes no
+  touches meanwhile. Hush, Stop, Record, another Play or deleting the take ends it early, with a hush. Then the
+  player's own dents, counts and bend come back without a sound.
+- **Save** downloads it as a WAV file: stereo, 48,000 frames a second, 24 bits.
+- **Use its dents** gives the sheet the dents that the take began with, and their counts. It doesn't hush the sheet.
+- **Delete** asks first.
+
+Play and Use its dents are off from Record until Stop, and Use its dents is off until a playback has been hushed.
+If the player lets go of a bend or moves the slider while the sheet takes no touches, it comes back silently
+with the bend that they're holding by then.
+
+A take sounds exactly as it did when it was recorded, at every playback and in its file. Swapping one set of dents
+for another never clicks.
 
 ## The rules that it keeps
 
