@@ -2,8 +2,9 @@
 import browser
 import sound
 import ./speakers { Speakers }
+import ./steel/deck { Deck }
 import ./steel/glimpse { Glimpse }
-import ./steel/instrument { Instrument, Touch }
+import ./steel/instrument { Touch }
 import ./steel/sheet { Sheet }
 import ./steel/tone { ticks_a_second }
 
@@ -45,27 +46,23 @@ task play {
 
 // This only returns if the audio thread can't be started.
 fn play_aloud(context: AudioContext) {
-  var (node, instrument) = await sound.keep(
-    context,
-    () => Instrument(Sheet.battered()),
-    Instrument.fill,
-    channels: 2,
-  ) else return
+  var (node, deck) =
+    await sound.keep(context, () => Deck(Sheet.battered()), Deck.fill, channels: 2) else return
   node.connect(context.destination)
   var clock = start_clock()
   loop {
     ticks = await clock.next_frame()
     unheard_ticks = if context.state == :running { 0 } else { ticks }
     touches = take_touches()
-    @glimpse = await instrument.run((edit it) => it.next_frame(touches, unheard_ticks))
+    @glimpse = await deck.run((edit it) => it.next_frame(touches, unheard_ticks))
   }
 }
 
 fn play_silently() {
-  var instrument = Instrument(Sheet.battered()), clock = start_clock()
+  var deck = Deck(Sheet.battered()), clock = start_clock()
   loop {
     ticks = await clock.next_frame()
-    @glimpse = instrument.next_frame(take_touches(), ticks)
+    @glimpse = deck.next_frame(take_touches(), ticks)
   }
 }
 

@@ -1,4 +1,4 @@
-import ../steel/instrument { Instrument }
+import ../steel/instrument { Instrument, seen_after }
 import ../steel/shape { bump_height }
 import ../steel/sheet { Sheet }
 import ../steel/spot { Spot }
@@ -16,8 +16,8 @@ test "a dome is drawn with the slopes of the bump that's heard" {
 
 test "a tapped dent is seen to ring, and the others keep still" {
   var instrument = Instrument(Sheet.battered())
-  before = domes_of(instrument.next_frame([], 0))
-  after = domes_of(instrument.next_frame([:tap(Spot { x: 340, y: 150 })], 10))
+  before = domes_of(instrument.glimpse())
+  after = domes_of(seen_after(edit instrument, [:tap(Spot { x: 340, y: 150 })], 10))
   expect (after[1].height - before[1].height).abs() > 0.002
   expect after[0] == before[0] and after[2] == before[2]
 }

@@ -1,10 +1,10 @@
-import ../steel/instrument { Instrument }
+import ../steel/instrument { Instrument, seen_after }
 import ../steel/sheet { Sheet }
 import ../steel/spot { Spot }
 
 pub fn glimpse_after_tap(spot: Spot, ticks: Size) -> Glimpse {
   var instrument = Instrument(Sheet())
-  instrument.next_frame([:tap(spot)], ticks)
+  seen_after(edit instrument, [:tap(spot)], ticks)
 }
 
 pub fn surface_of(glimpse: Glimpse) -> Surface {

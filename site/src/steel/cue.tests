@@ -1,5 +1,5 @@
 import ./glimpse { Glimpse }
-import ./instrument { Instrument }
+import ./instrument { Instrument, seen_after }
 import ./listening { sound_of }
 import ./sheet { Sheet }
 
@@ -7,7 +7,7 @@ import ./sheet { Sheet }
 fn performance_of(cue: Cue, sheet: Sheet) -> List<Glimpse> {
   var instrument = Instrument(sheet)
   instrument.touch(:perform(cue))
-  List.filled_by(cue.ticks() / 25 + 2, _ => instrument.next_frame([], 25))
+  List.filled_by(cue.ticks() / 25 + 2, _ => seen_after(edit instrument, [], 25))
 }
 
 test "the whoop sweeps up and down six times, and never thunders" {
@@ -28,7 +28,7 @@ test "the thunder and the storm both roll and crash" {
 
 test "the storm's rain rings the sheet before the hands have moved" {
   var instrument = Instrument(Sheet())
-  seen = instrument.next_frame([:perform(:storm)], ticks_a_second)
+  seen = seen_after(edit instrument, [:perform(:storm)], ticks_a_second)
   expect seen.pose == Pose {} and sound_of(seen) == :ringing
 }
 
@@ -40,7 +40,7 @@ test "the slow bends pop every dent out and in, twice" {
 test "every cue ends, and the sheet then falls silent" {
   cue = each(Cue.whoop, Cue.thunder, Cue.pop, Cue.storm)
   var instrument = Instrument(Sheet.battered())
-  expect instrument.next_frame([:perform(cue)], cue.ticks() - 1).cue == cue
-  ending = instrument.next_frame([], 12 * ticks_a_second)
+  expect seen_after(edit instrument, [:perform(cue)], cue.ticks() - 1).cue == cue
+  ending = seen_after(edit instrument, [], 12 * ticks_a_second)
   expect ending.cue is none and ending.is_silent() and ending.pose == Pose {}
 }

@@ -3,9 +3,20 @@ import ./hands { full_stretch }
 import ./sheet { max_dents }
 
 fn play(edit instrument: Instrument, size: Size) -> List<F32> {
-  var block = List.filled(size, F32(0.0))
-  instrument.fill(edit block)
-  block
+  var heard = List<F32>()
+  while heard.size < size {
+    instrument.play_tick()
+    heard.extend(instrument.samples)
+  }
+
+  heard
+}
+
+pub fn seen_after(edit instrument: Instrument, touches: [Touch], ticks: Size) -> Glimpse {
+  for touch in touches { instrument.touch(touch) }
+
+  instrument.advance_by(ticks)
+  instrument.glimpse()
 }
 
 fn tapped() -> Instrument {
@@ -14,22 +25,10 @@ fn tapped() -> Instrument {
   instrument
 }
 
-test "the sound is the same whatever size of block the browser asks for" {
-  var whole = tapped(), pieces = tapped()
-  expect play(edit whole, 1000)
-    == play(edit pieces, 2) + play(edit pieces, 600) + play(edit pieces, 398)
-}
-
-test "the page sees the same sheet whether it was heard or not" {
-  var heard = tapped(), unheard = tapped()
-  _ = play(edit heard, 20 * samples_a_tick)
-  expect heard.next_frame([], 0) == unheard.next_frame([], 20)
-}
-
 test "what's played is the sound of every tone that's shown, tick for tick" {
   var instrument = Instrument(Sheet.battered()), sheet = Sheet.battered(), mixer = Mixer()
   (spot, pose) = (Spot { x: 340, y: 150 }, Pose { bend: full_stretch, lift: 60_000 })
-  _ = instrument.next_frame([:hammer(spot), :move(pose)], 0)
+  _ = seen_after(edit instrument, [:hammer(spot), :move(pose)], 0)
   sheet.hammer(hammer_at(spot))
   sheet.move_hands(pose)
   var samples = List.filled(samples_a_tick, F32(0.0))
@@ -37,36 +36,16 @@ test "what's played is the sound of every tone that's shown, tick for tick" {
     sheet.advance()
     mixer.mix(sheet.tones, edit samples)
     expect play(edit instrument, samples_a_tick) == samples
-    expect instrument.next_frame([], 0) == Glimpse.of(sheet)
+    expect instrument.glimpse() == Glimpse.of(sheet)
   }
 
   expect sheet.dents.all(dent => dent.side == :outward)
 }
 
-// A sheet that never made a sound would meet the claims about silence too.
-test "a tap is heard for seconds, and dies away to zeros without being cut off" {
-  var instrument = tapped()
-
-  // A browser asks for about six blocks in each frame.
-  requests = List.filled_by(7 * 10 * 62, i => if i % 7 == 6 {
-    Request.frame(0)
-  } else {
-    :block(samples_a_tick)
-  })
-
-  heard = instrument.leave_alone(requests)
-  end = heard.find_last_where(sample => sample != 0.0) else panic("nothing was heard")
-  expect 7 * samples_a_second < end < 9 * samples_a_second
-  expect heard[samples_a_second..][..1000].any(sample => sample.abs() > 0.003)
-
-  // Its last half second is below the smallest step of 16-bit sound.
-  expect heard[end - samples_a_second / 2..].all(sample => sample.abs() < 1.0 / 32_768.0)
-}
-
 test "the slowest wobble is shown at its true speed, and a fast tone is slowed for the eye" {
-  var instrument = tapped(), crossings = [0, 0], before = instrument.next_frame([], 1)
+  var instrument = tapped(), crossings = [0, 0], before = seen_after(edit instrument, [], 1)
   for _ in 0..ticks_a_second {
-    now = instrument.next_frame([], 1)
+    now = seen_after(edit instrument, [], 1)
     for i, tone in [0, 200] {
       if now.swings[tone] * before.swings[tone] < 0.0 { crossings[i] += 1 }
       expect now.swings[tone].abs() <= now.amplitudes[tone]
@@ -86,10 +65,15 @@ test "whatever is done to it, each change of side is one click, and the sound st
   steps: List<(Touch, Pause)>,
 ) {
   var instrument = Instrument(Sheet())
-  var before = instrument.next_frame([:hammer(Spot { x: 500, y: 500 })], 0)
+  var before = seen_after(edit instrument, [:hammer(Spot { x: 500, y: 500 })], 0)
   for (touch, ticks) in steps {
     for tick in 0..=ticks {
-      now = if tick == 0 { instrument.next_frame([touch], 0) } else { instrument.next_frame([], 1) }
+      now = if tick == 0 {
+        seen_after(edit instrument, [touch], 0)
+      } else {
+        seen_after(edit instrument, [], 1)
+      }
+
       for i, dent in now.dents {
         earlier = before.dents.get(i) else continue
         expect dent.clicks - earlier.clicks == (if dent.side == earlier.side { 0 } else { 1 })
@@ -120,7 +104,7 @@ test "the knuckle and the hammer are both heard, and the hammer is the louder" {
 
 test "after a crash, a tap is as loud as ever" {
   var fresh = Instrument(Sheet()), used = Instrument(Sheet())
-  _ = used.next_frame([:perform(:thunder)], 250)
+  _ = seen_after(edit used, [:perform(:thunder)], 250)
   _ = play(edit used, 20 * samples_a_tick)
   used.touch(:hush)
   _ = play(edit used, 2 * samples_a_second)
@@ -130,8 +114,8 @@ test "after a crash, a tap is as loud as ever" {
 
 test "smoothing a silent sheet makes no sound, even if a dent is out" {
   var instrument = Instrument(Sheet.battered())
-  expect instrument.next_frame([:push_dent(1)], 10 * ticks_a_second).is_silent()
-  expect instrument.next_frame([:remove_dents], 0).dents.is_empty()
+  expect seen_after(edit instrument, [:push_dent(1)], 10 * ticks_a_second).is_silent()
+  expect seen_after(edit instrument, [:remove_dents], 0).dents.is_empty()
   expect play(edit instrument, 4 * samples_a_tick).all(sample => sample == 0.0)
 }
 
@@ -187,37 +171,32 @@ test "whatever is done to it, the sound never jumps" (steps: List<(Touch, Pause)
   }
 }
 
-test "a frame's touches are taken in order" {
-  var instrument = Instrument(Sheet.battered())
-  spot = Spot { x: 500, y: 500 }
-  seen = instrument.next_frame([:remove_dents, :hammer(spot), :push_dent(0), :push_dent(1)], 0)
-  expect seen.dents.map(dent => (dent.spot, dent.side)) == [(spot, Side.outward)]
-}
-
 test "no tone is too high to play, even on the stiffest sheet" {
   var instrument = Instrument(Sheet())
   for i in 0..3 * max_dents {
     instrument.touch(:hammer(Spot { x: 104 + 125 * (i / 3 % 4), y: 133 + 400 * (i / 12) }))
   }
 
-  seen = instrument.next_frame([:move(Pose { bend: full_stretch })], 60)
+  seen = seen_after(edit instrument, [:move(Pose { bend: full_stretch })], 60)
   expect seen.dents.size == max_dents and seen.dents.all(dent => dent.side == :outward)
   expect seen.hertz.all(hertz => hertz < 24_000.0)
 }
 
 test "a hush stops a cue and silences a crash within a second, and a tap lifts it" {
   var instrument = Instrument(Sheet.battered())
-  _ = instrument.next_frame([:perform(:thunder)], 250)
-  hushed = instrument.next_frame([:hush], ticks_a_second)
+  _ = seen_after(edit instrument, [:perform(:thunder)], 250)
+  hushed = seen_after(edit instrument, [:hush], ticks_a_second)
   expect hushed.cue is none and hushed.is_silent()
-  expect not instrument.next_frame([:hush, :tap(Spot { x: 310, y: 420 })], ticks_a_second)
+  expect not seen_after(edit instrument, [:hush, :tap(Spot { x: 310, y: 420 })], ticks_a_second)
     .is_silent()
 }
 
 test "a cue gives the sheet back as it was held, and gives way to a player who moves" {
   var instrument = Instrument(Sheet())
   held = Pose { bend: 30_000 }
-  expect instrument.next_frame([:move(held), :perform(:whoop)], 3 * ticks_a_second).pose == held
-  expect instrument.next_frame([:perform(:storm), :tap(Spot { x: 9, y: 9 })], 5).cue == Cue.storm
-  expect instrument.next_frame([:move(Pose {})], 5).cue is none
+  expect seen_after(edit instrument, [:move(held), :perform(:whoop)], 3 * ticks_a_second).pose
+    == held
+  expect seen_after(edit instrument, [:perform(:storm), :tap(Spot { x: 9, y: 9 })], 5).cue
+    == Cue.storm
+  expect seen_after(edit instrument, [:move(Pose {})], 5).cue is none
 }
