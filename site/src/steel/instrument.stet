@@ -4,7 +4,7 @@ import ./dent { sound_click }
 import ./glimpse { Glimpse }
 import ./hands { Pose }
 import ./mixer { Mixer, clips, samples_a_tick }
-import ./sheet { Sheet, has_clicked_once_a_change, longest_ring }
+import ./sheet { Dents, Sheet, has_clicked_once_a_change, longest_ring }
 import ./spot { Spot }
 import ./tone { Blow, ticks_a_second }
 
@@ -40,6 +40,21 @@ pub type Instrument {
   claim @samples.all(sample => not clips(sample))
 
 pub fn Instrument.new(take sheet: Sheet) -> Instrument { Instrument { sheet } }
+
+pub fn Instrument.at_rest(dents: Dents, pose: Pose) -> Instrument {
+  claim result.is_at_rest() and sound_click never called
+  claim identical(result.sheet.dents, dents) and result.sheet.hands.pose == pose
+
+  Instrument { sheet: Sheet.at_rest(dents, pose), players_pose: pose }
+}
+
+// Its sound has come down to zero, and there'll be no more until it's touched.
+pub fn Instrument.is_at_rest(self) -> Bool {
+  @routine is not some(:performing(_, _))
+    and @sheet.hands.are_still()
+    and @sheet.tones.all(tone => tone.is_still())
+    and @samples.all(sample => sample == 0.0)
+}
 
 // If it's left alone, any cue or hush is over and the sheet is silent within this many ticks.
 pub spec fn Instrument.ticks_to_silence(self) -> Int {
@@ -109,6 +124,8 @@ pub fn Instrument.touch(edit self, touch: Touch) {
     }
   }
 }
+
+pub fn Instrument.swap_dents(edit self, dents: Dents) { @sheet.swap_dents(dents) }
 
 fn Instrument.hand_back(edit self) {
   @routine = none

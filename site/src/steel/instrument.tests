@@ -200,3 +200,34 @@ test "a cue gives the sheet back as it was held, and gives way to a player who m
     == Cue.storm
   expect seen_after(edit instrument, [:move(Pose {})], 5).cue is none
 }
+
+fn dents_with_one_out() -> Dents {
+  var instrument = Instrument(Sheet.battered())
+  seen_after(edit instrument, [:push_dent(1), :hammer(Spot { x: 600, y: 700 })], 0).dents
+}
+
+test "swapped dents keep their sides and counts, and change the voice without a sound" {
+  var instrument = Instrument(Sheet()), dented = Instrument(Sheet.battered())
+  _ = seen_after(edit dented, [:push_dent(1), :hammer(Spot { x: 600, y: 700 }), :hush], 400)
+  instrument.swap_dents(dents_with_one_out())
+  expect play(edit instrument, 4 * samples_a_tick).all(sample => sample == 0.0)
+  expect instrument.glimpse() == dented.glimpse()
+}
+
+test "swapping dents that are still ringing doesn't click" {
+  var instrument = Instrument(Sheet.battered())
+  instrument.touch(:push_dent(0))
+  _ = play(edit instrument, 74 * samples_a_tick)
+  before = play(edit instrument, samples_a_tick)
+  instrument.swap_dents(dents_with_one_out())
+  expect not jumps_between(before, play(edit instrument, samples_a_tick))
+}
+
+test "a sheet that's set down fully arched has that pitch at once, and stays silent" {
+  arched = Pose { bend: full_stretch }
+  expect Instrument.at_rest([], arched).glimpse().hertz[1].is_near(523.0, 0.5)
+  var instrument = Instrument.at_rest(dents_with_one_out(), arched)
+  instrument.touch(:hush)
+  expect play(edit instrument, 300 * samples_a_tick).all(sample => sample == 0.0)
+  expect instrument.glimpse().dents == dents_with_one_out() and instrument.glimpse().pose == arched
+}

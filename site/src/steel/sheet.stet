@@ -12,6 +12,7 @@ import ./tone {
 import ./voice { are_in_tune, dent_tones, retune, tones_a_dent, wave_count, wave_tones }
 
 pub const max_dents = 8
+pub type Dents = List<Dent> where it.size <= max_dents
 
 // With this amplitude, the slowest tone would curve the sheet as much as the hands can.
 pub const flap_of_full_curve = 8_000_000.0
@@ -46,6 +47,21 @@ pub fn Sheet.battered() -> Sheet {
   sheet.add_dent(Dent(Spot { x: 170, y: 850 }))
   sheet.add_dent(Dent(Spot { x: 340, y: 150 }, depth: 2))
   sheet.add_dent(Dent(Spot { x: 760, y: 160 }, depth: 3))
+  sheet
+}
+
+// A silent sheet that's already held in this pose. It has no past, so any two that are played alike
+// sound alike.
+pub fn Sheet.at_rest(dents: Dents, pose: Pose) -> Sheet {
+  claim identical(result.dents, dents) and result.hands == Hands { pose, goal: pose }
+  claim result.tones.all(tone => tone.is_still()) and sound_click never called
+
+  var sheet = Sheet()
+  sheet.swap_dents(dents)
+  sheet.hands = Hands { pose, goal: pose }
+
+  // This brings each tone to the pitch that the pose gives it.
+  swing_all(edit sheet.tones, pose.curve())
   sheet
 }
 
@@ -173,6 +189,17 @@ pub fn Sheet.remove_dents(edit self) {
   @dents.clear()
   @tones.truncate(wave_count)
   retune(edit @tones, @dents)
+}
+
+// No dent changes sides, so nothing clicks. The waves ring on, and the new dents are silent.
+pub fn Sheet.swap_dents(edit self, dents: Dents) {
+  claim identical(@dents, dents) and sound_click never called
+  claim every i, tone in @tones {
+    tone.energy == (if i < wave_count { old @tones[i].energy } else { 0 })
+  }
+
+  @remove_dents()
+  for dent in dents { @add_dent(dent) }
 }
 
 // One tick's worth of a palm pressed on the sheet.
