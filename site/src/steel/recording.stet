@@ -1,0 +1,64 @@
+// What a take is made of: how the sheet was when it began, and each touch at its tick. The model
+// leaves nothing to chance, so that's enough to make the very same sound and picture again.
+import ./hands { Pose }
+import ./instrument { Instrument, Touch }
+import ./sheet { Dents }
+import ./tone { ticks_a_second }
+
+// A take is open to touches for this many ticks, counting from its first.
+pub const open_ticks = 60 * ticks_a_second
+pub type OpenTick = Int where 0 <= it < open_ticks
+
+pub type Recording {
+  pub readonly dents: Dents,
+  pose: Pose,
+
+  // The touches that came just before each tick.
+  touches: Map<Int, List<Touch>> = Map(),
+  last_touched: OpenTick = 0,
+}
+  claim every tick, _ in @touches { 0 <= tick <= @last_touched }
+
+pub fn Recording.new(take dents: Dents, pose: Pose) -> Recording { Recording { dents, pose } }
+
+pub fn Recording.add(edit self, tick: OpenTick, touch: Touch) {
+  @touches.get_or_insert(tick, []).push(touch)
+  @last_touched = max(@last_touched, tick)
+}
+
+pub fn Recording.opening(self) -> Instrument { Instrument.at_rest(@dents, @pose) }
+
+pub fn Recording.give_touches(self, tick: Int, edit instrument: Instrument) {
+  touches = @touches.get(tick) else return
+  for touch in touches { instrument.touch(touch) }
+}
+
+// It runs on after its last touch, through any cue and down to silence.
+pub fn Recording.is_over(self, ticks_played: Int, instrument: Instrument) -> Bool {
+  ticks_played > @last_touched and instrument.is_at_rest()
+}
+
+// The whole take's samples, left and right in turn.
+pub fn Recording.sound(self) -> List<F32> {
+  var instrument = @opening(), tick = 0, sound = List<F32>()
+  while not @is_over(tick, instrument) {
+    @give_touches(tick, edit instrument)
+    instrument.play_tick()
+    sound.extend(instrument.samples)
+    tick += 1
+  }
+
+  sound
+}
+
+// How long its sound is. This is much quicker than making it.
+pub fn Recording.ticks(self) -> Int {
+  var instrument = @opening(), tick = 0
+  while not @is_over(tick, instrument) {
+    @give_touches(tick, edit instrument)
+    instrument.advance_by(1)
+    tick += 1
+  }
+
+  tick
+}

@@ -1,0 +1,44 @@
+import ./mixer { samples_a_tick }
+import ./sheet { Sheet }
+import ./spot { Spot }
+
+pub const tap_in_middle = Touch.tap(Spot { x: 500, y: 500 })
+
+pub fn recording_of(touches: [(OpenTick, Touch)]) -> Recording {
+  var recording = Recording(Sheet.battered().dents, Pose {})
+  for (tick, touch) in touches { recording.add(tick, touch) }
+
+  recording
+}
+
+fn seconds_of(touches: [(OpenTick, Touch)]) -> F64 {
+  F64(recording_of(touches).ticks()) / F64(ticks_a_second)
+}
+
+test "a tap sounds at once, lasts about seven seconds, and dies away to zeros" {
+  recording = recording_of([(0, tap_in_middle)])
+  sound = recording.sound()
+  expect sound.size == recording.ticks() * samples_a_tick
+  expect 6.5 < F64(sound.size) / 96_000.0 < 7.5
+  expect sound[..960].any(sample => sample.abs() > 0.05)
+
+  // Just its last tick is zeros, and the half second before that is too quiet for 16-bit sound.
+  end = sound.find_last_where(sample => sample != 0.0) else panic("nothing was heard")
+  expect sound.size - 2 * samples_a_tick <= end < sound.size - samples_a_tick
+  expect sound[end - 48_000..].all(sample => sample.abs() < 1.0 / 32_768.0)
+}
+
+test "a cue is played to its end" { expect 10.5 < seconds_of([(0, :perform(:pop))]) < 12.0 }
+
+test "a silence between two touches is kept" {
+  expect 26.5 < seconds_of([(0, tap_in_middle), (20 * ticks_a_second, tap_in_middle)]) < 27.5
+}
+
+test "a tick's touches are given in the order that they came" {
+  expect seconds_of([(0, tap_in_middle), (0, :hush)]) < 1.0
+  expect seconds_of([(0, :hush), (0, tap_in_middle)]) > 6.0
+}
+
+test "a take that makes no sound is one tick of zeros" {
+  expect recording_of([(0, :remove_dents)]).sound() == List.filled(samples_a_tick, F32(0.0))
+}
