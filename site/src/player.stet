@@ -2,7 +2,7 @@
 import browser
 import sound
 import ./speakers { Speakers }
-import ./steel/deck { Deck }
+import ./steel/deck { Deck, Order }
 import ./steel/glimpse { Glimpse }
 import ./steel/instrument { Touch }
 import ./steel/sheet { Sheet }
@@ -15,11 +15,11 @@ pub var is_mute = false
 
 var is_started = false
 var audio: AudioContext? = none
-var unsent_touches: List<Touch> = []
+var unsent_orders: List<Order> = []
 
 pub fn send(touch: Touch) {
   wake()
-  @unsent_touches.push(touch)
+  @unsent_orders.push(:touch(touch))
 }
 
 // A browser allows sound only in answer to a press, and a finger only counts once it's lifted.
@@ -53,8 +53,8 @@ fn play_aloud(context: AudioContext) {
   loop {
     ticks = await clock.next_frame()
     unheard_ticks = if context.state == :running { 0 } else { ticks }
-    touches = take_touches()
-    @glimpse = await deck.run((edit it) => it.next_frame(touches, unheard_ticks))
+    orders = take_orders()
+    @glimpse = (await deck.run((edit it) => it.next_frame(orders, unheard_ticks))).glimpse
   }
 }
 
@@ -62,11 +62,11 @@ fn play_silently() {
   var deck = Deck(Sheet.battered()), clock = start_clock()
   loop {
     ticks = await clock.next_frame()
-    @glimpse = deck.next_frame(take_touches(), ticks)
+    @glimpse = deck.next_frame(take_orders(), ticks).glimpse
   }
 }
 
-fn take_touches() -> List<Touch> { replace(edit @unsent_touches, []) }
+fn take_orders() -> List<Order> { replace(edit @unsent_orders, []) }
 
 data FrameClock { tick: Int }
 

@@ -1,19 +1,116 @@
-// What's kept on the audio thread: the instrument, and how far its sound has been played.
+// What's kept on the audio thread. It stands between the page and the instrument, and counts a
+// take's time in the sound's own ticks, so a slow or hidden page can't shift a touch.
 import ./dent { Dent, sound_click }
 import ./glimpse { Glimpse }
+import ./hands { Pose }
 import ./instrument { Instrument, Touch, samples_a_second }
 import ./mixer { clips, samples_a_tick }
-import ./sheet { Sheet }
+import ./recording { OpenTick, Recording, open_ticks }
+import ./sheet { Dents, Sheet }
+
+pub type Order = touch(Touch) | record | stop | use_dents(Dents)
+
+// What's to follow a hush.
+type Plan = free | record
+
+type Mode = free | hushing(Plan) | ready | recording(Recording, OpenTick)
+
+// As much of the mode as the page shows.
+pub type Status = free | hushing | quieting | ready | recording(ticks: Int)
+
+pub fn Status.takes_touches(self) -> Bool { self is :free | :ready | :recording(_) }
+
+// This lasts from Record until Stop.
+pub fn Status.is_recording(self) -> Bool { self is :quieting | :ready | :recording(_) }
+
+// `closed` has the takes that have been closed since the last report.
+pub data Report { glimpse: Glimpse, status: Status, closed: List<Recording> }
 
 pub type Deck {
   instrument: Instrument,
 
   // How many of the instrument's samples have been played.
   played: Size = samples_a_tick,
+  mode: Mode = :free,
+  closed: List<Recording> = [],
+
+  // How the player is holding the sheet, even while it takes no touches.
+  own_pose: Pose = Pose {},
 }
   claim @played <= samples_a_tick
 
 pub fn Deck.new(take sheet: Sheet) -> Deck { Deck { instrument: Instrument(sheet) } }
+
+fn Deck.status(self) -> Status {
+  match @mode {
+    :free => :free
+    :hushing(:free) => :hushing
+    :hushing(:record) => :quieting
+    :ready => :ready
+    :recording(_, tick) => :recording(tick)
+  }
+}
+
+// The page is a frame behind, so it may send an order that no longer applies.
+fn Deck.obey(edit self, order: Order) {
+  match order {
+    :touch(touch) => @touch(touch)
+    :record => if not @status().is_recording() { @hush_for(:record) }
+    :stop => @stop()
+    :use_dents(dents) => if @mode is :free { @instrument.swap_dents(dents) }
+  }
+}
+
+fn Deck.touch(edit self, touch: Touch) {
+  if touch is :move(pose) { @own_pose = pose }
+  if @mode is :ready and touch != :hush { @begin_take() }
+  if edit @mode is :recording(recording, tick) { recording.add(tick, touch) }
+  if @status().takes_touches() { @instrument.touch(touch) }
+}
+
+// Even a silent sheet has phases and dice that would color the sound. So the take is played from
+// the start on the very instrument that a playback will have.
+fn Deck.begin_take(edit self) {
+  recording = Recording(@instrument.sheet.dents, @instrument.sheet.hands.pose)
+  @instrument = recording.opening()
+  @mode = :recording(recording, 0)
+}
+
+fn Deck.stop(edit self) {
+  match replace(edit @mode, :free) {
+    :free | :ready => {}
+    :recording(recording, _) => @closed.push(recording)
+    :hushing(_) => @hush_for(:free)
+  }
+}
+
+fn Deck.hush_for(edit self, take plan: Plan) {
+  @instrument.touch(:hush)
+  @mode = :hushing(plan)
+  @move_on_if_hushed()
+}
+
+fn Deck.move_on_if_hushed(edit self) {
+  :hushing(plan) = @mode else return
+  if not @instrument.is_at_rest() { return }
+  @instrument = Instrument.at_rest(@instrument.sheet.dents, @own_pose)
+  @mode = if plan is :record { :ready } else { :free }
+}
+
+fn Deck.play_tick(edit self) {
+  @instrument.play_tick()
+  match edit @mode {
+    :free | :ready => {}
+    :hushing(_) => @move_on_if_hushed()
+    :recording(_, tick) => if tick + 1 < open_ticks { tick += 1 } else { @stop() }
+  }
+}
+
+// The mixer remembers how loud it has been, so it has to go through a take's ticks even if nobody
+// hears them.
+fn Deck.pass_unheard_tick(edit self) {
+  if @mode is :free { @instrument.advance_by(1) } else { @play_tick() }
+}
 
 // If it's left alone, every sample after this many is zero.
 pub spec fn Deck.samples_to_silence(self) -> Int {
@@ -46,7 +143,7 @@ pub fn Deck.fill(edit self, edit block: [F32]) {
     invariant @samples_to_silence() <= max(old @samples_to_silence() - at, 0)
 
     if @played == samples_a_tick {
-      @instrument.play_tick()
+      @play_tick()
       @played = 0
     }
 
@@ -55,36 +152,43 @@ pub fn Deck.fill(edit self, edit block: [F32]) {
   }
 }
 
-// Takes one frame's touches, and says how the sheet looks. When no sound is being played, the page
-// has to pass the sheet's time itself, in `unheard_ticks`.
-pub fn Deck.next_frame(edit self, touches: [Touch], unheard_ticks: Size) -> Glimpse {
+// Takes one frame's orders, and says how things stand. When no sound is being played, the page has
+// to pass the sheet's time itself, in `unheard_ticks`.
+pub fn Deck.next_frame(edit self, orders: [Order], unheard_ticks: Size) -> Report {
   claim never panics except [Dent.turn_over]
   claim if succeeds { Sheet.advance.calls.size == unheard_ticks }
 
   // The picture is of the very sheet that's being heard, as it is now.
-  claim identical(result, Glimpse { ..Glimpse.of(@instrument.sheet), cue: result.cue })
+  claim identical(result.glimpse, Glimpse {
+    ..Glimpse.of(@instrument.sheet),
+    cue: result.glimpse.cue,
+  })
 
-  // Each touch is taken once, and in order.
-  claim Instrument.touch.calls.size == touches.size
-  claim before Instrument.touch(_, touch) { touches.get(Instrument.touch.calls.size) == touch }
+  // Each order is taken once, and in turn.
+  claim Deck.obey.calls.size == orders.size
+  claim before Deck.obey(_, order) { identical(orders.get(Deck.obey.calls.size), some(order)) }
 
-  // Smoothing the dents out takes their counts with them. `Instrument.touch` covers that case.
-  claim touches.has(:remove_dents)
+  // Smoothing the dents out takes their counts with them, and a swap brings others.
+  claim not (old @status().takes_touches())
+    or orders.any(order => order is not :touch(_) or order is :touch(:remove_dents))
     or sound_click.calls.size == @instrument.sheet.clicks() - old @instrument.sheet.clicks()
 
   // Looking at the sheet doesn't put its silence off, and it falls silent even if it's never heard.
-  claim if touches.is_empty() {
+  claim if orders.is_empty() {
     @samples_to_silence() <= old @samples_to_silence()
       and @instrument.ticks_to_silence()
         <= max(old @instrument.ticks_to_silence() - unheard_ticks, 0)
   }
 
-  claim if @instrument.ticks_to_silence() == 0 { result.is_silent() and result.cue is none }
+  claim if @instrument.ticks_to_silence() == 0 {
+    result.glimpse.is_silent() and result.glimpse.cue is none
+  }
 
-  for touch in touches { @instrument.touch(touch) }
+  for order in orders { @obey(order) }
 
-  @instrument.advance_by(unheard_ticks)
-  @instrument.glimpse()
+  for _ in 0..unheard_ticks { @pass_unheard_tick() }
+
+  Report { glimpse: @instrument.glimpse(), status: @status(), closed: replace(edit @closed, []) }
 }
 
 // What the deck is asked for while nobody touches it.

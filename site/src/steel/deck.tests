@@ -1,5 +1,8 @@
 import ./dent { Side }
+import ./hands { full_stretch }
+import ./recording { tap_in_middle }
 import ./spot { Spot }
+import ./tone { ticks_a_second }
 
 fn play(edit deck: Deck, size: Size) -> List<F32> {
   var block = List.filled(size, F32(0.0))
@@ -9,7 +12,7 @@ fn play(edit deck: Deck, size: Size) -> List<F32> {
 
 fn tapped() -> Deck {
   var deck = Deck(Sheet())
-  _ = deck.next_frame([:tap(Spot { x: 310, y: 420 })], 0)
+  _ = deck.next_frame([:touch(:tap(Spot { x: 310, y: 420 }))], 0)
   deck
 }
 
@@ -48,6 +51,98 @@ test "a tap is heard for seconds, and dies away to zeros without being cut off" 
 test "a frame's touches are taken in order" {
   var deck = Deck(Sheet.battered())
   spot = Spot { x: 500, y: 500 }
-  seen = deck.next_frame([:remove_dents, :hammer(spot), :push_dent(0), :push_dent(1)], 0)
+  touches: List<Touch> = [:remove_dents, :hammer(spot), :push_dent(0), :push_dent(1)]
+  seen = deck.next_frame(touches.map(touch => Order.touch(touch)), 0).glimpse
   expect seen.dents.map(dent => (dent.spot, dent.side)) == [(spot, Side.outward)]
+}
+
+const second = ticks_a_second
+
+// Gives an order, and then listens for some ticks.
+fn hear(edit deck: Deck, order: Order, ticks: Size) -> List<F32> {
+  deck.obey(order)
+  play(edit deck, ticks * samples_a_tick)
+}
+
+fn ready_deck() -> Deck {
+  var deck = Deck(Sheet.battered())
+  expect deck.next_frame([:record], 0).status == :ready
+  deck
+}
+
+fn closed_take(edit deck: Deck) -> Recording {
+  [recording] = deck.next_frame([], 0).closed else panic("one take should have been closed")
+  recording
+}
+
+fn is_zeros(samples: [F32]) -> Bool { samples.all(sample => sample == 0.0) }
+
+// What was heard is the take's sound, and after that only silence.
+fn is_sound_of(heard: [F32], recording: Recording) -> Bool {
+  sound = recording.sound()
+  heard.size >= sound.size and heard[..sound.size] == sound and is_zeros(heard[sound.size..])
+}
+
+test "a take begins at the first touch, and runs on after Stop just as it was heard" {
+  var deck = ready_deck()
+  expect is_zeros(hear(edit deck, :touch(:hush), 3 * second)) and deck.status() == :ready
+  start = hear(edit deck, :touch(tap_in_middle), 5)
+  expect deck.status() == :recording(5)
+  tail = hear(edit deck, :stop, 8 * second)
+  expect deck.status() == :free and is_sound_of(start + tail, closed_take(edit deck))
+  expect deck.next_frame([], 0).closed.is_empty()
+}
+
+test "Record stops a cue, takes no tap until it's ready, and Stop then makes no take" {
+  var deck = Deck(Sheet.battered())
+  _ = hear(edit deck, :touch(:perform(:thunder)), 250)
+  report = deck.next_frame([:record], 0)
+  expect report.status == :quieting and report.glimpse.cue is none
+  var untapped = copy deck
+  expect hear(edit deck, :touch(tap_in_middle), second)
+    == play(edit untapped, second * samples_a_tick)
+  expect deck.status() == :ready
+  stopped = deck.next_frame([:stop], 0)
+  expect stopped.status == :free and stopped.closed.is_empty()
+}
+
+test "Stop before it's quiet makes no take, and gives the sheet back once it is" {
+  var deck = tapped()
+  expect deck.next_frame([:record, :stop], 0).status == :hushing
+  report = deck.next_frame([], second)
+  expect report.status == :free and report.closed.is_empty()
+}
+
+test "a bend that's let go while it's being hushed is gone when it's ready" {
+  var deck = Deck(Sheet())
+  _ = deck.next_frame([:touch(:move(Pose { bend: full_stretch }))], second)
+  report = deck.next_frame([:record, :touch(:move(Pose {}))], second)
+  expect report.status == :ready and report.glimpse.pose == Pose {} and report.glimpse.is_silent()
+}
+
+test "a take closes by itself 60 seconds after its first touch, and has none that come later" {
+  set_time_limit(2m)
+  var deck = ready_deck()
+  _ = deck.next_frame([], second)
+  for _ in 0..59 { _ = deck.next_frame([:touch(tap_in_middle)], second) }
+
+  expect deck.next_frame([:touch(tap_in_middle)], second - 1).status == :recording(60 * second - 1)
+  report = deck.next_frame([], 1)
+  expect report.status == :free and 66 * second < report.closed[0].ticks() < 67 * second
+  later = deck.next_frame([:touch(:push_dent(0))], 9 * second)
+  expect later.closed.is_empty() and later.glimpse.dents[0].clicks == 1
+}
+
+test "what's heard of a take is the same after the sound has dropped out for a moment" {
+  var deck = ready_deck()
+  _ = deck.next_frame([:touch(:perform(:thunder))], 200)
+  rest = hear(edit deck, :stop, 50)
+  expect closed_take(edit deck).sound()[200 * samples_a_tick..][..rest.size] == rest
+}
+
+test "dents can be swapped in only while the sheet is free" {
+  var deck = ready_deck()
+  expect deck.next_frame([:use_dents([])], 0).glimpse.dents.size == 3
+  expect deck.next_frame([:touch(tap_in_middle), :use_dents([])], 1).glimpse.dents.size == 3
+  expect deck.next_frame([:stop, :use_dents([])], 0).glimpse.dents.is_empty()
 }
