@@ -8,15 +8,15 @@ import ./mixer { clips, samples_a_tick }
 import ./recording { OpenTick, Recording, open_ticks }
 import ./sheet { Dents, Sheet }
 
-pub type Order = touch(Touch) | record | stop | use_dents(Dents)
+pub type Order = touch(Touch) | record | stop | play(Recording) | use_dents(Dents)
 
 // What's to follow a hush.
-type Plan = free | record
+type Plan = free | record | play(Recording)
 
-type Mode = free | hushing(Plan) | ready | recording(Recording, OpenTick)
+type Mode = free | hushing(Plan) | ready | recording(Recording, OpenTick) | playing(Recording, Int)
 
 // As much of the mode as the page shows.
-pub type Status = free | hushing | quieting | ready | recording(ticks: Int)
+pub type Status = free | hushing | quieting | ready | recording(ticks: Int) | playing(ticks: Int)
 
 pub fn Status.takes_touches(self) -> Bool { self is :free | :ready | :recording(_) }
 
@@ -36,6 +36,9 @@ pub type Deck {
 
   // How the player is holding the sheet, even while it takes no touches.
   own_pose: Pose = Pose {},
+
+  // The player's dents, while the sheet has a take's in their place.
+  dents_set_aside: Dents? = none,
 }
   claim @played <= samples_a_tick
 
@@ -46,17 +49,21 @@ fn Deck.status(self) -> Status {
     :free => :free
     :hushing(:free) => :hushing
     :hushing(:record) => :quieting
+    :hushing(:play(_)) => :playing(0)
     :ready => :ready
     :recording(_, tick) => :recording(tick)
+    :playing(_, tick) => :playing(tick)
   }
 }
 
 // The page is a frame behind, so it may send an order that no longer applies.
 fn Deck.obey(edit self, order: Order) {
   match order {
+    :touch(:hush) if @status() is :playing(_) => @stop()
     :touch(touch) => @touch(touch)
     :record => if not @status().is_recording() { @hush_for(:record) }
     :stop => @stop()
+    :play(recording) => if not @status().is_recording() { @hush_for(:play(recording)) }
     :use_dents(dents) => if @mode is :free { @instrument.swap_dents(dents) }
   }
 }
@@ -80,7 +87,7 @@ fn Deck.stop(edit self) {
   match replace(edit @mode, :free) {
     :free | :ready => {}
     :recording(recording, _) => @closed.push(recording)
-    :hushing(_) => @hush_for(:free)
+    :hushing(_) | :playing(_, _) => @hush_for(:free)
   }
 }
 
@@ -90,20 +97,34 @@ fn Deck.hush_for(edit self, take plan: Plan) {
   @move_on_if_hushed()
 }
 
+// One sheet only ever takes another's place in silence.
 fn Deck.move_on_if_hushed(edit self) {
   :hushing(plan) = @mode else return
   if not @instrument.is_at_rest() { return }
-  @instrument = Instrument.at_rest(@instrument.sheet.dents, @own_pose)
-  @mode = if plan is :record { :ready } else { :free }
+  own_dents = @dents_set_aside.take() else @instrument.sheet.dents
+  if plan is :play(recording) {
+    @dents_set_aside = own_dents
+    @instrument = recording.opening()
+    @mode = :playing(recording, 0)
+  } else {
+    @instrument = Instrument.at_rest(own_dents, @own_pose)
+    @mode = if plan is :record { :ready } else { :free }
+  }
 }
 
 fn Deck.play_tick(edit self) {
+  if @mode is :playing(recording, tick) { recording.give_touches(tick, edit @instrument) }
   @instrument.play_tick()
   match edit @mode {
-    :free | :ready => {}
-    :hushing(_) => @move_on_if_hushed()
+    :free | :ready | :hushing(_) => {}
     :recording(_, tick) => if tick + 1 < open_ticks { tick += 1 } else { @stop() }
+    :playing(recording, tick) => {
+      tick += 1
+      if recording.is_over(tick, @instrument) { @mode = :hushing(:free) }
+    }
   }
+
+  @move_on_if_hushed()
 }
 
 // The mixer remembers how loud it has been, so it has to go through a take's ticks even if nobody

@@ -1,6 +1,6 @@
 import ./dent { Side }
 import ./hands { full_stretch }
-import ./recording { tap_in_middle }
+import ./recording { recording_of, tap_in_middle }
 import ./spot { Spot }
 import ./tone { ticks_a_second }
 
@@ -145,4 +145,129 @@ test "dents can be swapped in only while the sheet is free" {
   expect deck.next_frame([:use_dents([])], 0).glimpse.dents.size == 3
   expect deck.next_frame([:touch(tap_in_middle), :use_dents([])], 1).glimpse.dents.size == 3
   expect deck.next_frame([:stop, :use_dents([])], 0).glimpse.dents.is_empty()
+}
+
+fn tap_at(x: Int, y: Int) -> Order { :touch(:tap(Spot { x, y })) }
+
+// Listens from the playback's first tick until the sheet is free again.
+fn hear_playback(edit deck: Deck, recording: Recording) -> List<F32> {
+  deck.obey(:play(recording))
+  while deck.mode is :hushing(_) { _ = play(edit deck, samples_a_tick) }
+
+  var heard = List<F32>()
+  while deck.mode is not :free { heard.extend(play(edit deck, samples_a_tick)) }
+
+  heard
+}
+
+test "thunder with three taps is the same at every playback, whatever has been done since" {
+  set_time_limit(2m)
+  var deck = ready_deck()
+  var heard = hear(edit deck, :touch(:perform(:thunder)), 100)
+  for order in [tap_at(190, 160), tap_at(500, 500), tap_at(810, 840)] {
+    heard.extend(hear(edit deck, order, 333))
+  }
+
+  heard.extend(hear(edit deck, :stop, 10 * second))
+  recording = closed_take(edit deck)
+  expect is_sound_of(heard, recording)
+  _ = deck.next_frame([:touch(:hammer(Spot { x: 500, y: 500 }))], 9)
+  _ = deck.next_frame([:touch(:hammer(Spot { x: 800, y: 800 })), :touch(:perform(:storm))], 6500)
+  _ = hear(edit deck, :touch(:move(Pose { bend: full_stretch })), 20)
+  for _ in 0..2 {
+    expect hear_playback(edit deck, recording) == recording.sound()
+  }
+}
+
+test "a playback of the Pop cue has twelve clicks, and leaves a smooth sheet smooth" {
+  var deck = Deck(Sheet()), counts = List<List<Int>>()
+  var report = deck.next_frame([:play(recording_of([(0, :perform(:pop))]))], 0)
+  expect report.glimpse.is_silent()
+  while report.status is :playing(_) {
+    clicks = report.glimpse.dents.map(dent => dent.clicks)
+    if counts.last() != clicks { counts.push(clicks) }
+    report = deck.next_frame([], 1)
+  }
+
+  expect counts.size == 13 and counts[0] == [0, 0, 0] and counts[12] == [4, 4, 4]
+  expect report.status == :free and report.glimpse.dents.is_empty()
+  expect is_zeros(play(edit deck, 10 * samples_a_tick))
+}
+
+test "a playback takes no touch, and each way of ending it gives the player's own sheet back" {
+  ending: Order = each(:touch(:hush), :stop, :record)
+  var deck = Deck(Sheet())
+  own = deck.next_frame(
+    [:touch(:hammer(Spot { x: 500, y: 500 })), :touch(:move(Pose { bend: 60_000 }))],
+    second,
+  ).glimpse
+  thunder = recording_of([(0, :perform(:thunder))])
+  deck.obey(:play(thunder))
+  while deck.mode is :hushing(_) { _ = play(edit deck, samples_a_tick) }
+
+  var heard = play(edit deck, second * samples_a_tick)
+  _ = deck.next_frame([:touch(:perform(:pop)), :touch(:remove_dents), :use_dents([])], 0)
+  heard.extend(hear(edit deck, tap_at(310, 420), second))
+  expect heard == thunder.sound()[..heard.size]
+
+  _ = hear(edit deck, ending, second)
+  expect deck.status() == (if ending is :record { :ready } else { :free })
+  back = deck.next_frame([], 0).glimpse
+  expect back.dents == own.dents and back.dents[0].clicks == 1 and back.pose == own.pose
+  expect is_zeros(play(edit deck, 10 * samples_a_tick))
+  expect not is_zeros(hear(edit deck, tap_at(310, 420), 1))
+}
+
+test "another Play ends the first, and it's still the player's dents that come back" {
+  var deck = Deck(Sheet())
+  _ = hear(edit deck, :play(recording_of([(0, :perform(:thunder))])), 100)
+  push = recording_of([(0, :push_dent(1)), (50, :hush)])
+  expect hear_playback(edit deck, push) == push.sound()
+  expect deck.next_frame([], 0).glimpse.dents.is_empty()
+}
+
+test "nothing can be played from Record until Stop" {
+  var deck = tapped()
+  order = Order.play(recording_of([(0, :remove_dents)]))
+  expect deck.next_frame([:record, order], second).status == :ready
+  expect deck.next_frame([order, :touch(tap_in_middle), order], 3).status == :recording(3)
+}
+
+// This is in samples, so that a touch can come partway through a tick.
+type Gap = Int where 0 <= it <= 3000
+
+fn hear_steps(edit deck: Deck, steps: [(Touch, Gap)]) -> List<F32> {
+  var heard = List<F32>()
+  for (touch, gap) in steps {
+    deck.obey(:touch(touch))
+    heard.extend(play(edit deck, gap))
+  }
+
+  heard
+}
+
+test "whatever is done before, in and after a take, it's played back as it was heard" (
+  before: List<(Touch, Gap)>,
+  during: List<(Touch, Gap)>,
+  after: List<(Touch, Gap)>,
+) {
+  set_time_limit(2m)
+  var deck = Deck(Sheet.battered())
+  _ = hear_steps(edit deck, before)
+  deck.obey(:record)
+  var waited = 0
+  while deck.status() != :ready or deck.played < samples_a_tick {
+    _ = play(edit deck, 1)
+    waited += 1
+  }
+
+  expect waited < 2 * samples_a_second
+  var heard = hear_steps(edit deck, [(tap_in_middle, 0)] + during + [(:hush, 0)])
+  heard.extend(hear(edit deck, :stop, second))
+  recording = closed_take(edit deck)
+  expect is_sound_of(heard, recording)
+
+  _ = hear_steps(edit deck, after)
+  _ = play(edit deck, samples_a_tick - deck.played)
+  expect is_sound_of(hear_playback(edit deck, recording), recording)
 }
