@@ -16,7 +16,7 @@ body { background: var(--night) }
 /* The stage fills the window, with the words and the controls down its right side. */
 .studio {
   display: grid;
-  grid-template: "scene header" auto "scene controls" minmax(0, 1fr) "score controls" auto / minmax(0, 1fr) 21.5rem;
+  grid-template: "scene header" auto "scene controls" minmax(0, 1fr) "recorder controls" auto "score controls" auto / minmax(0, 1fr) 21.5rem;
   height: 100dvh;
   background: var(--panel);
   color: #e9edf3;
@@ -150,7 +150,7 @@ h2 label {
 }
 
 @media (max-width: 820px) {
-  .studio { grid-template: "header" "scene" "score" "controls" / minmax(0, 1fr); height: auto; min-height: 100dvh; align-content: start }
+  .studio { grid-template: "header" "scene" "recorder" "score" "controls" / minmax(0, 1fr); height: auto; min-height: 100dvh; align-content: start }
   .stage-room { aspect-ratio: 1000 / 660; max-height: 80dvh; width: 100% }
   .hints { gap: 0.75rem; font-size: 0.8rem }
   .hints li { flex: 1; flex-direction: column; gap: 0.2rem; text-align: center }

@@ -2,12 +2,14 @@ import icons { Icon }
 import ./controls
 import ./keys
 import ./player
+import ./recorder { Recorder }
 import ./score { Score }
 import ./sky { Sky }
 import ./speakers { BrowserSpeakers, Speakers }
 import ./stage { Stage }
 import ./steel/dent { Dent, sound_click }
 import ./steel/listening { sound_of }
+import ./take_list { TakeList }
 
 with Speakers = BrowserSpeakers {}
 
@@ -21,9 +23,11 @@ view Page() {
       <p>"There’s a whole storm in this piece of an oil drum. Turn your sound on."</p>
     </header>
     <Scene/>
+    <Recorder/>
     <Score/>
     <div class="controls">
       <controls.Cues/>
+      <TakeList/>
       <controls.BendSlider/>
       <controls.Tools/>
       <controls.Dents/>

@@ -1,5 +1,5 @@
 import browser
-import test_tabs { BrowserTab, TestColor, css, open_blank_tab, wait }
+import test_tabs { BrowserTab, TestColor, becomes_true, css, open_blank_tab, wait }
 import ./speakers { Speakers }
 
 // With no speakers the page passes the sheet's time by its own frames, which a test controls.
@@ -34,6 +34,23 @@ pub fn color_at(tab: BrowserTab, x: F64, y: F64) -> TestColor {
 pub fn sound_shown(tab: BrowserTab) -> Text { tab.texts(css(".sound")).join("") }
 
 pub fn pitch_shown(tab: BrowserTab) -> Text { tab.texts(css(".pitch")).join("") }
+
+pub fn recorder_says(tab: BrowserTab) -> Text { tab.texts(css(".recorder b")).join("") }
+
+pub fn takes_listed(tab: BrowserTab) -> List<Text> { tab.texts(css(".takes li b")) }
+
+// Presses Record, and then each key a second apart, and then Stop.
+pub fn record_keys(tab: BrowserTab, keys: [Str]) {
+  tab.click("Record")
+  expect becomes_true(2s, () => recorder_says(tab) == "Ready")
+  for i, key in keys {
+    if i > 0 { wait(1s) }
+    tab.press(key)
+  }
+
+  tab.click("Stop")
+  wait(1s)
+}
 
 // The old dents would change its pitch, and pop as it bends.
 pub fn open_smooth_studio(frames_a_second: Int = 10) -> BrowserTab {

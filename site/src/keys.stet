@@ -7,8 +7,9 @@ import ./player
 import ./playing
 import ./steel/cue { Cue }
 import ./steel/spot { Spot }
+import ./takes
 
-type Action = strike(Spot) | strike_at_aim | swap_tool | perform(Cue) | hush | list_keys
+type Action = strike(Spot) | strike_at_aim | swap_tool | perform(Cue) | hush | record | list_keys
 
 const commands: List<Command<Action>> = [
   Command { id: :strike(Spot { x: 190, y: 160 }), label: "Strike the top left", keys: "q" },
@@ -23,6 +24,7 @@ const commands: List<Command<Action>> = [
   Command { id: :perform(:pop), label: Cue.pop.title, keys: "3" },
   Command { id: :perform(:storm), label: Cue.storm.title, keys: "4" },
   Command { id: :hush, label: "Hush", keys: "escape" },
+  Command { id: :record, label: "Record, or stop recording", keys: "r" },
   Command { id: :list_keys, label: "Show these keys", keys: "?" },
 ]
 
@@ -36,6 +38,7 @@ fn run(command: Action) {
     :swap_tool => playing.pick_up(if playing.tool == :hammer { :knuckle } else { :hammer })
     :perform(cue) => if playing.can_perform(cue) { playing.start_or_stop(cue) }
     :hush => player.send(:hush)
+    :record => takes.record_or_stop()
     :list_keys => @is_listing = true
   }
 }

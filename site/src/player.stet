@@ -1,14 +1,16 @@
-// Keeps the instrument going. The page sends it touches, and gets a glimpse back for each frame.
+// Keeps the deck going. The page sends it orders, and gets a report back for each frame.
 import browser
 import sound
 import ./speakers { Speakers }
-import ./steel/deck { Deck, Order }
+import ./steel/deck { Deck, Order, Report, Status }
 import ./steel/glimpse { Glimpse }
 import ./steel/instrument { Touch }
 import ./steel/sheet { Sheet }
 import ./steel/tone { ticks_a_second }
+import ./takes
 
 pub var glimpse = Glimpse.of(Sheet.battered())
+pub var status = Status.free
 
 // This browser can't make the sound, so the sheet is only seen.
 pub var is_mute = false
@@ -17,9 +19,11 @@ var is_started = false
 var audio: AudioContext? = none
 var unsent_orders: List<Order> = []
 
-pub fn send(touch: Touch) {
+pub fn send(touch: Touch) { give_order(:touch(touch)) }
+
+pub fn give_order(take order: Order) {
   wake()
-  @unsent_orders.push(:touch(touch))
+  @unsent_orders.push(order)
 }
 
 // A browser allows sound only in answer to a press, and a finger only counts once it's lifted.
@@ -54,7 +58,7 @@ fn play_aloud(context: AudioContext) {
     ticks = await clock.next_frame()
     unheard_ticks = if context.state == :running { 0 } else { ticks }
     orders = take_orders()
-    @glimpse = (await deck.run((edit it) => it.next_frame(orders, unheard_ticks))).glimpse
+    receive(await deck.run((edit it) => it.next_frame(orders, unheard_ticks)))
   }
 }
 
@@ -62,8 +66,14 @@ fn play_silently() {
   var deck = Deck(Sheet.battered()), clock = start_clock()
   loop {
     ticks = await clock.next_frame()
-    @glimpse = deck.next_frame(take_orders(), ticks).glimpse
+    receive(deck.next_frame(take_orders(), ticks))
   }
+}
+
+fn receive(take report: Report) {
+  @glimpse = take report.glimpse
+  @status = report.status
+  for recording in take report.closed { takes.keep(recording) }
 }
 
 fn take_orders() -> List<Order> { replace(edit @unsent_orders, []) }

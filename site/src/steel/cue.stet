@@ -1,5 +1,6 @@
 // Short performances, which work the sheet only in ways that a player could: by moving the hands,
 // and by tapping.
+import json { Json }
 import math { pi, tau }
 import ./hands { Pose, stretch_of }
 import ./spot { Spot }
@@ -11,6 +12,8 @@ pub table Cue | title: Str        | how: Str                 | seconds: F64 {
   pop         | "Pop"             | "Slow bends"             | 5.0
   storm       | "The whole storm" | "Rain, wind and thunder" | 17.0
 }
+
+pub Cue is Json
 
 // A time within a cue, which is at most a minute long.
 const longest_cue = 60 * ticks_a_second

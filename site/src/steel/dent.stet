@@ -1,4 +1,5 @@
 // A dent is a small dome, which is at rest either pushed in or bulging out, and nowhere between.
+import json { Json }
 import ./shape { Shape }
 import ./spot { Spot }
 import ./tone { Blow, Tone }
@@ -20,6 +21,9 @@ pub type Dent {
   pub readonly clicks: Int = 0,
 }
   claim @clicks >= 0 and (@side == :outward) == (@clicks % 2 == 1)
+
+pub Side is Json
+pub Dent is Json
 
 pub fn Dent.new(spot: Spot, depth: Depth = 1) -> Dent { Dent { spot, depth } }
 

@@ -1,5 +1,6 @@
 // The player's hands, which glide toward the pose that's asked of them. The pointer only reports
 // once a frame, and without the glide its steps would be heard.
+import json { Json }
 import ./tuning { resting_curve }
 
 pub const full_stretch = 100_000
@@ -7,7 +8,7 @@ pub type Stretch = Int where -full_stretch <= it <= full_stretch
 
 // `bend` is positive when the hands push together to arch the sheet, and negative when they pull it
 // flat. `lift` is positive when they're raised.
-pub data Pose { bend: Stretch = 0, lift: Stretch = 0 }
+pub data Pose is Json { bend: Stretch = 0, lift: Stretch = 0 }
 
 // From a fraction of the way, between -1 and 1. Hands that are sent further stop at the end.
 pub fn stretch_of(fraction: F64) -> Stretch {

@@ -1,4 +1,5 @@
 // The sheet as it's played: touches go in, and glimpses and each tick's samples come out.
+import json { Json }
 import ./cue { Cue, Tick }
 import ./dent { sound_click }
 import ./glimpse { Glimpse }
@@ -16,6 +17,8 @@ pub type Touch =
   | remove_dents
   | perform(Cue)
   | hush
+
+pub Touch is Json
 
 // What the instrument is doing by itself, and for how many ticks it has been.
 type Routine = performing(Cue, Tick) | hushing(Size)

@@ -1,4 +1,3 @@
-import ./dent { Side }
 import ./hands { full_stretch }
 import ./sheet { max_dents }
 

@@ -1,5 +1,6 @@
 // What a take is made of: how the sheet was when it began, and each touch at its tick. The model
 // leaves nothing to chance, so that's enough to make the very same sound and picture again.
+import json { Json }
 import ./hands { Pose }
 import ./instrument { Instrument, Touch }
 import ./sheet { Dents }
@@ -18,6 +19,8 @@ pub type Recording {
   last_touched: OpenTick = 0,
 }
   claim every tick, _ in @touches { 0 <= tick <= @last_touched }
+
+pub Recording is Json
 
 pub fn Recording.new(take dents: Dents, pose: Pose) -> Recording { Recording { dents, pose } }
 

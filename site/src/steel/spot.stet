@@ -1,10 +1,12 @@
+import json { Json }
+
 // The sheet is half again as wide as it is tall.
 pub const aspect = 1.5
 
 pub type Thousandths = Int where 0 <= it <= 1000
 
 // A place on the sheet, measured from its top left corner.
-pub data Spot { x: Thousandths, y: Thousandths }
+pub data Spot is Json { x: Thousandths, y: Thousandths }
 
 pub fn Spot.across(self) -> F64 { F64(@x) / 1000.0 }
 pub fn Spot.down(self) -> F64 { F64(@y) / 1000.0 }

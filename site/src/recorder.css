@@ -1,0 +1,18 @@
+.recorder {
+  grid-area: recorder;
+  display: flex;
+  align-items: center;
+  gap: 0.4rem;
+  padding: 0.45rem 1.4rem;
+  border-top: 1px solid var(--line);
+}
+
+button { flex: none }
+.record { --red: #ff6b5e }
+.record :global(svg) { color: var(--red); fill: currentColor }
+.record[aria-pressed="true"] { border-color: var(--red); background: #ff6b5e33 }
+
+p { display: flex; flex-wrap: wrap; align-items: baseline; gap: 0 0.6rem; margin: 0 0 0 0.5rem; line-height: 1.15 }
+b { color: var(--amber) }
+b:empty { position: absolute }
+small { color: var(--dim); font-size: 0.75rem }

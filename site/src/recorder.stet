@@ -1,0 +1,45 @@
+// Record and Stop, which stay with the sheet however the controls are scrolled.
+import icons { Icon }
+import ./player
+import ./takes { in_seconds }
+
+pub view Recorder() {
+  live is_recording = player.status.is_recording()
+
+  <section class="recorder" aria-label="Recorder">
+    <button
+      class="record"
+      aria-pressed={@is_recording}
+      aria-describedby="recorder-advice"
+      disabled={not (@is_recording or takes.can_record)}
+      on.click={takes.record_or_stop()}
+    >
+      <Icon name={icons.circle}/>"Record"
+    </button>
+    <button disabled={player.status is :free} on.click={player.give_order(:stop)}>
+      <Icon name={icons.square}/>"Stop"
+    </button>
+    <p>
+      <b role="status">
+        match player.status {
+          :free => ""
+          :hushing => "Hushing"
+          :quieting => "Quiet, please"
+          :ready => "Ready"
+          :recording(_) => "Recording"
+          :playing(_) => "Playing"
+        }
+      </b>
+      if player.status is :recording(ticks) | :playing(ticks) {
+        <span class="number" role="timer">{in_seconds(ticks)}</span>
+      }
+      <small id="recorder-advice">
+        if player.status is :ready {
+          "Touch the sheet or start a cue."
+        } else if takes.is_full and not @is_recording {
+          "There’s room for eight takes. Delete one to record."
+        }
+      </small>
+    </p>
+  </section>
+}

@@ -1,0 +1,87 @@
+import test_tabs { BrowserTab, becomes_true, css, role, wait }
+import ./helpers {
+  NoSpeakers, click_at, open_studio, record_keys, recorder_says, sound_shown, stage, takes_listed,
+}
+import ./speakers { Speakers }
+
+with test_tabs, Speakers = NoSpeakers {}
+
+fn lengths_listed(tab: BrowserTab) -> List<Text> { tab.texts(css(".takes .number")) }
+
+test "a take begins at the first tap, runs on to silence, and is still listed after a reload" {
+  tab = open_studio(frames_a_second: 2)
+  expect takes_listed(tab) == [] and tab.is_disabled("Stop")
+  tab.click("Record")
+  wait(3s)
+  expect recorder_says(tab) == "Ready" and tab.count(role(:timer)) == 0
+  tab.press("s")
+  wait(2s)
+  expect recorder_says(tab) == "Recording" and tab.texts(role(:timer)) == ["2.0 s"]
+  tab.click("Stop")
+  wait(1s)
+  expect recorder_says(tab) == "" and sound_shown(tab) == "Fading"
+  expect takes_listed(tab) == ["Take 1"] and lengths_listed(tab) == ["7.3 s"]
+  tab.reload()
+  expect takes_listed(tab) == ["Take 1"] and lengths_listed(tab) == ["7.3 s"]
+}
+
+test "R at the height of the thunder stops it, takes no blow until it's ready, and R makes no take" {
+  tab = open_studio(frames_a_second: 5)
+  tab.click("Smooth them out")
+  tab.click("The hammer")
+  tab.click("Thunder")
+  wait(600ms)
+  tab.press("r")
+  wait(200ms)
+  expect recorder_says(tab) == "Quiet, please" and tab.count(css(".cue[aria-pressed=true]")) == 0
+  click_at(tab, 500.0, 330.0)
+  wait(1800ms)
+  expect recorder_says(tab) == "Ready" and sound_shown(tab) == "Silent"
+  expect tab.count(css(".dent")) == 0 and tab.count(css(".hammer")) == 0
+  tab.press("r")
+  wait(1s)
+  expect recorder_says(tab) == "" and takes_listed(tab) == []
+}
+
+test "recording stops by itself after 60 seconds, and later taps are heard but aren't in it" {
+  set_time_limit(5m)
+  tab = open_studio(frames_a_second: 2)
+
+  // A small picture is quicker to draw.
+  tab.resize(320, 800)
+  tab.click("Record")
+  wait(1s)
+  for second in 1..=70 {
+    tab.press("s")
+    wait(1s)
+    if second != 60 { expect (recorder_says(tab) == "Recording") == (second < 60) }
+  }
+
+  expect sound_shown(tab) == "Ringing" and takes_listed(tab) == ["Take 1"]
+  expect 60.0 < (lengths_listed(tab)[0].cut(' ').0.to_float() else 0.0) < 70.0
+}
+
+test "two tabs that record at once both keep their takes" {
+  tabs = [open_studio(frames_a_second: 2), open_studio(frames_a_second: 2)]
+  for key in ["r", "s", "r"] {
+    for tab in tabs { tab.press(key) }
+
+    wait(1s)
+  }
+
+  for tab in tabs { expect takes_listed(tab).size == 2 }
+}
+
+test "Record and Stop are in view with the whole sheet" {
+  (width, height) = each((1280, 800), (390, 800))
+  tab = open_studio(frames_a_second: 2)
+  tab.resize(width, height)
+  record_keys(tab, ["s"])
+  sheet = tab.bounding_box(css(stage))
+  for box in [sheet, tab.bounding_box("Record"), tab.bounding_box("Stop")] {
+    expect box.y >= 0.0 and box.y + box.height <= F64(height)
+    expect box == sheet or not box.overlaps(sheet)
+  }
+
+  expect not tab.overflows_horizontally(css("html"))
+}
