@@ -8,6 +8,9 @@ import ./steel/sheet { max_dents }
 // The second tone is the loudest in a whoop.
 live whoop_hertz = player.glimpse.hertz[1]
 
+// These stay enabled, so that the focus isn't lost each time that a take is recorded or played.
+live is_out_of_reach = not player.status.takes_touches()
+
 pub view Cues() {
   <section>
     <header>
@@ -23,6 +26,7 @@ pub view Cues() {
           class.primary={cue == :storm}
           aria-label={cue.title}
           aria-pressed={player.glimpse.cue == cue}
+          aria-disabled={@is_out_of_reach}
           disabled={not playing.can_perform(cue)}
           style.--seconds="{cue.seconds}s"
           on.click={playing.start_or_stop(cue)}
@@ -89,6 +93,7 @@ pub view Dents() {
       <h2>"Dents"</h2>
       <button
         class="ghost small"
+        aria-disabled={@is_out_of_reach}
         disabled={@dents.is_empty()}
         on.click={player.send(:remove_dents)}
       >
@@ -116,6 +121,7 @@ view DentButton(number: Int, dent: Dent, on.push) {
   <button
     class="dent {dent.side.name}"
     aria-label="Dent {number}, {dent.side.word}, depth {dent.depth} of {max_depth}, {@clicks}"
+    aria-disabled={@is_out_of_reach}
     on.click={on.push()}
   >
     <DentProfile dent={dent}/>

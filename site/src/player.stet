@@ -56,9 +56,19 @@ fn play_aloud(context: AudioContext) {
   var clock = start_clock()
   loop {
     ticks = await clock.next_frame()
-    unheard_ticks = if context.state == :running { 0 } else { ticks }
     orders = take_orders()
+    if orders.any(order => order is :record | :play(_)) { await let_speakers_start(context) }
+    unheard_ticks = if context.state == :running { 0 } else { ticks }
     receive(await deck.run((edit it) => it.next_frame(orders, unheard_ticks)))
+  }
+}
+
+// Speakers can be slow to wake, and the start of a take would go unheard. If the browser never
+// lets them, the take goes ahead without.
+fn let_speakers_start(context: AudioContext) {
+  for _ in 0..100 {
+    if context.state == :running { return }
+    await sleep(20ms)
   }
 }
 

@@ -1,7 +1,10 @@
 // Record and Stop, which stay with the sheet however the controls are scrolled.
 import icons { Icon }
 import ./player
-import ./takes { in_seconds }
+import ./steel/tone { ticks_a_second }
+import ./takes
+
+pub fn in_seconds(ticks: Int) -> Text { "{(F64(ticks) / F64(ticks_a_second)).to_fixed(1)} s" }
 
 pub view Recorder() {
   live is_recording = player.status.is_recording()
@@ -27,7 +30,7 @@ pub view Recorder() {
           :quieting => "Quiet, please"
           :ready => "Ready"
           :recording(_) => "Recording"
-          :playing(_) => "Playing"
+          :playing(_) => if takes.playing is some(label) { "Playing {label.name()}" }
         }
       </b>
       if player.status is :recording(ticks) | :playing(ticks) {

@@ -1,14 +1,15 @@
-import ./takes { Take, in_seconds }
+import icons { Icon }
+import ./recorder { in_seconds }
+import ./takes { Label }
 
 pub view TakeList() {
   <section class="takes">
     <header><h2>"Takes"</h2></header>
-    if takes.keys.is_empty() { <p>"Press Record to keep a sound, and save it as a file."</p> }
+    if takes.labels.is_empty() {
+      <p>"Press Record to keep a sound, and save it as a file."</p>
+    }
     <ul>
-      for key in takes.keys {
-        kept = takes.find(key) else continue
-        <TakeRow kept={kept}/>
-      }
+      for label in takes.labels { <TakeRow label={label}/> }
     </ul>
     if takes.could_not_store {
       <p class="alert warning" role="alert">
@@ -18,9 +19,27 @@ pub view TakeList() {
   </section>
 }
 
-view TakeRow(kept: Take) {
-  <li>
-    <b>{kept.name()}</b>
-    <span class="number">if kept.ticks is some(ticks) { {in_seconds(ticks)} } else { "…" }</span>
+view TakeRow(label: Label) {
+  <li class.playing={takes.playing?.id == label.id}>
+    <b>{label.name()}</b>
+    <span class="number">
+      if label.ticks is some(ticks) { {in_seconds(ticks)} } else { "…" }
+    </span>
+    <button
+      class="small"
+      aria-label="Play {label.name()}"
+      disabled={not takes.can_play}
+      on.click={takes.play(label)}
+    >
+      <Icon name={icons.play}/>"Play"
+    </button>
+    <button
+      class="small"
+      aria-label="Use its dents, {label.name()}"
+      disabled={not takes.can_use_dents}
+      on.click={takes.use_dents(label)}
+    >
+      "Use its dents"
+    </button>
   </li>
 }

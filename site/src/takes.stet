@@ -5,28 +5,30 @@ import storage
 import worker
 import ./player
 import ./steel/recording { Recording }
-import ./steel/tone { ticks_a_second }
 
 const max_takes = 8
 
 // A take is stored as soon as it's closed. Its length is worked out a moment later.
-pub data Take is Json { number: Int, recording: Recording, ticks: Int? = none }
+data Take is Json { number: Int, recording: Recording, ticks: Int? = none }
 
-pub fn Take.name(self) -> Text { "Take {@number}" }
+// What the list shows of a take.
+pub data Label { key id: Text, number: Int, ticks: Int? }
 
-pub fn in_seconds(ticks: Int) -> Text { "{(F64(ticks) / F64(ticks_a_second)).to_fixed(1)} s" }
+pub fn Label.name(self) -> Text { "Take {@number}" }
 
-// The keys are random, so that two tabs can't overwrite each other's takes.
+// The ids are random, so that two tabs can't overwrite each other's takes.
 live stored = storage.records<Take>("takes", shows_notice: false)
 
-pub live keys = @stored.all.keys().sorted_by(key => @stored.all.get(key)?.number else 0)
-pub live is_full = @stored.all.size >= max_takes
+pub live labels = @stored.all.map((id, kept) => Label { id, number: kept.number, ticks: kept.ticks })
+  .sorted_by(label => label.number)
+
+pub live is_full = @labels.size >= max_takes
 pub live could_not_store = @stored.has_failed
+
+fn recording_of(label: Label) -> Recording? { @stored.all.get(label.id)?.recording }
 
 // Until the list has been read, there's no telling whether it has room.
 pub live can_record = not @stored.is_loading and not @is_full
-
-pub fn find(key: Str) -> Take? { @stored.all.get(key) }
 
 pub fn record_or_stop() {
   if player.status.is_recording() {
@@ -41,15 +43,30 @@ pub fn keep(take recording: Recording) {
   @stored.set(page.uuid(), Take { number: highest + 1, recording })
 }
 
-live unmeasured = @keys.first_where(key => @stored.all.get(key)?.ticks is none)
+live unmeasured = @labels.first_where(label => label.ticks is none)
 
 task measure {
   restart on @unmeasured
 
-  key = @unmeasured else return
-  recording = find(key)?.recording else return
+  label = @unmeasured else return
+  recording = recording_of(label) else return
 
   // If no worker can be loaded, the page pauses for a moment instead.
   ticks = await worker.run(() => recording.ticks()) else recording.ticks()
-  @stored.change(key, kept => kept.ticks = ticks)
+  @stored.change(label.id, kept => kept.ticks = ticks)
+}
+
+var last_played: Label? = none
+pub live playing: Label? = if player.status is :playing(_) { @last_played } else { none }
+pub live can_play = not player.status.is_recording()
+
+pub fn play(label: Label) {
+  player.give_order(:play(recording_of(label) else return))
+  @last_played = label
+}
+
+pub live can_use_dents = player.status is :free
+
+pub fn use_dents(label: Label) {
+  player.give_order(:use_dents(recording_of(label)?.dents else return))
 }

@@ -1,0 +1,85 @@
+import test_tabs { BrowserTab, becomes_true, css, wait }
+import ./helpers {
+  NoSpeakers, open_studio, pitch_shown, record_keys, recorder_says, sound_shown, takes_listed,
+}
+import ./speakers { Speakers }
+
+with test_tabs, Speakers = NoSpeakers {}
+
+// A small picture is quicker to draw.
+fn open_on_phone(frames_a_second: Int = 2) -> BrowserTab {
+  tab = open_studio(frames_a_second: frames_a_second)
+  tab.resize(390, 800)
+  tab
+}
+
+fn sides_shown(tab: BrowserTab) -> List<Text> { tab.texts(css(".dent b")) }
+
+fn pops_shown(tab: BrowserTab) -> List<Text> { tab.texts(css(".dent small")) }
+
+test "the Pop cue is played back with its own dents, and then the sheet is smooth again" {
+  set_time_limit(3m)
+  tab = open_on_phone()
+  record_keys(tab, ["3"])
+  expect tab.texts(css(".takes .number")) == ["10.9 s"]
+  expect tab.texts(css(".cue[aria-pressed=true] b")) == ["Pop"]
+  wait(4s)
+  tab.click("Smooth them out")
+  tab.click("Play Take 1")
+  expect becomes_true(2s, () => tab.count(css(".dent")) == 3)
+  expect recorder_says(tab) == "Playing Take 1" and tab.is_disabled("Use its dents, Take 1")
+  wait(6s)
+  expect sides_shown(tab) == ["1 in", "2 in", "3 in"]
+  expect pops_shown(tab) == ["4 pops", "4 pops", "4 pops"]
+  wait(6s)
+  expect recorder_says(tab) == "" and sound_shown(tab) == "Silent" and sides_shown(tab) == []
+}
+
+test "Hush or Stop ends a playback, and the player has their own sheet back" {
+  set_time_limit(3m)
+  tab = open_on_phone()
+  record_keys(tab, ["2"])
+  tab.click("Smooth them out")
+  tab.type("Hold a bend", "100")
+  tab.click("Play Take 1")
+  wait(1500ms)
+  expect sound_shown(tab) == "Crash!" and tab.count(css(".dent")) == 3
+  expect tab.attribute("Whoop", "aria-disabled") == "true"
+  tab.click(each("Hush", "Stop"))
+  wait(2s)
+  expect sound_shown(tab) == "Silent" and sides_shown(tab) == []
+  expect pitch_shown(tab) == "Whoop at 523 Hz"
+  tab.press("s")
+  wait(500ms)
+  expect sound_shown(tab) == "Ringing"
+}
+
+test "R ends a playback, and no take can be played or lend its dents until Stop" {
+  tab = open_on_phone()
+  record_keys(tab, ["s"])
+  tab.click("Play Take 1")
+  wait(1500ms)
+  for (key, words) in [("r", "Ready"), ("s", "Recording"), ("r", "")] {
+    tab.press(key)
+    wait(1s)
+    expect recorder_says(tab) == words
+    expect tab.is_disabled("Play Take 1") == (words != "")
+    expect tab.is_disabled("Use its dents, Take 1") == (words != "")
+  }
+}
+
+test "after a reload, a take's dents come back without a sound, and go on counting" {
+  tab = open_on_phone()
+  tab.click(css(".dent:nth-child(2)"))
+  record_keys(tab, ["s"])
+  tab.reload()
+  expect sides_shown(tab) == ["1 in", "2 in", "3 in"] and takes_listed(tab) == ["Take 1"]
+  tab.click("Use its dents, Take 1")
+  wait(1s)
+  expect sound_shown(tab) == "Silent"
+  expect tab.name_of(css(".dent:nth-child(2)")) == "Dent 2, out, depth 2 of 3, 1 pop"
+  tab.click(css(".dent:nth-child(2)"))
+  wait(500ms)
+  expect sound_shown(tab) == "Ringing"
+  expect tab.name_of(css(".dent:nth-child(2)")) == "Dent 2, in, depth 2 of 3, 2 pops"
+}
