@@ -1,13 +1,13 @@
 // What's drawn over the sheet: each dent's number, its pops, the keyboard's aim, and the swing of
 // the hammer.
 import ./picture/outline { Outline, Point }
-import ./steel/dent { Dent }
+import ./steel/glimpse { Glimpse }
 
-pub view DentMarks(outline: Outline, dents: [Dent]) {
-  for i, dent in dents key i {
+pub view DentMarks(outline: Outline, glimpse: Glimpse) {
+  for i, dent in glimpse.dents key i {
     <g class="dent-mark {dent.side.name}" transform={outline.point_of(dent.spot).translation()}>
       // Each click has a key of its own, which starts the animation afresh.
-      if dent.clicks > 0 {
+      if glimpse.has_popped(i) {
         <g class="pop" key={dent.clicks}><circle r="40"/><text y="-52">"pop!"</text></g>
       }
       <g class="tag" transform="translate(32 30)"><circle r="11"/><text y="5">{i + 1}</text></g>

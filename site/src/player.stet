@@ -11,6 +11,7 @@ import ./takes
 
 pub var glimpse = Glimpse.of(Sheet.battered())
 pub var status = Status.free
+pub var swaps: u32 = 0
 
 // This browser can't make the sound, so the sheet is only seen.
 pub var is_mute = false
@@ -83,6 +84,7 @@ fn play_silently() {
 fn receive(take report: Report) {
   @glimpse = take report.glimpse
   @status = report.status
+  @swaps = report.swaps
   for recording in take report.closed { takes.keep(recording) }
 }
 

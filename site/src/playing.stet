@@ -29,7 +29,9 @@ pub fn strike(spot: Spot) {
     :knuckle => player.send(:tap(spot))
     :hammer => {
       player.send(:hammer(spot))
-      if player.status.takes_touches() { @swing = Swing { spot, count: (@swing?.count else 0) + 1 } }
+      if player.status.takes_touches() {
+        @swing = Swing { spot, count: (@swing?.count else 0) + 1 }
+      }
     }
   }
 }

@@ -67,7 +67,7 @@ pub view Stage() {
       on.pointercancel={playing.drop(event.id)}
     >
       if @outline is some(outline) {
-        <DentMarks outline={outline} dents={player.glimpse.dents}/>
+        <DentMarks key={player.swaps} outline={outline} glimpse={player.glimpse}/>
         <Gloves outline={outline}/>
         if playing.aim is some(aim) { <Aim point={outline.point_of(aim)}/> }
         if playing.swing is some(swing) {

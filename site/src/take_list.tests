@@ -83,3 +83,30 @@ test "after a reload, a take's dents come back without a sound, and go on counti
   expect sound_shown(tab) == "Ringing"
   expect tab.name_of(css(".dent:nth-child(2)")) == "Dent 2, in, depth 2 of 3, 2 pops"
 }
+
+fn pops_marked(tab: BrowserTab) -> Int { tab.count(css(".dent-mark .pop")) }
+
+test "a swap marks no pop on the picture, but a playback's own pops are marked" {
+  set_time_limit(3m)
+  tab = open_on_phone()
+  tab.click(css(".dent:nth-child(2)"))
+  tab.click("Record")
+  wait(1500ms)
+  for step in [
+    css(".dent:nth-child(3)"),
+    "Hush",
+    "Stop",
+    "Smooth them out",
+    "Use its dents, Take 1",
+  ] {
+    tab.click(step)
+    wait(1s)
+  }
+
+  expect pops_shown(tab) == ["0 pops", "1 pop", "0 pops"] and pops_marked(tab) == 0
+  tab.click("Play Take 1")
+  wait(1s)
+  expect pops_shown(tab) == ["0 pops", "1 pop", "1 pop"] and pops_marked(tab) == 1
+  wait(2s)
+  expect pops_shown(tab) == ["0 pops", "1 pop", "0 pops"] and pops_marked(tab) == 0
+}

@@ -19,7 +19,8 @@ pub fn Label.name(self) -> Text { "Take {@number}" }
 // The ids are random, so that two tabs can't overwrite each other's takes.
 live stored = storage.records<Take>("takes", shows_notice: false)
 
-pub live labels = @stored.all.map((id, kept) => Label { id, number: kept.number, ticks: kept.ticks })
+pub live labels = @stored.all
+  .map((id, kept) => Label { id, number: kept.number, ticks: kept.ticks })
   .sorted_by(label => label.number)
 
 pub live is_full = @labels.size >= max_takes

@@ -24,7 +24,7 @@ pub fn Status.takes_touches(self) -> Bool { self is :free | :ready | :recording(
 pub fn Status.is_recording(self) -> Bool { self is :quieting | :ready | :recording(_) }
 
 // `closed` has the takes that have been closed since the last report.
-pub data Report { glimpse: Glimpse, status: Status, closed: List<Recording> }
+pub data Report { glimpse: Glimpse, status: Status, closed: List<Recording>, swaps: u32 }
 
 pub type Deck {
   instrument: Instrument,
@@ -39,6 +39,9 @@ pub type Deck {
 
   // The player's dents, while the sheet has a take's in their place.
   dents_set_aside: Dents? = none,
+
+  // This goes up whenever the dents are swapped, even for some that look the same.
+  swaps: u32 = 0,
 }
   claim @played <= samples_a_tick
 
@@ -64,7 +67,10 @@ fn Deck.obey(edit self, order: Order) {
     :record => if not @status().is_recording() { @hush_for(:record) }
     :stop => @stop()
     :play(recording) => if not @status().is_recording() { @hush_for(:play(recording)) }
-    :use_dents(dents) => if @mode is :free { @instrument.swap_dents(dents) }
+    :use_dents(dents) => if @mode is :free {
+      @instrument.swap_dents(dents)
+      @swaps +%= 1
+    }
   }
 }
 
@@ -102,6 +108,7 @@ fn Deck.move_on_if_hushed(edit self) {
   :hushing(plan) = @mode else return
   if not @instrument.is_at_rest() { return }
   own_dents = @dents_set_aside.take() else @instrument.sheet.dents
+  @swaps +%= 1
   if plan is :play(recording) {
     @dents_set_aside = own_dents
     @instrument = recording.opening()
@@ -209,7 +216,12 @@ pub fn Deck.next_frame(edit self, orders: [Order], unheard_ticks: Size) -> Repor
 
   for _ in 0..unheard_ticks { @pass_unheard_tick() }
 
-  Report { glimpse: @instrument.glimpse(), status: @status(), closed: replace(edit @closed, []) }
+  Report {
+    glimpse: @instrument.glimpse(),
+    status: @status(),
+    closed: replace(edit @closed, []),
+    swaps: @swaps,
+  }
 }
 
 // What the deck is asked for while nobody touches it.

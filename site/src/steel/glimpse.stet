@@ -13,6 +13,7 @@ pub data Glimpse {
   // How far each tone has swung at this instant of the slow motion.
   swings: List<F64>,
   dents: List<Dent>,
+  clicks_brought: List<Int> = [],
   pose: Pose,
 
   // What is being performed.
@@ -40,8 +41,14 @@ pub fn Glimpse.of(sheet: Sheet) -> Glimpse {
     hertz: sheet.tones.map(tone => tone.hertz),
     swings: sheet.tones.map(tone => tone.amplitude() * tone.slow_phase.sin()),
     dents: sheet.dents,
+    clicks_brought: sheet.clicks_brought,
     pose: sheet.hands.pose,
   }
 }
 
 pub fn Glimpse.is_silent(self) -> Bool { @amplitudes.all(amplitude => amplitude == 0.0) }
+
+// A dent that's been swapped in hasn't popped here, whatever its count.
+pub fn Glimpse.has_popped(self, index: Size) -> Bool {
+  @dents[index].clicks > (@clicks_brought.get(index) else 0)
+}

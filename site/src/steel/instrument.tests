@@ -210,7 +210,7 @@ test "swapped dents keep their sides and counts, and change the voice without a 
   _ = seen_after(edit dented, [:push_dent(1), :hammer(Spot { x: 600, y: 700 }), :hush], 400)
   instrument.swap_dents(dents_with_one_out())
   expect play(edit instrument, 4 * samples_a_tick).all(sample => sample == 0.0)
-  expect instrument.glimpse() == dented.glimpse()
+  expect instrument.glimpse() == Glimpse { ..dented.glimpse(), clicks_brought: [0, 1, 0, 0] }
 }
 
 test "swapping dents that are still ringing doesn't click" {
@@ -229,4 +229,16 @@ test "a sheet that's set down fully arched has that pitch at once, and stays sil
   instrument.touch(:hush)
   expect play(edit instrument, 300 * samples_a_tick).all(sample => sample == 0.0)
   expect instrument.glimpse().dents == dents_with_one_out() and instrument.glimpse().pose == arched
+}
+
+test "a dent that's made where a swapped one was smoothed out has popped at its first click" {
+  var instrument = Instrument.at_rest(dents_with_one_out(), Pose {})
+  expect not instrument.glimpse().has_popped(1)
+  touches: List<Touch> = [
+    :remove_dents,
+    :hammer(Spot { x: 170, y: 850 }),
+    :hammer(Spot { x: 340, y: 150 }),
+    :push_dent(1),
+  ]
+  expect seen_after(edit instrument, touches, 0).has_popped(1)
 }

@@ -24,6 +24,9 @@ const dent_spacing = 0.14
 pub type Sheet {
   pub readonly tones: List<Tone>,
   pub readonly dents: List<Dent> = [],
+
+  // The counts that the dents already had when they were swapped in. No click here made those.
+  pub readonly clicks_brought: List<Int> = [],
   pub readonly hands: Hands = Hands {},
   dice: Dice = Dice(),
 }
@@ -187,6 +190,7 @@ pub fn Sheet.remove_dents(edit self) {
   claim every i, tone in @tones { tone.energy == old @tones[i].energy }
 
   @dents.clear()
+  @clicks_brought.clear()
   @tones.truncate(wave_count)
   retune(edit @tones, @dents)
 }
@@ -199,6 +203,7 @@ pub fn Sheet.swap_dents(edit self, dents: Dents) {
   }
 
   @remove_dents()
+  @clicks_brought = dents.map(dent => dent.clicks)
   for dent in dents { @add_dent(dent) }
 }
 
