@@ -77,6 +77,8 @@ h2 label {
 .dent { display: grid; justify-items: center; gap: 0; height: auto; padding: 0.25rem 0; line-height: 1.2 }
 .dent svg { width: 2.75rem; height: 1.125rem; fill: none; stroke: currentColor; stroke-width: 2; stroke-linecap: round }
 .dent small { color: var(--dim); font-size: 0.7rem; font-weight: 400 }
+/* The counts have to stay readable in a playback. */
+.dent[aria-disabled="true"] { opacity: 1 }
 .dent.outward { border-color: var(--amber); color: var(--amber) }
 
 .key-list { margin-inline-start: -0.5rem }

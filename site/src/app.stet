@@ -1,4 +1,5 @@
 import icons { Icon }
+import widgets/dialog
 import ./controls
 import ./keys
 import ./player
@@ -33,6 +34,7 @@ view Page() {
       <controls.Dents/>
       <keys.KeyList/>
     </div>
+    <dialog.ConfirmDialog/>
   </main>
 }
 

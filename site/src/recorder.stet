@@ -44,5 +44,10 @@ pub view Recorder() {
         }
       </small>
     </p>
+    if takes.could_not_store {
+      <div class="alert warning" role="alert">
+        "This browser couldn’t store the latest change to your takes. You can play and save them until you reload."
+      </div>
+    }
   </section>
 }

@@ -3,7 +3,8 @@ import ./recorder { in_seconds }
 import ./takes { Label }
 
 pub view TakeList() {
-  <section class="takes">
+  // The focus comes here when its take is deleted.
+  <section class="takes" tabindex="-1">
     <header><h2>"Takes"</h2></header>
     if takes.labels.is_empty() {
       <p>"Press Record to keep a sound, and save it as a file."</p>
@@ -11,9 +12,9 @@ pub view TakeList() {
     <ul>
       for label in takes.labels { <TakeRow label={label}/> }
     </ul>
-    if takes.could_not_store {
+    if takes.could_not_save {
       <p class="alert warning" role="alert">
-        "This browser couldn’t store your latest take or change. You can still play and save what’s listed, until you reload."
+        "The file couldn’t be made. Check your connection, and press Save again."
       </p>
     }
   </section>
@@ -21,17 +22,27 @@ pub view TakeList() {
 
 view TakeRow(label: Label) {
   <li class.playing={takes.playing?.id == label.id}>
-    <b>{label.name()}</b>
-    <span class="number">
-      if label.ticks is some(ticks) { {in_seconds(ticks)} } else { "…" }
-    </span>
+    <div>
+      <b>{label.name()}</b>
+      <span class="number">
+        if label.ticks is some(ticks) { {in_seconds(ticks)} } else { "…" }
+      </span>
+    </div>
     <button
       class="small"
       aria-label="Play {label.name()}"
       disabled={not takes.can_play}
       on.click={takes.play(label)}
     >
-      <Icon name={icons.play}/>"Play"
+      "Play"
+    </button>
+    <button
+      class="small"
+      aria-label="Save {label.name()}"
+      aria-busy={takes.save.running_for(label.id)}
+      on.click={takes.save(label.id, label.number)}
+    >
+      "Save"
     </button>
     <button
       class="small"
@@ -40,6 +51,14 @@ view TakeRow(label: Label) {
       on.click={takes.use_dents(label)}
     >
       "Use its dents"
+    </button>
+    <button
+      class="ghost icon small"
+      aria-label="Delete {label.name()}"
+      title="Delete"
+      on.click={takes.ask_to_delete(label)}
+    >
+      <Icon name={icons.trash_2}/>
     </button>
   </li>
 }

@@ -1,8 +1,11 @@
-import test_tabs { BrowserTab, becomes_true, css, wait }
+import test_tabs { BrowserTab, TestFile, becomes_true, css, role, wait }
 import ./helpers {
   NoSpeakers, open_studio, pitch_shown, record_keys, recorder_says, sound_shown, takes_listed,
 }
 import ./speakers { Speakers }
+import ./steel/recording { recording_of }
+import ./steel/spot { Spot }
+import ./steel/wav { wav_of }
 
 with test_tabs, Speakers = NoSpeakers {}
 
@@ -109,4 +112,111 @@ test "a swap marks no pop on the picture, but a playback's own pops are marked" 
   expect pops_shown(tab) == ["0 pops", "1 pop", "1 pop"] and pops_marked(tab) == 1
   wait(2s)
   expect pops_shown(tab) == ["0 pops", "1 pop", "0 pops"] and pops_marked(tab) == 0
+}
+
+fn saved_file(tab: BrowserTab, name: Str) -> TestFile {
+  earlier = tab.downloads().size
+  tab.click("Save {name}")
+  expect becomes_true(5s, () => tab.downloads().size > earlier)
+  tab.downloads()[earlier]
+}
+
+test "Save downloads the take's sound, and the same file after a reload" {
+  set_time_limit(3m)
+  tab = open_on_phone()
+  record_keys(tab, ["s"])
+  file = saved_file(tab, "Take 1")
+  expect file.name == "steel-sheet-take-1.wav"
+  expect file.body == wav_of(recording_of([(0, :tap(Spot { x: 500, y: 500 }))]).sound())
+  tab.reload()
+  tab.click("Smooth them out")
+  expect saved_file(tab, "Take 1") == file
+}
+
+fn delete(tab: BrowserTab, name: Str, answer: Str) {
+  tab.click("Delete {name}")
+  expect tab.has_text(css("dialog"), "Delete {name}?")
+  tab.click(css("dialog button", text: answer))
+  wait(500ms)
+}
+
+test "with eight takes Record is off and says why, and the next is one above the highest" {
+  set_time_limit(5m)
+  tab = open_on_phone()
+  for _ in 0..8 { record_keys(tab, ["s"]) }
+
+  expect tab.is_disabled("Record") and tab.has_text(css(".recorder"), "room for eight takes")
+  tab.press("r")
+  wait(1s)
+  expect recorder_says(tab) == "" and sound_shown(tab) != "Silent"
+  delete(tab, "Take 3", "Cancel")
+  expect takes_listed(tab).size == 8
+  delete(tab, "Take 3", "Delete")
+  expect not tab.has_text(css(".recorder"), "room for eight takes")
+  record_keys(tab, ["s"])
+  tab.reload()
+  expect takes_listed(tab) == [1, 2, 4, 5, 6, 7, 8, 9].map(number => "Take {number}")
+}
+
+test "deleting the take that's playing ends it, and its number is free again" {
+  tab = open_on_phone()
+  record_keys(tab, ["s"])
+  tab.click("Play Take 1")
+  wait(1500ms)
+  delete(tab, "Take 1", "Delete")
+  wait(1s)
+  expect recorder_says(tab) == "" and sound_shown(tab) == "Silent" and takes_listed(tab) == []
+  record_keys(tab, ["s"])
+  expect takes_listed(tab) == ["Take 1"]
+}
+
+test "a take that can't be stored is reported, and can be played and saved until a reload" {
+  set_time_limit(3m)
+  tab = open_on_phone()
+  warning = css(".recorder [role=alert]")
+  record_keys(tab, ["s"])
+  expect tab.count(warning) == 0
+  tab.set_storage_full(true)
+  record_keys(tab, ["s"])
+  expect tab.has_text(warning, "couldn’t store") and tab.texts(css(".takes .number"))[1] == "7.3 s"
+  tab.click("Play Take 2")
+  wait(1500ms)
+  expect recorder_says(tab) == "Playing Take 2" and sound_shown(tab) == "Ringing"
+  expect saved_file(tab, "Take 2").name == "steel-sheet-take-2.wav"
+  tab.reload()
+  expect takes_listed(tab) == ["Take 1"]
+}
+
+test "a take that couldn't be stored isn't forgotten when a later one can be" {
+  tab = open_on_phone()
+  tab.set_storage_full(true)
+  record_keys(tab, ["s"])
+  tab.set_storage_full(false)
+  record_keys(tab, ["s"])
+  expect tab.count(css(".recorder [role=alert]")) == 0
+  tab.reload()
+  expect takes_listed(tab) == ["Take 1", "Take 2"]
+}
+
+test "a take can be recorded, played and deleted by keyboard alone" {
+  tab = open_on_phone()
+  for (button, key) in [("Record", "enter"), ("Record", "s"), ("Stop", "space")] {
+    tab.press_in(button, key)
+    wait(1s)
+  }
+
+  tab.press_in("Play Take 1", "enter")
+  wait(1s)
+  expect recorder_says(tab) == "Playing Take 1"
+  for key in ["escape", "tab", "tab", "tab", "enter"] {
+    tab.press(key)
+    wait(1s)
+  }
+
+  tab.press_in(css("dialog button", text: "Delete"), "enter")
+  wait(500ms)
+  expect takes_listed(tab) == [] and tab.is_focused(css(".takes"))
+  tab.press("r")
+  wait(1s)
+  expect recorder_says(tab) == "Ready"
 }

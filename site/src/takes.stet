@@ -3,8 +3,10 @@ import json { Json }
 import page
 import storage
 import worker
+import widgets/dialog
 import ./player
 import ./steel/recording { Recording }
+import ./steel/wav { wav_of }
 
 const max_takes = 8
 
@@ -26,7 +28,7 @@ pub live labels = @stored.all
 pub live is_full = @labels.size >= max_takes
 pub live could_not_store = @stored.has_failed
 
-fn recording_of(label: Label) -> Recording? { @stored.all.get(label.id)?.recording }
+fn recording_of(id: Str) -> Recording? { @stored.all.get(id)?.recording }
 
 // Until the list has been read, there's no telling whether it has room.
 pub live can_record = not @stored.is_loading and not @is_full
@@ -50,7 +52,7 @@ task measure {
   restart on @unmeasured
 
   label = @unmeasured else return
-  recording = recording_of(label) else return
+  recording = recording_of(label.id) else return
 
   // If no worker can be loaded, the page pauses for a moment instead.
   ticks = await worker.run(() => recording.ticks()) else recording.ticks()
@@ -62,12 +64,35 @@ pub live playing: Label? = if player.status is :playing(_) { @last_played } else
 pub live can_play = not player.status.is_recording()
 
 pub fn play(label: Label) {
-  player.give_order(:play(recording_of(label) else return))
+  player.give_order(:play(recording_of(label.id) else return))
   @last_played = label
 }
 
 pub live can_use_dents = player.status is :free
 
 pub fn use_dents(label: Label) {
-  player.give_order(:use_dents(recording_of(label)?.dents else return))
+  player.give_order(:use_dents(recording_of(label.id)?.dents else return))
+}
+
+pub var could_not_save = false
+
+// A worker makes the file, so that the sheet stays playable.
+pub action save(id: Text, number: Int) {
+  skip if running for id
+
+  recording = recording_of(id) else return
+  made = await worker.run(() => wav_of(recording.sound()))
+  @could_not_save = made is none
+  if made is some(bytes) {
+    Files.download(Files.from_bytes("steel-sheet-take-{number}.wav", "audio/wav", bytes))
+  }
+}
+
+pub action ask_to_delete(label: Label) {
+  skip if running
+
+  if await dialog.confirm("Delete {label.name()}?", detail: "This can’t be undone.", accept: "Delete", is_destructive: true) {
+    if @playing?.id == label.id { player.give_order(:stop) }
+    @stored.remove(label.id)
+  }
 }
