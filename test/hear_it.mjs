@@ -3,8 +3,7 @@
 // what it sends to the speakers.
 import assert from "node:assert/strict"
 import { writeFileSync } from "node:fs"
-import { setTimeout as sleep } from "node:timers/promises"
-import { findChromium, withPage } from "./support/chromium.mjs"
+import { click, findChromium, until, withPage } from "./support/chromium.mjs"
 
 // Copies whatever is connected to the speakers into an analyser.
 const prelude = `
@@ -40,23 +39,6 @@ const prelude = `
 `
 
 const word = `document.querySelector(".sound")?.textContent`
-
-async function until(page, condition) {
-  for (const deadline = Date.now() + 60_000; Date.now() < deadline; await sleep(50)) {
-    if (await page.evaluate(condition)) return
-  }
-  assert.fail(`this never came true: ${condition}`)
-}
-
-async function click(page, selector) {
-  const { x, y } = await page.evaluate(`{
-    const box = document.querySelector(${JSON.stringify(selector)}).getBoundingClientRect();
-    ({ x: box.x + 0.4 * box.width, y: box.y + 0.4 * box.height })
-  }`)
-  for (const type of ["mousePressed", "mouseReleased"]) {
-    await page.send("Input.dispatchMouseEvent", { type, x, y, button: "left", clickCount: 1 })
-  }
-}
 
 async function hearATap(page) {
   await until(page, `${word} === "Silent" && document.querySelector(".stage canvas").width > 300`)

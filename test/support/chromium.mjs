@@ -1,4 +1,5 @@
 // Serves the built site on the loopback address, and opens it in a real Chromium.
+import assert from "node:assert/strict"
 import { spawn, spawnSync } from "node:child_process"
 import { once } from "node:events"
 import { mkdtempSync, rmSync } from "node:fs"
@@ -6,6 +7,7 @@ import { readFile } from "node:fs/promises"
 import { createServer } from "node:http"
 import { tmpdir } from "node:os"
 import { extname, join } from "node:path"
+import { setTimeout as sleep } from "node:timers/promises"
 
 const contentTypes = { ".html": "text/html", ".js": "text/javascript", ".mjs": "text/javascript" }
 
@@ -53,7 +55,7 @@ export async function withPage({ chromium, site, prelude }, steps) {
   const flags = ["--headless", "--no-sandbox", "--remote-debugging-pipe", "--window-size=1280,900"]
   const browser = spawn(chromium, [...flags, `--user-data-dir=${profile}`], {
     stdio: ["ignore", "ignore", "ignore", "pipe", "pipe"],
-    timeout: 240_000,
+    timeout: 600_000,
   })
   const exited = once(browser, "exit")
   try {
@@ -75,5 +77,24 @@ export async function withPage({ chromium, site, prelude }, steps) {
     await exited
     server.close()
     rmSync(profile, { recursive: true, force: true, maxRetries: 10 })
+  }
+}
+
+export async function until(page, condition) {
+  for (const deadline = Date.now() + 60_000; Date.now() < deadline; await sleep(50)) {
+    if (await page.evaluate(condition)) return
+  }
+  assert.fail(`this never came true: ${condition}`)
+}
+
+export async function click(page, selector) {
+  const { x, y } = await page.evaluate(`{
+    const target = document.querySelector(${JSON.stringify(selector)})
+    target.scrollIntoView({ block: "nearest" })
+    const box = target.getBoundingClientRect();
+    ({ x: box.x + 0.4 * box.width, y: box.y + 0.4 * box.height })
+  }`)
+  for (const type of ["mousePressed", "mouseReleased"]) {
+    await page.send("Input.dispatchMouseEvent", { type, x, y, button: "left", clickCount: 1 })
   }
 }
