@@ -91,7 +91,12 @@ pub action save(id: Text, number: Int) {
 pub action ask_to_delete(label: Label) {
   skip if running
 
-  if await dialog.confirm("Delete {label.name()}?", detail: "This can’t be undone.", accept: "Delete", is_destructive: true) {
+  if await dialog.confirm(
+    "Delete {label.name()}?",
+    detail: "This can’t be undone.",
+    accept: "Delete",
+    is_destructive: true,
+  ) {
     if @playing?.id == label.id { player.give_order(:stop) }
     @stored.remove(label.id)
   }

@@ -7,6 +7,10 @@ import ./instrument { Instrument, Touch, samples_a_second }
 import ./mixer { clips, samples_a_tick }
 import ./recording { OpenTick, Recording, open_ticks }
 import ./sheet { Dents, Sheet }
+import ./tone { ticks_a_second }
+
+// A take's last touch may start the longest cue.
+const longest_take = open_ticks + 45 * ticks_a_second
 
 pub type Order = touch(Touch) | record | stop | play(Recording) | use_dents(Dents)
 
@@ -44,6 +48,13 @@ pub type Deck {
   swaps: u32 = 0,
 }
   claim @played <= samples_a_tick
+  claim match @mode {
+    :free | :ready | :recording(_, _) => @dents_set_aside is none
+    :hushing(_) => true
+    :playing(recording, tick) => @dents_set_aside is not none
+      and tick >= 0
+      and (tick <= recording.last_touched or tick + @instrument.ticks_to_silence() < longest_take)
+  }
 
 pub fn Deck.new(take sheet: Sheet) -> Deck { Deck { instrument: Instrument(sheet) } }
 
@@ -59,8 +70,24 @@ fn Deck.status(self) -> Status {
   }
 }
 
+// The player's dents are safe while they're set aside, and come back without a sound.
+spec fn Deck.has_kept_own_sheet(self, before: Deck) -> Bool {
+  own_dents = before.dents_set_aside else return true
+  if @dents_set_aside is some(dents) { return identical(dents, own_dents) }
+  identical(@instrument.sheet.dents, own_dents)
+    and @instrument.sheet.hands.pose == @own_pose
+    and @instrument.is_at_rest()
+}
+
 // The page is a frame behind, so it may send an order that no longer applies.
 fn Deck.obey(edit self, order: Order) {
+  claim @has_kept_own_sheet(old self)
+  claim order is :touch(_) or sound_click never called
+  claim if old @status().takes_touches() and order is :touch(touch) and touch != :remove_dents {
+    @status().takes_touches()
+      and sound_click.calls.size == @instrument.sheet.clicks() - old @instrument.sheet.clicks()
+  }
+
   match order {
     :touch(:hush) if @status() is :playing(_) => @stop()
     :touch(touch) => @touch(touch)
@@ -75,26 +102,33 @@ fn Deck.obey(edit self, order: Order) {
 }
 
 fn Deck.touch(edit self, touch: Touch) {
+  claim Instrument.touch.calls.size == (if old @status().takes_touches() { 1 } else { 0 })
+  claim before Instrument.touch(_, given) { given == touch }
+  claim old @status().takes_touches() or identical(@instrument, old @instrument)
+
   if touch is :move(pose) { @own_pose = pose }
+  if not @status().takes_touches() { return }
   if @mode is :ready and touch != :hush { @begin_take() }
   if edit @mode is :recording(recording, tick) { recording.add(tick, touch) }
-  if @status().takes_touches() { @instrument.touch(touch) }
+  @instrument.touch(touch)
 }
 
 // Even a silent sheet has phases and dice that would color the sound. So the take is played from
 // the start on the very instrument that a playback will have.
 fn Deck.begin_take(edit self) {
+  proved require @mode is :ready
+
   recording = Recording(@instrument.sheet.dents, @instrument.sheet.hands.pose)
   @instrument = recording.opening()
   @mode = :recording(recording, 0)
 }
 
 fn Deck.stop(edit self) {
-  match replace(edit @mode, :free) {
-    :free | :ready => {}
-    :recording(recording, _) => @closed.push(recording)
-    :hushing(_) | :playing(_, _) => @hush_for(:free)
-  }
+  if @status().takes_touches() { close(edit @mode, edit @closed) } else { @hush_for(:free) }
+}
+
+fn close(edit mode: Mode, edit closed: List<Recording>) {
+  if replace(edit mode, :free) is :recording(recording, _) { closed.push(recording) }
 }
 
 fn Deck.hush_for(edit self, take plan: Plan) {
@@ -103,8 +137,17 @@ fn Deck.hush_for(edit self, take plan: Plan) {
   @move_on_if_hushed()
 }
 
-// One sheet only ever takes another's place in silence.
 fn Deck.move_on_if_hushed(edit self) {
+  // One sheet only ever takes another's place in silence.
+  claim identical(self, old self) or old @instrument.is_at_rest() and @instrument.is_at_rest()
+  claim @has_kept_own_sheet(old self)
+  claim sound_click never called
+
+  // What's set aside is what the player had.
+  claim if old @dents_set_aside is none and @dents_set_aside is some(dents) {
+    identical(dents, old @instrument.sheet.dents)
+  }
+
   :hushing(plan) = @mode else return
   if not @instrument.is_at_rest() { return }
   own_dents = @dents_set_aside.take() else @instrument.sheet.dents
@@ -120,11 +163,23 @@ fn Deck.move_on_if_hushed(edit self) {
 }
 
 fn Deck.play_tick(edit self) {
+  claim Sheet.advance.calls.size == 1 and @played == old @played
+  claim @has_kept_own_sheet(old self)
+  claim @ticks_to_silence() <= max(old @ticks_to_silence() - 1, 0)
+  claim if old @ticks_to_silence() == 0 { @instrument.is_at_rest() }
+  claim if old @status().takes_touches() { @status().takes_touches() and @swaps == old @swaps }
+
+  // A playback's dents click as any others do. Smoothing or swapping them changes their counts.
+  claim @swaps != old @swaps
+    or (old @mode is :playing(recording, tick) and recording.touches_at(tick).has(:remove_dents))
+    or sound_click.calls.size == @instrument.sheet.clicks() - old @instrument.sheet.clicks()
+
   if @mode is :playing(recording, tick) { recording.give_touches(tick, edit @instrument) }
   @instrument.play_tick()
   match edit @mode {
     :free | :ready | :hushing(_) => {}
-    :recording(_, tick) => if tick + 1 < open_ticks { tick += 1 } else { @stop() }
+    :recording(_, tick) if tick + 1 < open_ticks => tick += 1
+    :recording(_, _) => close(edit @mode, edit @closed)
     :playing(recording, tick) => {
       tick += 1
       if recording.is_over(tick, @instrument) { @mode = :hushing(:free) }
@@ -140,16 +195,37 @@ fn Deck.pass_unheard_tick(edit self) {
   if @mode is :free { @instrument.advance_by(1) } else { @play_tick() }
 }
 
+// If it's left alone, any playback is over and the sheet is silent within this many ticks.
+spec fn Deck.ticks_to_silence(self) -> Int {
+  claim 0 <= result < @seconds_to_silence() * ticks_a_second
+  claim if result == 0 {
+    @instrument.ticks_to_silence() == 0 and @status().takes_touches()
+  }
+
+  ringing = @instrument.ticks_to_silence()
+  match @mode {
+    :free | :ready | :recording(_, _) => ringing
+    :hushing(:play(_)) => ringing + 1 + longest_take
+    :playing(recording, tick) if tick <= recording.last_touched => longest_take - tick
+    :hushing(_) | :playing(_, _) => ringing + 1
+  }
+}
+
 // If it's left alone, every sample after this many is zero.
 pub spec fn Deck.samples_to_silence(self) -> Int {
-  claim 0 <= result <= @instrument.seconds_to_silence() * samples_a_second
+  claim 0 <= result <= @seconds_to_silence() * samples_a_second
 
-  if @instrument.ticks_to_silence() == 0
+  if @ticks_to_silence() == 0
       and every i in @played..samples_a_tick { @instrument.samples[i] == 0.0 } {
     return 0
   }
 
-  samples_a_tick - @played + @instrument.ticks_to_silence() * samples_a_tick
+  samples_a_tick - @played + @ticks_to_silence() * samples_a_tick
+}
+
+// A take that's being played is played to its end first.
+spec fn Deck.seconds_to_silence(self) -> Int {
+  if @status() is :playing(_) { 150 } else { @instrument.seconds_to_silence() }
 }
 
 // The sheet's time passes as its sound is played. A block needn't be the size of a tick.
@@ -157,7 +233,12 @@ pub fn Deck.fill(edit self, edit block: [F32]) {
   // A panic on the audio thread would end the sound for good. The one exception is for a dent's
   // count of clicks, which would take millions of years to overflow.
   claim never panics except [Dent.turn_over]
-  claim sound_click.calls.size == @instrument.sheet.clicks() - old @instrument.sheet.clicks()
+
+  // Otherwise the dents may be swapped partway through the block, which `play_tick` covers.
+  claim if old @status().takes_touches() {
+    sound_click.calls.size == @instrument.sheet.clicks() - old @instrument.sheet.clicks()
+  }
+
   claim block.all(sample => not clips(sample))
 
   // The sheet lives through one tick for each tick's worth of samples.
@@ -169,6 +250,11 @@ pub fn Deck.fill(edit self, edit block: [F32]) {
 
   for at, edit sample in block {
     invariant @samples_to_silence() <= max(old @samples_to_silence() - at, 0)
+    invariant Sheet.advance.calls.size * samples_a_tick == old @played + at - @played
+    invariant if old @status().takes_touches() {
+      @status().takes_touches()
+        and sound_click.calls.size == @instrument.sheet.clicks() - old @instrument.sheet.clicks()
+    }
 
     if @played == samples_a_tick {
       @play_tick()
@@ -197,24 +283,39 @@ pub fn Deck.next_frame(edit self, orders: [Order], unheard_ticks: Size) -> Repor
   claim before Deck.obey(_, order) { identical(orders.get(Deck.obey.calls.size), some(order)) }
 
   // Smoothing the dents out takes their counts with them, and a swap brings others.
-  claim not (old @status().takes_touches())
-    or orders.any(order => order is not :touch(_) or order is :touch(:remove_dents))
-    or sound_click.calls.size == @instrument.sheet.clicks() - old @instrument.sheet.clicks()
+  spec keeps_counts = old @status().takes_touches()
+    and orders.all(order => order is :touch(touch) and touch != :remove_dents)
+  claim if keeps_counts {
+    sound_click.calls.size == @instrument.sheet.clicks() - old @instrument.sheet.clicks()
+  }
 
   // Looking at the sheet doesn't put its silence off, and it falls silent even if it's never heard.
   claim if orders.is_empty() {
     @samples_to_silence() <= old @samples_to_silence()
-      and @instrument.ticks_to_silence()
-        <= max(old @instrument.ticks_to_silence() - unheard_ticks, 0)
+      and @ticks_to_silence() <= max(old @ticks_to_silence() - unheard_ticks, 0)
   }
 
-  claim if @instrument.ticks_to_silence() == 0 {
-    result.glimpse.is_silent() and result.glimpse.cue is none
+  claim if @ticks_to_silence() == 0 {
+    result.glimpse.is_silent() and result.glimpse.cue is none and result.status.takes_touches()
   }
 
-  for order in orders { @obey(order) }
+  for order in orders {
+    invariant if keeps_counts {
+      @status().takes_touches()
+        and sound_click.calls.size == @instrument.sheet.clicks() - old @instrument.sheet.clicks()
+    }
 
-  for _ in 0..unheard_ticks { @pass_unheard_tick() }
+    @obey(order)
+  }
+
+  for _ in 0..unheard_ticks {
+    invariant if keeps_counts {
+      @status().takes_touches()
+        and sound_click.calls.size == @instrument.sheet.clicks() - old @instrument.sheet.clicks()
+    }
+
+    @pass_unheard_tick()
+  }
 
   Report {
     glimpse: @instrument.glimpse(),
@@ -229,7 +330,7 @@ pub type Request = block(samples: Size) | frame(unheard_ticks: Size)
 
 // The rule about silence, from end to end. Only tests run this.
 pub fn Deck.leave_alone(edit self, requests: [Request]) -> List<F32> {
-  spec deadline = old @instrument.seconds_to_silence() * samples_a_second
+  spec deadline = old @seconds_to_silence() * samples_a_second
   claim every i, sample in result { i < deadline or sample == 0.0 }
 
   var heard = List<F32>()

@@ -45,7 +45,8 @@ pub type Instrument {
 pub fn Instrument.new(take sheet: Sheet) -> Instrument { Instrument { sheet } }
 
 pub fn Instrument.at_rest(dents: Dents, pose: Pose) -> Instrument {
-  claim result.is_at_rest() and sound_click never called
+  claim result.is_at_rest() and result.ticks_to_silence() == 0
+  claim sound_click never called
   claim identical(result.sheet.dents, dents) and result.sheet.hands.pose == pose
 
   Instrument { sheet: Sheet.at_rest(dents, pose), players_pose: pose }
@@ -61,7 +62,7 @@ pub fn Instrument.is_at_rest(self) -> Bool {
 
 // If it's left alone, any cue or hush is over and the sheet is silent within this many ticks.
 pub spec fn Instrument.ticks_to_silence(self) -> Int {
-  claim 0 <= result < @seconds_to_silence() * ticks_a_second
+  claim 0 <= result < @seconds_to_silence() * ticks_a_second - 1
 
   match @routine {
     none => @sheet.ticks_to_silence()
@@ -176,7 +177,7 @@ pub fn Instrument.play_tick(edit self) {
   claim Sheet.advance.calls.size == 1
   claim sound_click.calls.size == @sheet.clicks() - old @sheet.clicks()
   claim @ticks_to_silence() <= max(old @ticks_to_silence() - 1, 0)
-  claim if old @ticks_to_silence() == 0 { @samples.all(sample => sample == 0.0) }
+  claim if old @ticks_to_silence() == 0 { @is_at_rest() }
 
   @advance_by(1)
   @mixer.mix(@sheet.tones, edit @samples)

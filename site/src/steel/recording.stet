@@ -1,9 +1,10 @@
 // What a take is made of: how the sheet was when it began, and each touch at its tick. The model
 // leaves nothing to chance, so that's enough to make the very same sound and picture again.
 import json { Json }
+import ./dent { sound_click }
 import ./hands { Pose }
 import ./instrument { Instrument, Touch }
-import ./sheet { Dents }
+import ./sheet { Dents, Sheet }
 import ./tone { ticks_a_second }
 
 // A take is open to touches for this many ticks, counting from its first.
@@ -16,7 +17,7 @@ pub type Recording {
 
   // The touches that came just before each tick.
   touches: Map<Int, List<Touch>> = Map(),
-  last_touched: OpenTick = 0,
+  pub readonly last_touched: OpenTick = 0,
 }
   claim every tick, _ in @touches { 0 <= tick <= @last_touched }
 
@@ -25,13 +26,26 @@ pub Recording is Json
 pub fn Recording.new(take dents: Dents, pose: Pose) -> Recording { Recording { dents, pose } }
 
 pub fn Recording.add(edit self, tick: OpenTick, touch: Touch) {
+  claim identical(@dents, old @dents) and @pose == old @pose
+  claim @touches_at(tick) == old @touches_at(tick) + [touch]
+  claim every other: Int {
+    other == tick or @touches_at(other) == old @touches_at(other)
+  }
+
   @touches.get_or_insert(tick, []).push(touch)
   @last_touched = max(@last_touched, tick)
 }
 
 pub fn Recording.opening(self) -> Instrument { Instrument.at_rest(@dents, @pose) }
 
+pub spec fn Recording.touches_at(self, tick: Int) -> [Touch] { @touches.get(tick) else [] }
+
 pub fn Recording.give_touches(self, tick: Int, edit instrument: Instrument) {
+  claim tick <= @last_touched or identical(instrument, old instrument)
+  claim Sheet.advance never called
+  claim @touches_at(tick).has(:remove_dents)
+    or sound_click.calls.size == instrument.sheet.clicks() - old instrument.sheet.clicks()
+
   touches = @touches.get(tick) else return
   for touch in touches { instrument.touch(touch) }
 }

@@ -39,6 +39,8 @@ pub type Sheet {
   }
 
 pub fn Sheet.new() -> Sheet {
+  claim result.is_silent()
+
   var tones = wave_tones()
   retune(edit tones, [])
   Sheet { tones }
@@ -57,11 +59,14 @@ pub fn Sheet.battered() -> Sheet {
 // sound alike.
 pub fn Sheet.at_rest(dents: Dents, pose: Pose) -> Sheet {
   claim identical(result.dents, dents) and result.hands == Hands { pose, goal: pose }
-  claim result.tones.all(tone => tone.is_still()) and sound_click never called
+  claim result.tones.all(tone => tone.is_still())
+  claim sound_click never called
 
   var sheet = Sheet()
   sheet.swap_dents(dents)
   sheet.hands = Hands { pose, goal: pose }
+
+  prove sheet.is_silent()
 
   // This brings each tone to the pitch that the pose gives it.
   swing_all(edit sheet.tones, pose.curve())
@@ -197,7 +202,8 @@ pub fn Sheet.remove_dents(edit self) {
 
 // No dent changes sides, so nothing clicks. The waves ring on, and the new dents are silent.
 pub fn Sheet.swap_dents(edit self, dents: Dents) {
-  claim identical(@dents, dents) and sound_click never called
+  claim identical(@dents, dents)
+  claim sound_click never called
   claim every i, tone in @tones {
     tone.energy == (if i < wave_count { old @tones[i].energy } else { 0 })
   }

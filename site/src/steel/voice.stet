@@ -11,6 +11,8 @@ pub const wave_count = most_across * (most_down + 1)
 
 // In order of their pitch on a flat sheet.
 pub fn wave_tones() -> List<Tone> {
+  claim result.size == wave_count and result.all(tone => tone.energy == 0)
+
   var tones = List.filled_by(wave_count, i => Tone.of_wave(1 + i % most_across, i / most_across))
   tones.sort_with((a, b) => a.tuning.flat < b.tuning.flat)
   tones

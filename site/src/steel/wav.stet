@@ -16,8 +16,18 @@ fn nearest_step(sample: F32) -> Int {
   (F64(sample) * F64(full_scale)).round().to_int_clamped(-full_scale, full_scale - 1)
 }
 
+// What a reader finds in a sample's three bytes.
+spec fn step_at(file: [u8], index: Int) -> Int {
+  at = 44 + 3 * index
+  unsigned = Int(file[at]) + 256 * Int(file[at + 1]) + 65_536 * Int(file[at + 2])
+  if unsigned < 8_388_608 { unsigned } else { unsigned - 16_777_216 }
+}
+
 // The samples are left and right in turn.
 pub fn wav_of(samples: [F32]) -> List<u8> {
+  claim result.size == 44 + 3 * samples.size
+  claim every i, sample in samples { step_at(result, i) == nearest_step(sample) }
+
   var bytes = header_for(samples.size * bytes_a_sample)
   for sample in samples {
     step = nearest_step(sample)
