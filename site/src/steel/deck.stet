@@ -6,6 +6,7 @@ import ./hands { Pose }
 import ./instrument { Instrument, Touch, samples_a_second }
 import ./mixer { clips, samples_a_tick }
 import ./recording { OpenTick, Recording, open_ticks }
+import ./replay { after_ticks, before_tick, past_is_kept }
 import ./sheet { Dents, Sheet }
 import ./tone { ticks_a_second }
 
@@ -54,6 +55,13 @@ pub type Deck {
     :playing(recording, tick) => @dents_set_aside is not none
       and tick >= 0
       and (tick <= recording.last_touched or tick + @instrument.ticks_to_silence() < longest_take)
+  }
+  // What's heard and seen of a take depends on nothing but the take, as it's made and ever after.
+  claim match @mode {
+    :recording(recording, tick) =>
+      recording.last_touched <= tick and identical(some(@instrument), before_tick(recording, tick))
+    :playing(recording, tick) => identical(some(@instrument), after_ticks(recording, tick))
+    else => true
   }
 
 pub fn Deck.new(take sheet: Sheet) -> Deck { Deck { instrument: Instrument(sheet) } }
@@ -109,7 +117,12 @@ fn Deck.touch(edit self, touch: Touch) {
   if touch is :move(pose) { @own_pose = pose }
   if not @status().takes_touches() { return }
   if @mode is :ready and touch != :hush { @begin_take() }
-  if edit @mode is :recording(recording, tick) { recording.add(tick, touch) }
+  if edit @mode is :recording(recording, tick) {
+    spec earlier = recording
+    recording.add(tick, touch)
+    proof past_is_kept(earlier, recording, tick)
+  }
+
   @instrument.touch(touch)
 }
 
@@ -124,6 +137,13 @@ fn Deck.begin_take(edit self) {
 }
 
 fn Deck.stop(edit self) {
+  // The take is handed over whole, and the sheet rings on.
+  claim if old @mode is :recording(recording, _) {
+    identical(@closed, old @closed + [recording]) and identical(@instrument, old @instrument)
+  } else {
+    identical(@closed, old @closed)
+  }
+
   if @status().takes_touches() { close(edit @mode, edit @closed) } else { @hush_for(:free) }
 }
 
