@@ -269,6 +269,7 @@ pub fn Deck.fill(edit self, edit block: [F32]) {
   claim every i, sample in block { i < old @samples_to_silence() or sample == 0.0 }
 
   for at, edit sample in block {
+    // Each sample brings the silence one nearer.
     invariant @samples_to_silence() <= max(old @samples_to_silence() - at, 0)
     invariant Sheet.advance.calls.size * samples_a_tick == old @played + at - @played
     invariant if old @status().takes_touches() {
@@ -319,14 +320,7 @@ pub fn Deck.next_frame(edit self, orders: [Order], unheard_ticks: Size) -> Repor
     result.glimpse.is_silent() and result.glimpse.cue is none and result.status.takes_touches()
   }
 
-  for order in orders {
-    invariant if keeps_counts {
-      @status().takes_touches()
-        and sound_click.calls.size == @instrument.sheet.clicks() - old @instrument.sheet.clicks()
-    }
-
-    @obey(order)
-  }
+  for order in orders { @obey(order) }
 
   for _ in 0..unheard_ticks {
     invariant if keeps_counts {

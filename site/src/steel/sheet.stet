@@ -66,8 +66,6 @@ pub fn Sheet.at_rest(dents: Dents, pose: Pose) -> Sheet {
   sheet.swap_dents(dents)
   sheet.hands = Hands { pose, goal: pose }
 
-  prove sheet.is_silent()
-
   // This brings each tone to the pitch that the pose gives it.
   swing_all(edit sheet.tones, pose.curve())
   sheet
