@@ -39,10 +39,13 @@ const prelude = `
   window.isQuiet = () => blocks.length > 20 && blocks.slice(-20).every(([left]) => left.every(sample => sample === 0))
 `
 
+const isLoaded = `document.querySelector(".record")?.disabled === false`
+
 export async function withEar(site, steps) {
   const chromium = findChromium()
   if (!chromium) return writeFileSync(process.env.SKIP_FILE, "there's no Chromium")
   await withPage({ chromium, site, prelude }, async page => {
+    await until(page, isLoaded)
     await page.send("Page.setBypassCSP", { enabled: true })
     await page.send("Page.setDownloadBehavior", { behavior: "deny" })
     await reload(page)
@@ -52,10 +55,10 @@ export async function withEar(site, steps) {
   })
 }
 
+// Unlike Page.reload, this answers only once the old page has gone.
 export async function reload(page) {
-  await until(page, `window.isOld = document.querySelector(".record") !== null`)
-  await page.send("Page.reload")
-  await until(page, `!window.isOld && document.querySelector(".record")?.disabled === false`)
+  await page.send("Page.navigate", { url: await page.evaluate("location.href") })
+  await until(page, isLoaded)
 }
 
 export async function press(page, key) {
