@@ -1,6 +1,8 @@
-import ./mixer { samples_a_tick }
+import codec
+import sha256
 import ./sheet { Sheet }
 import ./spot { Spot }
+import ./wav { wav_of }
 
 pub const tap_in_middle = Touch.tap(Spot { x: 500, y: 500 })
 
@@ -41,4 +43,24 @@ test "a tick's touches are given in the order that they came" {
 
 test "a take that makes no sound is one tick of zeros" {
   expect recording_of([(0, :remove_dents)]).sound() == List.filled(samples_a_tick, F32(0.0))
+}
+
+const stored_take = """
+  \{"dents":[\{"spot":\{"x":340,"y":150},"depth":2,"side":"outward","clicks":1}],
+  "pose":\{"bend":20000,"lift":0},
+  "touches":[[0,[\{"hammer":\{"x":600,"y":700}}]],[9,[\{"move":\{"bend":90000,"lift":-50000}}]],
+  [99,[\{"push_dent":1},\{"perform":"storm"}]],[4500,[\{"tap":\{"x":500,"y":500}}]],
+  [4600,["remove_dents"]],[4700,["hush"]]],"last_touched":4700}
+  """
+
+// A stored take has only its touches, so any change to the sheet's voice would change the takes
+// that people have kept. If this fails, keep the old voice for them.
+test "a take that's already been stored still makes the same file" {
+  file = wav_of(json.decode<Recording>(stored_take).sound())
+  expect codec.hex(sha256.sha256(file))
+    == "53395ebde254dd089bb8b5abf0da8444ffef0d05ecfb20841cd2e18d6b6b632c"
+}
+
+test "a stored take that has a touch after its last is refused" {
+  expect json.try_decode<Recording>(stored_take.replace(":4700}", ":4699}")) is none
 }
