@@ -90,6 +90,21 @@ spec fn Deck.has_kept_own_sheet(self, before: Deck) -> Bool {
 // The page is a frame behind, so it may send an order that no longer applies.
 fn Deck.obey(edit self, order: Order) {
   claim @has_kept_own_sheet(old self)
+  claim @own_pose == (if order is :touch(:move(pose)) { pose } else { old @own_pose })
+
+  // A touch is passed on once if the sheet is taking any. Otherwise only a hush can get through.
+  claim before Instrument.touch(_, given) {
+    given == (if order is :touch(touch) { touch } else { :hush })
+  }
+
+  claim if order is :touch(touch) {
+    if old @status().takes_touches() {
+      Instrument.touch.calls.size == 1
+    } else {
+      touch == :hush or identical(@instrument, old @instrument)
+    }
+  }
+
   claim order is :touch(_) or sound_click never called
   claim if old @status().takes_touches() and order is :touch(touch) and touch != :remove_dents {
     @status().takes_touches()
@@ -110,10 +125,6 @@ fn Deck.obey(edit self, order: Order) {
 }
 
 fn Deck.touch(edit self, touch: Touch) {
-  claim Instrument.touch.calls.size == (if old @status().takes_touches() { 1 } else { 0 })
-  claim before Instrument.touch(_, given) { given == touch }
-  claim old @status().takes_touches() or identical(@instrument, old @instrument)
-
   if touch is :move(pose) { @own_pose = pose }
   if not @status().takes_touches() { return }
   if @mode is :ready and touch != :hush { @begin_take() }
@@ -184,7 +195,7 @@ fn Deck.move_on_if_hushed(edit self) {
 
 fn Deck.play_tick(edit self) {
   claim Sheet.advance.calls.size == 1 and @played == old @played
-  claim @has_kept_own_sheet(old self)
+  claim @has_kept_own_sheet(old self) and @own_pose == old @own_pose
   claim @ticks_to_silence() <= max(old @ticks_to_silence() - 1, 0)
   claim if old @ticks_to_silence() == 0 { @instrument.is_at_rest() }
   claim if old @status().takes_touches() { @status().takes_touches() and @swaps == old @swaps }
