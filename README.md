@@ -50,20 +50,33 @@ Play and Use its dents are off from Record until Stop, and Use its dents is off 
 If the player lets go of a bend or moves the slider while the sheet takes no touches, it comes back silently
 with the bend that they're holding by then.
 
-A take sounds exactly as it did when it was recorded, at every playback and in its file. Swapping one set of dents
-for another never clicks.
+A take is stored as its touches, and its sound is made afresh each time. So a change to the sheet's voice would
+change the takes that people have kept, and a test fails if one is made. The longest take makes a file of 24 MB,
+which takes ten seconds or more.
 
 ## The rules that it keeps
 
-The proofs are about the model, from the touches that it's sent to the samples and glimpses that it gives
+The proofs are about the model, from the orders that it's sent to the samples and reports that it gives
 back. They use its own formulas for how far a tone moves a spot, how fast it's moving and how much a dent
 stiffens it. Those formulas are only tested, against answers that were worked out separately.
+
+**A take sounds exactly as it did when it was recorded.**
+- Proved: at each tick of a recording, and of a playback until it's ended, the sheet and its samples are the same,
+  and depend on nothing but the take. The sound that's made for its file has those samples. It includes the last
+  touch, and ends on a tick of zeros with no cue playing.
+- Proved: Stop hands the take over whole, and leaves the sheet ringing. No touch reaches the sheet while it's being
+  hushed for a take or playing one, except for the hush that ends a playback.
+- Proved: nothing changes the player's dents while a take's are in their place. They come back on a silent sheet,
+  with the player's bend. A playback begins and gives the sheet back only in silence.
+- Proved: the file has three bytes for each sample, which read back as the step that was chosen for it.
+- Only tested: that it's the nearest step, the file's header, that the tail that's heard after Stop is the take's,
+  when a take begins and closes, its length in the list, its number, and that it's stored and read back whole.
 
 **Each dent is either in or out, and it clicks exactly once per change.**
 - Proved: a dent that has clicked an odd number of times is out, and any other is in. Each touch and each
   tick of time sounds one click for each dent that changes side, and no others, and nothing else on the page
-  can sound one. So tapping, making a dent and smoothing one out never strike a click. A frame's touches
-  are each taken once, in order.
+  can sound one. That holds in a playback too. So tapping, making a dent, smoothing one out and swapping dents
+  never strike a click. A frame's touches are each taken once, in order, if the sheet is taking any.
 - Proved: a click strikes every tone that moves the dent's spot, and a ringing tone as hard as a silent one.
   A dent doesn't chatter under a steady strain, and the strain of a full bend turns any dent.
 - Only tested: how much the hands and the wobble strain each dent, that the clicks from a bend reach all of the
@@ -80,8 +93,9 @@ stiffens it. Those formulas are only tested, against answers that were worked ou
 
 **An untouched sheet always fades to silence.**
 - Proved: however the sheet was left, every sample is exactly zero after 30 seconds of sound, or 45 if a cue
-  was playing. That holds for blocks of any sizes, with frames drawn at any time between them. If no sound is
-  being played, the picture is silent and any cue is over after as much of the sheet's time.
+  was playing. If a take was playing, that's over too within 150 seconds, and the sheet takes touches again.
+  That holds for blocks of any sizes, with frames drawn at any time between them. If no sound is being played,
+  the picture is silent and any cue is over after as much of the sheet's time.
 - Proved: spilling never makes or loses energy, and no dent turns by itself once the hands have stopped. That's
   why only moving hands can pop a dent: if ringing could, each click might set off the next.
 - Only tested: that it really takes about ten seconds, that the sound dies away and isn't cut off, and that an
@@ -95,28 +109,33 @@ stiffens it. Those formulas are only tested, against answers that were worked ou
 
 **The picture shows the same vibrations that are being heard.**
 - Proved: each frame gets every tone's amplitude, pitch and slow-motion swing, and the dents and the hands, from
-  the sheet that's being played. It counts as silent just when no tone has any energy. The sheet lives through
-  one tick for each tick's worth of samples, and otherwise only through the ticks that a frame passes to it.
+  the sheet that's being played, which in a playback is the take's. It counts as silent just when no tone has any
+  energy. The sheet lives through one tick for each tick's worth of samples, and otherwise only through the ticks
+  that a frame passes to it.
 - Only tested: that the page passes those ticks just when the sound isn't running, the speed of the slow
   motion, that the sound and the drawn surface are each the sum of the tones, and that every tone is heard in
   both ears and on a single speaker.
 
-It's also proved that no sample is too loud for the speakers, and that making the sound and taking a touch
+It's also proved that no sample is too loud for the speakers, and that playing the sound and taking an order
 can't panic, short of a dent's count of clicks overflowing. Everything else is only tested: the pitches, that
 energy spills upward, that no sample is a NaN, and how soon a hush works. No rule is left to a check at run
 time. The voice was tuned from spectrograms, and not by ear.
 
 ## The code
 
-- site/src/steel has the model and its claims, with no vars or views. Start at sheet.stet.
+- site/src/steel has the model and its claims, with no vars or views. Start at sheet.stet. deck.stet
+  records and plays takes, and replay.stet says what a take has to sound like.
 - site/src/picture turns a glimpse of the model into an outline, light and paint.
-- site/src has the page. player.stet keeps the model on the audio thread.
+- site/src has the page. player.stet keeps the model on the audio thread, and takes.stet keeps the takes.
 - In a page test the audio thread never asks for samples, so most of those tests use the silent sheet.
   test/hear_it.mjs opens the built page in Chromium, and listens to what it sends to the speakers.
+  test/hear_a_take.mjs compares that with a take's file and its playbacks, sample for sample, and
+  slow/longest_take.mjs does so for the longest take. The gate doesn't run that one.
+- saved has the layout of a stored take. `stet accept` keeps it up to date.
 - proofs/found has the proofs that took a long search. `stet prove` keeps it up to date.
 
 To check it, run `stet prove --thorough`, and then `stet test --thorough --scripts`.
 
 The page uses Stet's look, icons, shortcuts and dialog. It leaves extra/gestures, which pans and zooms
-where this needs one finger to hold while others tap, and extra/data_table, since the dents are a few
-buttons and not rows to sort. The notice about sound isn't a toast, because it stays true.
+where this needs one finger to hold while others tap, and extra/data_table, since the dents and the takes are a few
+buttons and not rows to sort. The notices about sound and storage aren't toasts, because they stay true.
