@@ -48,6 +48,15 @@ function connect(browser, errors) {
   })
 }
 
+// Chromium's helpers can outlive it, and write to the profile as that's being removed.
+function endHelpers(browser) {
+  try {
+    process.kill(-browser.pid, "SIGKILL")
+  } catch (error) {
+    if (error.code !== "ESRCH") throw error
+  }
+}
+
 // `prelude` is a script that runs before the page's own.
 export async function withPage({ chromium, site, prelude }, steps) {
   const server = await serve(site)
@@ -55,6 +64,7 @@ export async function withPage({ chromium, site, prelude }, steps) {
   const flags = ["--headless", "--no-sandbox", "--remote-debugging-pipe", "--window-size=1280,900"]
   const browser = spawn(chromium, [...flags, `--user-data-dir=${profile}`], {
     stdio: ["ignore", "ignore", "ignore", "pipe", "pipe"],
+    detached: true,
     timeout: 600_000,
   })
   const exited = once(browser, "exit")
@@ -75,6 +85,7 @@ export async function withPage({ chromium, site, prelude }, steps) {
   } finally {
     browser.kill()
     await exited
+    endHelpers(browser)
     server.close()
     rmSync(profile, { recursive: true, force: true, maxRetries: 10 })
   }
