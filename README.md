@@ -52,7 +52,7 @@ with the bend that they're holding by then.
 
 A take is stored as its touches, and its sound is made afresh each time. So a change to the sheet's voice would
 change the takes that people have kept, and a test fails if one is made. The longest take makes a file of 24 MB,
-which takes ten seconds or more.
+which takes from ten seconds to half a minute.
 
 ## The rules that it keeps
 
