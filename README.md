@@ -9,10 +9,10 @@ It's written in Stet, whose pages are experimental. It has been tried only in Ch
 
 ## Questions for the owner
 
-- **Should a take keep the silence before Stop?** It ends when its last touch has died away, so a tap and a Stop
-  half a minute later make a take of seven seconds. Silence between two touches is kept.
-- **Should Hush begin a take?** At "Ready" it has nothing to hush, so it doesn't. Any other touch does, even a
-  silent one such as smoothing.
+- **Should choosing a ring at "Ready" begin a take?** It doesn't, so that a take can be set up with no silence at
+  its start. Once a take has begun, a change is a touch like any other, so a late one keeps the silence before it.
+- **Should the ring be changeable in a playback?** It isn't, since a take has to sound as it was recorded. The choice
+  shows the take's ring, a press does nothing, and the player's own comes back afterward.
 
 ## Playing it
 
@@ -23,6 +23,9 @@ It's written in Stet, whose pages are experimental. It has been tried only in Ch
   that move its spot, by up to an octave for all the dents together, and has a note of its own. It pops out when
   the sheet is arched, and in when it's flattened. A held bend doesn't pop one, and those that turn together pop
   together. A reload brings back the three old dents.
+- **Let it ring** is Short, Normal or Long, and L goes to the next. At Long every tone dies away half as fast as at
+  Normal, and at Short twice as fast. A change takes effect at once, and stops neither a cue nor a hush, even the
+  one before "Ready". The page shows the one that the sheet is ringing with, and a reload brings back Normal.
 - **Show me** has the hands perform a whoop, thunder, pops or a whole storm, and **Hush** puts a palm on the sheet.
   You can tap along. A press that moves more than ten pixels is a drag, and takes the sheet back.
 - Press **?** for the keys. Shift and the arrows aim at any part of the sheet, and **X** strikes there.
@@ -34,16 +37,20 @@ A browser that can't make the sound says so, and still shows the sheet moving.
 ## Takes
 
 - **Record,** or R, hushes the sheet, which takes no touches until the page says "Ready". The take begins at the
-  first touch or cue, and has everything that's done to the sheet.
+  first touch or cue, and has everything that's done to the sheet, including the ring and each change to it.
+  Hush or choosing a ring doesn't begin one. Any other touch does, even a silent one such as smoothing.
 - **Stop,** or Record or R again, closes it to new touches, and so does reaching 60 seconds. It runs on as the sheet
-  would if left alone, down to silence. Stopping before the first touch makes no take.
+  would if left alone, and ends when its last touch has died away, so the silence before a late Stop isn't kept.
+  Stopping before the first touch makes no take.
 - **The list** has room for eight, and is kept in the browser. A new take is numbered one above the highest.
   One that can't be stored can be played and saved until a reload, and the page says so.
-- **Play** hushes the sheet, and performs the take from the dents and the bend that it began with. The sheet takes no
-  touches meanwhile. Hush, Stop, Record, another Play or deleting the take ends it early, with a hush. Then the
-  player's own dents, counts and bend come back without a sound.
+- **Play** hushes the sheet, and performs the take from the dents, the bend and the ring that it began with. A take
+  from before there was a choice is at Normal. The page scrolls to the whole sheet and Stop, if they're out of view.
+  The sheet takes no touches meanwhile. Hush, Stop, Record, another Play or deleting the take ends it early, with a
+  hush. Then the player's own dents, counts, bend and ring come back without a sound.
 - **Save** downloads it as a WAV file: stereo, 48,000 frames a second, 24 bits.
-- **Use its dents** gives the sheet the dents that the take began with, and their counts. It doesn't hush the sheet.
+- **Use its dents** gives the sheet the dents that the take began with, and their counts. It doesn't hush the sheet,
+  or change the ring.
 - **Delete** asks first.
 
 Play and Use its dents are off from Record until Stop, and Use its dents is off until a playback has been hushed.
