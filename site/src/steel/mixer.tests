@@ -43,7 +43,7 @@ test "a tone is heard as a smooth sine at its own pitch, from one tick into the 
   tones[0].strike(knock_at(500, 0))
   for _ in 0..ticks_a_second {
     tones[0].swing(resting_curve)
-    tones[0].fade()
+    tones[0].fade(:normal)
     mixer.mix(tones, edit samples)
     for frame in 0..frames_a_tick { heard.push(F64(samples[2 * frame + 1])) }
   }

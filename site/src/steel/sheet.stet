@@ -3,6 +3,7 @@
 import ./dent { Dent, after_click, clicks_owed, sound_click }
 import ./dwindling { goes_by_halves, losing_a_share_saves_a_tick, ticks_to_lose }
 import ./hands { Hands, Pose, stretch_of }
+import ./ring { Ring }
 import ./spill { Dice, spill }
 import ./spot { Spot }
 import ./stirring { stir }
@@ -28,6 +29,7 @@ pub type Sheet {
   // The counts that the dents already had when they were swapped in. No click here made those.
   pub readonly clicks_brought: List<Int> = [],
   pub readonly hands: Hands = Hands {},
+  pub readonly ring: Ring = :normal,
   dice: Dice = Dice(),
 }
   claim @dents.size <= max_dents and @tones.size == wave_count + tones_a_dent * @dents.size
@@ -96,6 +98,8 @@ pub spec fn Sheet.ticks_to_silence(self) -> Int {
 }
 
 pub fn Sheet.move_hands(edit self, goal: Pose) { @hands.goal = goal }
+
+pub fn Sheet.let_ring(edit self, ring: Ring) { @ring = ring }
 
 pub fn Sheet.tap(edit self, blow: Blow) {
   claim @tones.size == old @tones.size and identical(@dents, old @dents)
@@ -257,7 +261,7 @@ pub fn Sheet.advance(edit self) {
   swing_all(edit @tones, @curve())
   if motion is some(moved) { stir(edit @tones, moved) }
   spill(edit @tones, edit @dice)
-  fade_all(edit @tones)
+  fade_all(edit @tones, @ring)
   proof if motion is none {
     losing_a_share_saves_a_tick(old @energy(), @energy(), longest_life)
   } else {

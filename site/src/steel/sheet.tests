@@ -229,3 +229,44 @@ test "enough dents raise a wave by an octave, and no further" {
   sheet = sheet_dented_at(List.filled_by(24, i => (300 + 130 * (i / 3 % 4), 100 + 800 * (i / 12))))
   expect tone_of(sheet, 1, 1).tuning.stiffening == 2.0
 }
+
+fn decibels_lost_in_four_ticks(tone: Tone, ring: Ring) -> F64 {
+  var loud = tone
+  loud.absorb(1_000_000_000_000)
+  for _ in 0..4 { loud.fade(ring) }
+
+  10.0 * (1e12 / F64(loud.energy)).log10()
+}
+
+test "every tone, a dent's too, dies away twice as fast at Short and half as fast at Long" {
+  for tone in Sheet.battered().tones {
+    normal = decibels_lost_in_four_ticks(tone, :normal)
+    expect (decibels_lost_in_four_ticks(tone, :short) / normal).is_near(2.0, 1e-6)
+
+    // A dent's snap is over in a few ticks, and is the furthest out.
+    error = if tone.life == 2 { 0.015 } else { 0.0005 }
+    expect (decibels_lost_in_four_ticks(tone, :long) / normal).is_near(0.5, error)
+  }
+}
+
+test "the ring changes neither the tuning nor what a tap gives each tone" (spot: Spot) {
+  tones = Ring.all.map(ring => {
+    var sheet = Sheet.battered()
+    sheet.let_ring(ring)
+    sheet.advance()
+    sheet.tap(knock_at(spot.x, spot.y))
+    sheet.tones
+  })
+
+  expect tones[0] == tones[1] and tones[1] == tones[2]
+}
+
+test "at Long, even a sheet that's been shaken as hard as can be falls silent" {
+  var sheet = Sheet.battered()
+  sheet.let_ring(:long)
+  shake_for(edit sheet, 3, 1.0)
+  run_for(edit sheet, 14.0)
+  expect not sheet.is_silent()
+  run_for(edit sheet, 6.0)
+  expect sheet.is_silent()
+}

@@ -1,6 +1,7 @@
 // One of the sheet's ways of ringing. Its energy is counted in whole units, so that the rules about
 // it can be proved exactly, and so that fading ends in true silence.
 import math { tau }
+import ./ring { Ring }
 import ./shape { Shape }
 import ./spot { Spot }
 import ./tuning { Tuning, resting_curve }
@@ -13,7 +14,7 @@ const max_amplitude = 10_000_000
 pub const max_energy = max_amplitude * max_amplitude
 pub type Energy = Int where 0 <= it <= max_energy
 
-// In each tick, a tone whose life is 100 loses a hundredth of its energy.
+// In each tick at Normal, a tone whose life is 100 loses a hundredth of its energy.
 pub const longest_life = 160
 pub type Life = Int where 1 <= it <= longest_life
 
@@ -199,12 +200,23 @@ pub fn Tone.give_up(edit self, amount: Energy) {
 // Takes as much of the energy as it has room for.
 pub fn Tone.absorb(edit self, amount: Energy) { @energy = min(@energy + amount, max_energy) }
 
-// The loss is rounded up, so that even the last unit goes.
-pub fn Tone.fade(edit self) {
+pub fn Tone.fade(edit self, ring: Ring) {
   claim @energy * longest_life <= old @energy * (longest_life - 1)
 
-  @energy -= @energy.ceil_div(@life)
+  @energy = match ring {
+    :short => faded(faded(@energy, @life), @life)
+    :normal => faded(@energy, @life)
+    :long => half_faded(@energy, @life)
+  }
 }
+
+// The loss is rounded up, so that even the last unit goes.
+fn faded(energy: Energy, life: Life) -> Energy { energy - energy.ceil_div(life) }
+
+// Two of these come to one whole fade. Each takes a little more than half its share, since the
+// second has less to take from. Just doubling the life would let a dent's snap ring a fifth too
+// long.
+fn half_faded(energy: Energy, life: Life) -> Energy { energy - (2 * energy).ceil_div(4 * life - 1) }
 
 pub spec fn total_energy(tones: [Tone]) -> Int { tones.sum(tone => tone.energy) }
 
@@ -219,9 +231,9 @@ pub fn swing_all(edit tones: [Tone], curve: F64) {
   for edit tone in tones { tone.swing(curve) }
 }
 
-pub fn fade_all(edit tones: [Tone]) {
+pub fn fade_all(edit tones: [Tone], ring: Ring) {
   claim total_energy(tones) * longest_life <= old total_energy(tones) * (longest_life - 1)
   claim if old tones.all(tone => tone.is_still()) { tones.all(tone => tone.is_still()) }
 
-  for edit tone in tones { tone.fade() }
+  for edit tone in tones { tone.fade(ring) }
 }
