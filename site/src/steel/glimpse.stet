@@ -3,6 +3,7 @@
 import ./cue { Cue }
 import ./dent { Dent }
 import ./hands { Pose }
+import ./ring { Ring }
 import ./sheet { Sheet }
 
 // The first three lists have an item for each of the sheet's tones, in the sheet's order.
@@ -15,6 +16,7 @@ pub data Glimpse {
   dents: List<Dent>,
   clicks_brought: List<Int> = [],
   pose: Pose,
+  ring: Ring = :normal,
 
   // What is being performed.
   cue: Cue? = none,
@@ -43,6 +45,7 @@ pub fn Glimpse.of(sheet: Sheet) -> Glimpse {
     dents: sheet.dents,
     clicks_brought: sheet.clicks_brought,
     pose: sheet.hands.pose,
+    ring: sheet.ring,
   }
 }
 

@@ -5,6 +5,7 @@ import ./dent { sound_click }
 import ./glimpse { Glimpse }
 import ./hands { Pose }
 import ./mixer { Mixer, clips, samples_a_tick }
+import ./ring { Ring }
 import ./sheet { Dents, Sheet, has_clicked_once_a_change, longest_ring }
 import ./spot { Spot }
 import ./tone { Blow, ticks_a_second }
@@ -17,6 +18,7 @@ pub type Touch =
   | remove_dents
   | perform(Cue)
   | hush
+  | let_ring(Ring)
 
 pub Touch is Json
 
@@ -110,8 +112,8 @@ pub fn Instrument.touch(edit self, touch: Touch) {
     else => true
   }
 
-  // A player can tap along with a cue, and any touch lifts the hush.
-  if @routine is some(:hushing(_)) { @routine = none }
+  // A player can tap along with a cue, and any touch but a change of ring lifts the hush.
+  if @routine is some(:hushing(_)) and touch is not :let_ring(_) { @routine = none }
   match touch {
     :move(pose) => {
       @players_pose = pose
@@ -126,6 +128,7 @@ pub fn Instrument.touch(edit self, touch: Touch) {
       @hand_back()
       @routine = :hushing(0)
     }
+    :let_ring(ring) => @sheet.let_ring(ring)
   }
 }
 

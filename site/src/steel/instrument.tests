@@ -242,3 +242,88 @@ test "a dent that's made where a swapped one was smoothed out has popped at its 
   ]
   expect seen_after(edit instrument, touches, 0).has_popped(1)
 }
+
+// The mean level over the quarter of a second that begins at this time, in decibels.
+fn level_at(heard: [F32], seconds: Int) -> F64 {
+  var power = 0.0
+  for sample in heard[seconds * samples_a_second..][..samples_a_second / 4] {
+    power += F64(sample).powi(2)
+  }
+
+  10.0 * (power / F64(samples_a_second / 4)).log10()
+}
+
+fn tapped_in_middle(ring: Ring) -> Instrument {
+  var instrument = Instrument(Sheet.battered())
+  _ = seen_after(edit instrument, [:let_ring(ring), :tap(Spot { x: 500, y: 500 })], 0)
+  instrument
+}
+
+test "in two seconds a tap falls by 27 decibels at Normal, 14 at Long and 53 at Short" {
+  (ring, fall) = each((Ring.normal, 27.0), (Ring.long, 14.0), (Ring.short, 53.0))
+  var instrument = tapped_in_middle(ring)
+  heard = play(edit instrument, 4 * samples_a_second)
+  expect (level_at(heard, 1) - level_at(heard, 3)).is_near(fall, 1.0)
+}
+
+test "a ringing sheet takes up a new ring at once, with no jump" {
+  var instrument = tapped_in_middle(:long)
+  before = play(edit instrument, samples_a_second)
+  instrument.touch(:let_ring(:short))
+  after = play(edit instrument, 2 * samples_a_second)
+  expect not jumps_between(before[before.size - samples_a_tick..], after[..samples_a_tick])
+  expect (level_at(after, 0) - level_at(after, 1)).is_near(27.0, 1.0)
+}
+
+test "changing the ring of a silent sheet makes no sound, and changes nothing else" {
+  var instrument = Instrument(Sheet.battered())
+  before = seen_after(edit instrument, [], 1)
+  for ring in [Ring.long, :short, :normal] {
+    instrument.touch(:let_ring(ring))
+    expect play(edit instrument, 4 * samples_a_tick).all(sample => sample == 0.0)
+    expect instrument.glimpse() == Glimpse { ..before, ring }
+  }
+}
+
+test "the Pop cue plays to its end through a change of ring, and pops each dent four times" {
+  var instrument = Instrument(Sheet.battered())
+  _ = seen_after(edit instrument, [:let_ring(:long), :perform(:pop)], 2 * ticks_a_second)
+  ring = each(Ring.short, Ring.long)
+  expect seen_after(edit instrument, [:let_ring(ring)], 3 * ticks_a_second).cue == Cue.pop
+  end = seen_after(edit instrument, [], ticks_a_second)
+  expect end.cue is none and end.dents.map(dent => dent.clicks) == [4, 4, 4]
+}
+
+test "a hush silences a crash within a second at each ring, and a change of ring doesn't lift it" {
+  var instrument = Instrument(Sheet.battered())
+  (first, last) = (Ring.all[each(0..3)], Ring.all[each(0..3)])
+  _ = seen_after(edit instrument, [:let_ring(first), :perform(:thunder)], 250)
+  expect seen_after(edit instrument, [:hush], 5).ring == first
+  hushed = seen_after(edit instrument, [:let_ring(last)], ticks_a_second - 5)
+  expect hushed.is_silent() and hushed.ring == last
+}
+
+// The hands go on stirring the sheet and popping its dents as they glide back under the palm.
+test "a hush works within a second at Long, however far the hands have to go" (
+  held: Pose,
+  cue: Cue,
+  tick: u8,
+) {
+  for pose in [held, Pose { bend: -full_stretch, lift: -full_stretch }] {
+    var instrument = Instrument(Sheet.battered())
+    _ = seen_after(edit instrument, [:let_ring(:long), :move(pose), :perform(cue)], tick)
+    expect seen_after(edit instrument, [:hush], ticks_a_second).is_silent()
+  }
+}
+
+test "a hush at Long silences the hardest drumming within a second, as the hands swing right across" {
+  var instrument = Instrument(Sheet.battered())
+  far = Pose { bend: full_stretch, lift: full_stretch }
+  _ = seen_after(edit instrument, [:let_ring(:long), :move(far)], ticks_a_second)
+  for i in 0..2000 {
+    instrument.touch(:tap(Spot { x: 100 + i / 500 * 170, y: 150 }))
+  }
+
+  back = Pose { bend: -full_stretch, lift: -full_stretch }
+  expect seen_after(edit instrument, [:move(back), :hush], ticks_a_second).is_silent()
+}
