@@ -7,13 +7,15 @@ import ./instrument { Instrument, Touch, samples_a_second }
 import ./mixer { clips, samples_a_tick }
 import ./recording { OpenTick, Recording, open_ticks }
 import ./replay { after_ticks, before_tick, past_is_kept }
+import ./ring { Ring }
 import ./sheet { Dents, Sheet }
 import ./tone { ticks_a_second }
 
 // A take's last touch may start the longest cue.
 const longest_take = open_ticks + 45 * ticks_a_second
 
-pub type Order = touch(Touch) | record | stop | play(Recording) | use_dents(Dents)
+// The page may be a frame behind, so it leaves it to the deck to say which ring is next.
+pub type Order = touch(Touch) | next_ring | record | stop | play(Recording) | use_dents(Dents)
 
 // What's to follow a hush.
 type Plan = free | record | play(Recording)
@@ -24,6 +26,11 @@ type Mode = free | hushing(Plan) | ready | recording(Recording, OpenTick) | play
 pub type Status = free | hushing | quieting | ready | recording(ticks: Int) | playing(ticks: Int)
 
 pub fn Status.takes_touches(self) -> Bool { self is :free | :ready | :recording(_) }
+
+// A change of ring makes no sound, so it needn't wait for a hush. But it would change a playback.
+pub fn Status.takes(self, touch: Touch) -> Bool {
+  if touch is :let_ring(_) { self is not :playing(_) } else { @takes_touches() }
+}
 
 // This lasts from Record until Stop.
 pub fn Status.is_recording(self) -> Bool { self is :quieting | :ready | :recording(_) }
@@ -41,6 +48,9 @@ pub type Deck {
 
   // How the player is holding the sheet, even while it takes no touches.
   own_pose: Pose = Pose {},
+
+  // The ring that the player chose, even while the sheet has a take's.
+  own_ring: Ring,
 
   // The player's dents, while the sheet has a take's in their place.
   dents_set_aside: Dents? = none,
@@ -64,7 +74,9 @@ pub type Deck {
     else => true
   }
 
-pub fn Deck.new(take sheet: Sheet) -> Deck { Deck { instrument: Instrument(sheet) } }
+pub fn Deck.new(take sheet: Sheet) -> Deck {
+  Deck { own_ring: sheet.ring, instrument: Instrument(sheet) }
+}
 
 fn Deck.status(self) -> Status {
   match @mode {
@@ -114,6 +126,7 @@ fn Deck.obey(edit self, order: Order) {
   match order {
     :touch(:hush) if @status() is :playing(_) => @stop()
     :touch(touch) => @touch(touch)
+    :next_ring => @touch(:let_ring(@instrument.sheet.ring.next()))
     :record => if not @status().is_recording() { @hush_for(:record) }
     :stop => @stop()
     :play(recording) => if not @status().is_recording() { @hush_for(:play(recording)) }
@@ -126,8 +139,9 @@ fn Deck.obey(edit self, order: Order) {
 
 fn Deck.touch(edit self, touch: Touch) {
   if touch is :move(pose) { @own_pose = pose }
-  if not @status().takes_touches() { return }
-  if @mode is :ready and touch != :hush { @begin_take() }
+  if not @status().takes(touch) { return }
+  if touch is :let_ring(ring) { @own_ring = ring }
+  if @mode is :ready and touch is not :hush | :let_ring(_) { @begin_take() }
   if edit @mode is :recording(recording, tick) {
     spec earlier = recording
     recording.add(tick, touch)
@@ -142,7 +156,7 @@ fn Deck.touch(edit self, touch: Touch) {
 fn Deck.begin_take(edit self) {
   proved require @mode is :ready
 
-  recording = Recording(@instrument.sheet.dents, @instrument.sheet.hands.pose)
+  recording = Recording(@instrument.sheet.dents, @instrument.sheet.hands.pose, @own_ring)
   @instrument = recording.opening()
   @mode = :recording(recording, 0)
 }
@@ -188,7 +202,7 @@ fn Deck.move_on_if_hushed(edit self) {
     @instrument = recording.opening()
     @mode = :playing(recording, 0)
   } else {
-    @instrument = Instrument.at_rest(own_dents, @own_pose)
+    @instrument = Instrument.at_rest(own_dents, @own_pose, @own_ring)
     @mode = if plan is :record { :ready } else { :free }
   }
 }

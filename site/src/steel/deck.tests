@@ -233,6 +233,64 @@ test "nothing can be played from Record until Stop" {
   expect deck.next_frame([order, :touch(tap_in_middle), order], 3).status == :recording(3)
 }
 
+fn ring_after(edit deck: Deck, orders: [Order], ticks: Size) -> Ring {
+  deck.next_frame(orders, ticks).glimpse.ring
+}
+
+test "the rings go round in turn, even if two are asked for in one frame" {
+  var deck = Deck(Sheet())
+  expect List.filled_by(3, _ => ring_after(edit deck, [:next_ring], 0)) == [:long, :short, :normal]
+  expect ring_after(edit deck, [:next_ring, :next_ring], 0) == :short
+}
+
+test "a ring that's chosen before a take doesn't hold up the hush, or begin the take" {
+  var deck = tapped()
+  hushing = deck.next_frame([:record, :next_ring], 1)
+  expect hushing.status == :quieting and hushing.glimpse.ring == :long
+  expect ring_after(edit deck, [], second) == :long and deck.status() == :ready
+  expect ring_after(edit deck, [:next_ring], second) == :short and deck.status() == :ready
+  _ = deck.next_frame([:touch(tap_in_middle)], 0)
+  deck.obey(:stop)
+  expect closed_take(edit deck).ring == :short
+}
+
+test "a take is played back with its own rings, and then the player's comes back" {
+  var deck = ready_deck()
+  deck.obey(:next_ring)
+  var heard = hear(edit deck, :touch(tap_in_middle), 100)
+  heard.extend(hear(edit deck, :next_ring, 100))
+  heard.extend(hear(edit deck, :stop, 4 * second))
+  recording = closed_take(edit deck)
+  expect is_sound_of(heard, recording)
+
+  deck.obey(:touch(:let_ring(:normal)))
+  expect hear_playback(edit deck, recording) == recording.sound()
+  expect ring_after(edit deck, [], 0) == :normal
+  expect ring_after(edit deck, [:play(recording)], 100) == :long
+  expect ring_after(edit deck, [], 1) == :short
+}
+
+test "a playback takes no change of ring, and each way of ending it gives the player's back" {
+  var deck = Deck(Sheet())
+  tap = recording_of([(0, tap_in_middle)], ring: :short)
+  _ = deck.next_frame([:next_ring, :play(tap), :next_ring], 0)
+  heard = hear(edit deck, :next_ring, 50) + hear(edit deck, :touch(:let_ring(:normal)), 50)
+  expect heard == tap.sound()[..heard.size] and ring_after(edit deck, [], 0) == :short
+  expect ring_after(edit deck, [each(Order.touch(:hush), :stop, :record)], second) == :long
+}
+
+test "a ring that's chosen in the hush after a playback is the player's" {
+  var deck = Deck(Sheet())
+  _ = deck.next_frame([:play(recording_of([(0, tap_in_middle)], ring: :long))], 50)
+  expect ring_after(edit deck, [:stop, :next_ring], 1) == :short and deck.status() == :hushing
+  expect ring_after(edit deck, [], second) == :short and deck.status() == :free
+}
+
+test "swapping the dents leaves the ring as it was" {
+  var deck = Deck(Sheet.battered())
+  expect ring_after(edit deck, [:next_ring, :use_dents([])], 1) == :long
+}
+
 // This is in samples, so that a touch can come partway through a tick.
 type Gap = Int where 0 <= it <= 3000
 

@@ -46,12 +46,12 @@ pub type Instrument {
 
 pub fn Instrument.new(take sheet: Sheet) -> Instrument { Instrument { sheet } }
 
-pub fn Instrument.at_rest(dents: Dents, pose: Pose) -> Instrument {
+pub fn Instrument.at_rest(dents: Dents, pose: Pose, ring: Ring) -> Instrument {
   claim result.is_at_rest() and result.ticks_to_silence() == 0
   claim sound_click never called
   claim identical(result.sheet.dents, dents) and result.sheet.hands.pose == pose
 
-  Instrument { sheet: Sheet.at_rest(dents, pose), players_pose: pose }
+  Instrument { sheet: Sheet.at_rest(dents, pose, ring), players_pose: pose }
 }
 
 // Its sound has come down to zero, and there'll be no more until it's touched.

@@ -224,15 +224,15 @@ test "swapping dents that are still ringing doesn't click" {
 
 test "a sheet that's set down fully arched has that pitch at once, and stays silent" {
   arched = Pose { bend: full_stretch }
-  expect Instrument.at_rest([], arched).glimpse().hertz[1].is_near(523.0, 0.5)
-  var instrument = Instrument.at_rest(dents_with_one_out(), arched)
+  expect Instrument.at_rest([], arched, :normal).glimpse().hertz[1].is_near(523.0, 0.5)
+  var instrument = Instrument.at_rest(dents_with_one_out(), arched, :normal)
   instrument.touch(:hush)
   expect play(edit instrument, 300 * samples_a_tick).all(sample => sample == 0.0)
   expect instrument.glimpse().dents == dents_with_one_out() and instrument.glimpse().pose == arched
 }
 
 test "a dent that's made where a swapped one was smoothed out has popped at its first click" {
-  var instrument = Instrument.at_rest(dents_with_one_out(), Pose {})
+  var instrument = Instrument.at_rest(dents_with_one_out(), Pose {}, :normal)
   expect not instrument.glimpse().has_popped(1)
   touches: List<Touch> = [
     :remove_dents,

@@ -6,6 +6,7 @@ import ./hands { Pose }
 import ./instrument { Instrument, Touch }
 import ./mixer { samples_a_tick }
 import ./replay { after_ticks, after_touches }
+import ./ring { Ring }
 import ./sheet { Dents, Sheet }
 import ./tone { ticks_a_second }
 
@@ -17,6 +18,9 @@ pub type Recording {
   pub readonly dents: Dents,
   pub readonly pose: Pose,
 
+  // The takes that were stored before there was a choice have none.
+  pub readonly ring: Ring = :normal,
+
   // The touches that came just before each tick.
   touches: Map<Int, List<Touch>> = Map(),
   pub readonly last_touched: OpenTick = 0,
@@ -25,7 +29,9 @@ pub type Recording {
 
 pub Recording is Json
 
-pub fn Recording.new(take dents: Dents, pose: Pose) -> Recording { Recording { dents, pose } }
+pub fn Recording.new(take dents: Dents, pose: Pose, ring: Ring) -> Recording {
+  Recording { dents, pose, ring }
+}
 
 pub fn Recording.add(edit self, tick: OpenTick, touch: Touch) {
   claim identical(@dents, old @dents) and @pose == old @pose
@@ -38,7 +44,7 @@ pub fn Recording.add(edit self, tick: OpenTick, touch: Touch) {
   @last_touched = max(@last_touched, tick)
 }
 
-pub fn Recording.opening(self) -> Instrument { Instrument.at_rest(@dents, @pose) }
+pub fn Recording.opening(self) -> Instrument { Instrument.at_rest(@dents, @pose, @ring) }
 
 pub spec fn Recording.touches_at(self, tick: Int) -> [Touch] { @touches.get(tick) else [] }
 

@@ -6,8 +6,8 @@ import ./wav { wav_of }
 
 pub const tap_in_middle = Touch.tap(Spot { x: 500, y: 500 })
 
-pub fn recording_of(touches: [(OpenTick, Touch)]) -> Recording {
-  var recording = Recording(Sheet.battered().dents, Pose {})
+pub fn recording_of(touches: [(OpenTick, Touch)], ring: Ring = :normal) -> Recording {
+  var recording = Recording(Sheet.battered().dents, Pose {}, ring)
   for (tick, touch) in touches { recording.add(tick, touch) }
 
   recording
@@ -31,6 +31,11 @@ test "a tap sounds at once, lasts about seven seconds, and dies away to zeros" {
 }
 
 test "a cue is played to its end" { expect 10.5 < seconds_of([(0, :perform(:pop))]) < 12.0 }
+
+test "a tap lasts twice as long at Long, and half as long at Short" {
+  ticks = Ring.all.map(ring => F64(recording_of([(0, tap_in_middle)], ring: ring).ticks()))
+  expect (ticks[0] / ticks[1]).is_near(0.5, 0.01) and (ticks[2] / ticks[1]).is_near(2.0, 0.1)
+}
 
 test "a silence between two touches is kept" {
   expect 26.5 < seconds_of([(0, tap_in_middle), (20 * ticks_a_second, tap_in_middle)]) < 27.5
@@ -59,6 +64,11 @@ test "a take that's already been stored still makes the same file" {
   file = wav_of(json.decode<Recording>(stored_take).sound())
   expect codec.hex(sha256.sha256(file))
     == "53395ebde254dd089bb8b5abf0da8444ffef0d05ecfb20841cd2e18d6b6b632c"
+}
+
+test "a take is stored with its ring, and each change to it" {
+  recording = recording_of([(0, tap_in_middle), (99, :let_ring(:short))], ring: :long)
+  expect json.decode<Recording>(json.encode(recording)) == recording
 }
 
 test "a stored take that has a touch after its last is refused" {

@@ -59,7 +59,7 @@ pub fn Sheet.battered() -> Sheet {
 
 // A silent sheet that's already held in this pose. It has no past, so any two that are played alike
 // sound alike.
-pub fn Sheet.at_rest(dents: Dents, pose: Pose) -> Sheet {
+pub fn Sheet.at_rest(dents: Dents, pose: Pose, ring: Ring) -> Sheet {
   claim identical(result.dents, dents) and result.hands == Hands { pose, goal: pose }
   claim result.tones.all(tone => tone.is_still())
   claim sound_click never called
@@ -67,6 +67,7 @@ pub fn Sheet.at_rest(dents: Dents, pose: Pose) -> Sheet {
   var sheet = Sheet()
   sheet.swap_dents(dents)
   sheet.hands = Hands { pose, goal: pose }
+  sheet.ring = ring
 
   // This brings each tone to the pitch that the pose gives it.
   swing_all(edit sheet.tones, pose.curve())
