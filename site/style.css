@@ -72,6 +72,11 @@ h2 label {
 .choices { display: grid; grid-template-columns: 1fr 1fr; gap: 0.4rem; margin-bottom: 0.5rem }
 .choices [aria-pressed="true"] { border-color: var(--amber); background: #f5b35022; color: var(--amber) }
 
+.rings { display: flex; justify-content: space-between; align-items: center; gap: 0.6rem }
+.rings .choices { grid-template-columns: repeat(3, 1fr); margin: 0 }
+/* The ring has to stay readable in a playback. */
+.rings [aria-pressed="true"] { opacity: 1 }
+
 .dents { display: grid; grid-template-columns: repeat(4, 1fr); gap: 0.4rem }
 .dents:not(:empty) { margin-bottom: 0.5rem }
 .dent { display: grid; justify-items: center; gap: 0; height: auto; padding: 0.25rem 0; line-height: 1.2 }

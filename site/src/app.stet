@@ -30,6 +30,7 @@ view Page() {
       <controls.Cues/>
       <TakeList/>
       <controls.BendSlider/>
+      <controls.Rings/>
       <controls.Tools/>
       <controls.Dents/>
       <keys.KeyList/>

@@ -3,6 +3,7 @@ import ./player
 import ./playing
 import ./steel/cue { Cue }
 import ./steel/dent { Dent, max_depth }
+import ./steel/ring { Ring }
 import ./steel/sheet { max_dents }
 
 // The second tone is the loudest in a whoop.
@@ -57,6 +58,25 @@ pub view BendSlider() {
     />
     <div class="scale" aria-hidden="true">
       <span>"Flat"</span><span>"At rest"</span><span>"Arched"</span>
+    </div>
+  </section>
+}
+
+// This shows the sheet's own ring, which in a playback is the take's.
+pub view Rings() {
+  <section class="rings">
+    <h2>"Let it ring"</h2>
+    <div class="choices" role="group" aria-label="Let it ring">
+      for ring in Ring.all {
+        <button
+          class="small"
+          aria-pressed={player.glimpse.ring == ring}
+          aria-disabled={not player.status.takes(:let_ring(ring))}
+          on.click={player.send(:let_ring(ring))}
+        >
+          {ring.title}
+        </button>
+      }
     </div>
   </section>
 }

@@ -1,6 +1,7 @@
 import test_tabs { BrowserTab, css, wait }
 import ./helpers {
-  NoSpeakers, click_at, color_at, open_smooth_studio, open_studio, pitch_shown, sound_shown, stage,
+  NoSpeakers, click_at, color_at, open_smooth_studio, open_studio, pitch_shown, ring_shown,
+  sound_shown, stage,
 }
 import ./speakers { Speakers }
 
@@ -119,6 +120,47 @@ test "a cue stops for another, for a second press, and for the player's own bend
   tab.type("Hold a bend", "20")
   wait(500ms)
   expect not is_playing(tab, "Whoop")
+}
+
+test "L goes round from Normal, and leaves the silent sheet, its pitch and its dents alone" {
+  tab = open_studio(frames_a_second: 4)
+  expect tab.texts(css(".rings button")) == ["Short", "Normal", "Long"]
+  expect ring_shown(tab) == "Normal"
+  for ring in ["Long", "Short", "Normal"] {
+    tab.press("l")
+    wait(500ms)
+    expect ring_shown(tab) == ring and sound_shown(tab) == "Silent"
+    expect pitch_shown(tab) == "Whoop at 200 Hz"
+  }
+
+  expect tab.texts(css(".dent b")) == ["1 in", "2 in", "3 in"]
+  expect tab.texts(css(".dent small")) == ["0 pops", "0 pops", "0 pops"]
+}
+
+test "the Pop cue plays to its end when Long is changed to Short" {
+  tab = open_studio(frames_a_second: 2)
+  tab.click("Long")
+  tab.click("Pop")
+  wait(2s)
+  tab.click("Short")
+  wait(2500ms)
+  expect is_playing(tab, "Pop") and ring_shown(tab) == "Short"
+  wait(1s)
+  expect not is_playing(tab, "Pop") and tab.texts(css(".dent b")) == ["1 in", "2 in", "3 in"]
+  expect tab.texts(css(".dent small")) == ["4 pops", "4 pops", "4 pops"]
+}
+
+test "Hush silences thunder at Long within a second, and Long stays chosen until a reload" {
+  tab = open_studio(frames_a_second: 4)
+  tab.click("Long")
+  tab.click("Thunder")
+  wait(750ms)
+  expect sound_shown(tab) == "Crash!"
+  tab.click("Hush")
+  wait(1s)
+  expect sound_shown(tab) == "Silent" and ring_shown(tab) == "Long"
+  tab.reload()
+  expect ring_shown(tab) == "Normal"
 }
 
 test "there's nothing to pop on a smooth sheet" { expect open_smooth_studio().is_disabled("Pop") }

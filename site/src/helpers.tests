@@ -35,6 +35,8 @@ pub fn sound_shown(tab: BrowserTab) -> Text { tab.texts(css(".sound")).join("") 
 
 pub fn pitch_shown(tab: BrowserTab) -> Text { tab.texts(css(".pitch")).join("") }
 
+pub fn ring_shown(tab: BrowserTab) -> Text { tab.texts(css(".rings [aria-pressed=true]")).join("") }
+
 pub fn recorder_says(tab: BrowserTab) -> Text { tab.texts(css(".recorder b")).join("") }
 
 pub fn takes_listed(tab: BrowserTab) -> List<Text> { tab.texts(css(".takes li b")) }

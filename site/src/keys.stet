@@ -9,7 +9,15 @@ import ./steel/cue { Cue }
 import ./steel/spot { Spot }
 import ./takes
 
-type Action = strike(Spot) | strike_at_aim | swap_tool | perform(Cue) | hush | record | list_keys
+type Action =
+  | strike(Spot)
+  | strike_at_aim
+  | swap_tool
+  | next_ring
+  | perform(Cue)
+  | hush
+  | record
+  | list_keys
 
 const commands: List<Command<Action>> = [
   Command { id: :strike(Spot { x: 190, y: 160 }), label: "Strike the top left", keys: "q" },
@@ -19,6 +27,7 @@ const commands: List<Command<Action>> = [
   Command { id: :strike(Spot { x: 810, y: 840 }), label: "Strike the bottom right", keys: "c" },
   Command { id: :strike_at_aim, label: "Strike where you’ve aimed", keys: "x" },
   Command { id: :swap_tool, label: "Pick up or put down the hammer", keys: "h" },
+  Command { id: :next_ring, label: "Let it ring: Short, Normal or Long", keys: "l" },
   Command { id: :perform(:whoop), label: Cue.whoop.title, keys: "1" },
   Command { id: :perform(:thunder), label: Cue.thunder.title, keys: "2" },
   Command { id: :perform(:pop), label: Cue.pop.title, keys: "3" },
@@ -36,6 +45,7 @@ fn run(command: Action) {
     :strike(spot) => playing.strike(spot)
     :strike_at_aim => playing.strike_at_aim()
     :swap_tool => playing.pick_up(if playing.tool == :hammer { :knuckle } else { :hammer })
+    :next_ring => player.give_order(:next_ring)
     :perform(cue) => if playing.can_perform(cue) { playing.start_or_stop(cue) }
     :hush => player.send(:hush)
     :record => takes.record_or_stop()

@@ -99,6 +99,7 @@ test "the list of keys opens and closes, and nothing is struck through it" {
   tab = open_studio()
   tab.click("Play by keyboard")
   expect tab.has_text(role(:dialog), "Strike the middle")
+  expect tab.has_text(role(:dialog), "Let it ring")
   tab.press("s")
   tab.press("escape")
   wait(300ms)

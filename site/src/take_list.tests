@@ -1,6 +1,7 @@
 import test_tabs { BrowserTab, TestFile, becomes_true, css, role, wait }
 import ./helpers {
-  NoSpeakers, open_studio, pitch_shown, record_keys, recorder_says, sound_shown, takes_listed,
+  NoSpeakers, open_studio, pitch_shown, record_keys, recorder_says, ring_shown, sound_shown,
+  takes_listed,
 }
 import ./speakers { Speakers }
 import ./steel/recording { recording_of }
@@ -69,6 +70,24 @@ test "R ends a playback, and no take can be played or lend its dents until Stop"
     expect tab.is_disabled("Play Take 1") == (words != "")
     expect tab.is_disabled("Use its dents, Take 1") == (words != "")
   }
+}
+
+test "a playback shows the take's rings and takes no other, and then the player's is back" {
+  set_time_limit(3m)
+  tab = open_on_phone()
+  tab.click("Long")
+  record_keys(tab, ["s", "s", "l"])
+  tab.reload()
+  tab.click("Play Take 1")
+  wait(1s)
+  expect ring_shown(tab) == "Long" and tab.attribute("Short", "aria-disabled") == "true"
+  tab.press("l")
+  wait(500ms)
+  expect ring_shown(tab) == "Long"
+  wait(1500ms)
+  expect ring_shown(tab) == "Short"
+  wait(4s)
+  expect recorder_says(tab) == "" and ring_shown(tab) == "Normal"
 }
 
 test "after a reload, a take's dents come back without a sound, and go on counting" {
