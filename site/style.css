@@ -48,6 +48,9 @@ h2 label {
   text-transform: uppercase;
 }
 
+/* The look pulls a question's detail up into its title's margin, which these titles don't have. */
+dialog h2 + p { margin-top: 0.5rem }
+
 .scale { display: grid; grid-template-columns: 1fr auto 1fr; color: var(--dim); font-size: 0.75rem }
 .scale :last-child { text-align: end }
 

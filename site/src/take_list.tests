@@ -159,6 +159,17 @@ fn delete(tab: BrowserTab, name: Str, answer: Str) {
   wait(500ms)
 }
 
+test "the question before a Delete has room between its title and the line under it" {
+  tab = open_studio(frames_a_second: 2)
+  tab.resize(each(1280, 390), 800)
+  record_keys(tab, ["s"])
+  tab.click("Delete Take 1")
+  wait(1s)
+  title = tab.bounding_box(css("dialog h2", text: "Delete Take 1?"))
+  detail = tab.bounding_box(css("dialog p", text: "This can’t be undone."))
+  expect detail.y >= title.y + title.height + 4.0
+}
+
 test "with eight takes Record is off and says why, and the next is one above the highest" {
   set_time_limit(5m)
   tab = open_on_phone()
