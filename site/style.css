@@ -161,7 +161,8 @@ dialog h2 + p { margin-top: 0.5rem }
 
 @media (max-width: 820px) {
   .studio { grid-template: "header" "scene" "recorder" "score" "controls" / minmax(0, 1fr); height: auto; min-height: 100dvh; align-content: start }
-  .stage-room { aspect-ratio: 1000 / 660; max-height: 80dvh; width: 100% }
+  /* On a phone that's turned sideways, this leaves room for the hints and Stop. */
+  .stage-room { aspect-ratio: 1000 / 660; max-height: min(80dvh, 100dvh - 8rem); width: 100% }
   .hints { gap: 0.75rem; font-size: 0.8rem }
   .hints li { flex: 1; flex-direction: column; gap: 0.2rem; text-align: center }
   .hints b { display: block }

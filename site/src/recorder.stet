@@ -19,7 +19,7 @@ pub view Recorder() {
     >
       <Icon name={icons.circle}/>"Record"
     </button>
-    <button disabled={player.status is :free} on.click={player.give_order(:stop)}>
+    <button id="stop" disabled={player.status is :free} on.click={player.give_order(:stop)}>
       <Icon name={icons.square}/>"Stop"
     </button>
     <p>

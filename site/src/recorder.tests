@@ -85,3 +85,10 @@ test "Record and Stop are in view with the whole sheet" {
 
   expect not tab.overflows_horizontally(css("html"))
 }
+
+test "on a phone that's turned sideways, there's room for the whole sheet and Stop" {
+  tab = open_studio(frames_a_second: 2)
+  tab.resize(667, 375)
+  stop = tab.bounding_box("Stop")
+  expect stop.y + stop.height - tab.bounding_box(css(stage)).y <= 375.0
+}

@@ -20,6 +20,13 @@ pub view TakeList() {
   </section>
 }
 
+// On a phone, the list is far below the sheet. If there isn't room for both, the sheet wins.
+fn play_in_view(label: Label) {
+  takes.play(label)
+  Window.scroll_into_view("stop")
+  Window.scroll_into_view("stage")
+}
+
 view TakeRow(label: Label) {
   <li class.playing={takes.playing?.id == label.id}>
     <div>
@@ -32,7 +39,7 @@ view TakeRow(label: Label) {
       class="small"
       aria-label="Play {label.name()}"
       disabled={not takes.can_play}
-      on.click={takes.play(label)}
+      on.click={play_in_view(label)}
     >
       "Play"
     </button>

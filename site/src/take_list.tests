@@ -1,6 +1,6 @@
 import test_tabs { BrowserTab, TestFile, becomes_true, css, role, wait }
 import ./helpers {
-  NoSpeakers, open_studio, pitch_shown, record_keys, recorder_says, ring_shown, sound_shown,
+  NoSpeakers, open_studio, pitch_shown, record_keys, recorder_says, ring_shown, sound_shown, stage,
   takes_listed,
 }
 import ./speakers { Speakers }
@@ -56,6 +56,38 @@ test "Hush or Stop ends a playback, and the player has their own sheet back" {
   tab.press("s")
   wait(500ms)
   expect sound_shown(tab) == "Ringing"
+}
+
+fn is_in_view(tab: BrowserTab, target: Str, height: Int) -> Bool {
+  box = tab.bounding_box(target)
+  box.y.round() >= 0.0 and (box.y + box.height).round() <= F64(height)
+}
+
+test "on a phone, Play brings the whole sheet and Stop into view" {
+  tab = open_on_phone()
+  record_keys(tab, ["s"])
+  tab.scroll_by(css("h1"), 0.0, 2000.0)
+  wait(500ms)
+  expect is_in_view(tab, "Play Take 1", 800) and not is_in_view(tab, css(stage), 800)
+  tab.click("Play Take 1")
+  wait(1s)
+  expect recorder_says(tab) == "Playing Take 1"
+  expect is_in_view(tab, css(stage), 800) and is_in_view(tab, "Stop", 800)
+}
+
+test "Play scrolls nothing if the whole sheet and Stop are in view already" {
+  (width, height) = each((1280, 800), (390, 1100))
+  tab = open_studio(frames_a_second: 2)
+  tab.resize(width, height)
+  record_keys(tab, ["s"])
+  tab.scroll_by(css(".takes"), 0.0, 40.0)
+  wait(500ms)
+  targets = [css(stage), "Stop", "Play Take 1"]
+  before = targets.map(target => tab.bounding_box(target))
+  tab.click("Play Take 1")
+  wait(1s)
+  expect recorder_says(tab) == "Playing Take 1"
+  expect targets.map(target => tab.bounding_box(target)) == before
 }
 
 test "R ends a playback, and no take can be played or lend its dents until Stop" {
