@@ -55,7 +55,11 @@ fn press(event: PointerEvent) {
 }
 
 pub view Stage() {
-  <div id="stage" class="stage with-{playing.tool.name}" class.dragging={playing.hold.is_dragging()}>
+  <div
+    id="stage"
+    class="stage with-{playing.tool.name}"
+    class.dragging={playing.hold.is_dragging()}
+  >
     <canvas aria-hidden="true" on.mount={await show_sheet(element)}></canvas>
     <svg
       viewBox="0 0 {stage_width} {stage_height}"

@@ -59,6 +59,8 @@ pub type Deck {
   swaps: u32 = 0,
 }
   claim @played <= samples_a_tick
+  // Only a take can give the sheet a ring that the player didn't choose.
+  claim @dents_set_aside is not none or @instrument.sheet.ring == @own_ring
   claim match @mode {
     :free | :ready | :recording(_, _) => @dents_set_aside is none
     :hushing(_) => true
@@ -99,21 +101,44 @@ spec fn Deck.has_kept_own_sheet(self, before: Deck) -> Bool {
     and @instrument.is_at_rest()
 }
 
+spec fn Deck.ring_chosen_by(self, order: Order) -> Ring? {
+  match order {
+    :touch(:let_ring(ring)) => ring
+    :next_ring => @instrument.sheet.ring.next()
+    else => none
+  }
+}
+
 // The page is a frame behind, so it may send an order that no longer applies.
 fn Deck.obey(edit self, order: Order) {
   claim @has_kept_own_sheet(old self)
   claim @own_pose == (if order is :touch(:move(pose)) { pose } else { old @own_pose })
 
-  // A touch is passed on once if the sheet is taking any. Otherwise only a hush can get through.
+  // Except in a playback, a ring is taken at once. It neither ends a hush nor begins a take.
+  spec chosen = old @ring_chosen_by(order)
+  claim match chosen {
+    none => @own_ring == old @own_ring
+    some(_) if old @status() is :playing(_) => identical(self, old self)
+    some(ring) => identical(@instrument.sheet, (old @instrument.sheet).with_ring(ring))
+      and @own_ring == ring
+      and @status() == old @status()
+  }
+
+  // A touch is passed on once if the sheet is taking any. Otherwise only a hush or a ring can get
+  // through.
   claim before Instrument.touch(_, given) {
-    given == (if order is :touch(touch) { touch } else { :hush })
+    if chosen is some(ring) {
+      given == :let_ring(ring)
+    } else {
+      given == (if order is :touch(touch) { touch } else { :hush })
+    }
   }
 
   claim if order is :touch(touch) {
     if old @status().takes_touches() {
       Instrument.touch.calls.size == 1
     } else {
-      touch == :hush or identical(@instrument, old @instrument)
+      touch is :hush | :let_ring(_) or identical(@instrument, old @instrument)
     }
   }
 
@@ -210,6 +235,7 @@ fn Deck.move_on_if_hushed(edit self) {
 fn Deck.play_tick(edit self) {
   claim Sheet.advance.calls.size == 1 and @played == old @played
   claim @has_kept_own_sheet(old self) and @own_pose == old @own_pose
+  claim @own_ring == old @own_ring
   claim @ticks_to_silence() <= max(old @ticks_to_silence() - 1, 0)
   claim if old @ticks_to_silence() == 0 { @instrument.is_at_rest() }
   claim if old @status().takes_touches() { @status().takes_touches() and @swaps == old @swaps }

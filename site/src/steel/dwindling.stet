@@ -15,6 +15,11 @@ pub proof fn losing_a_share_saves_a_tick(before: Int, after: Int, parts: Int) {
   claim ticks_to_lose(after, parts) <= max(ticks_to_lose(before, parts) - 1, 0)
 }
 
+pub proof fn less_goes_sooner(less: Int, more: Int, parts: Int) {
+  require parts >= 1, less <= more
+  claim ticks_to_lose(less, parts) <= ticks_to_lose(more, parts)
+}
+
 // The amount at least halves in each `parts` ticks.
 pub proof fn goes_by_halves(amount: Int, bits: Int, parts: Int) {
   require parts >= 1, bits >= 0, amount < 1 << bits

@@ -34,6 +34,7 @@ pub fn Glimpse.of(sheet: Sheet) -> Glimpse {
   }
 
   claim identical(result.dents, sheet.dents) and result.pose == sheet.hands.pose
+  claim result.ring == sheet.ring
 
   // The page says "Silent" just when it's true.
   claim result.is_silent() == sheet.is_silent()

@@ -112,6 +112,13 @@ pub fn Instrument.touch(edit self, touch: Touch) {
     else => true
   }
 
+  // A change of ring leaves every tone and dent, and any cue or hush, just as it was.
+  claim if touch is :let_ring(ring) {
+    identical(self, Instrument { ..old self, sheet: (old @sheet).with_ring(ring) })
+  } else {
+    @sheet.ring == old @sheet.ring
+  }
+
   // A player can tap along with a cue, and any touch but a change of ring lifts the hush.
   if @routine is some(:hushing(_)) and touch is not :let_ring(_) { @routine = none }
   match touch {

@@ -34,7 +34,7 @@ pub fn Recording.new(take dents: Dents, pose: Pose, ring: Ring) -> Recording {
 }
 
 pub fn Recording.add(edit self, tick: OpenTick, touch: Touch) {
-  claim identical(@dents, old @dents) and @pose == old @pose
+  claim identical(@dents, old @dents) and @pose == old @pose and @ring == old @ring
   claim @touches_at(tick) == old @touches_at(tick) + [touch]
   claim every other: Int {
     other == tick or @touches_at(other) == old @touches_at(other)

@@ -38,6 +38,7 @@ pub spec fn before_tick(recording: Recording, tick: Int) -> Instrument? {
 // A touch changes nothing that came before it.
 pub proof fn past_is_kept(before: Recording, after: Recording, ticks: Int) {
   require identical(before.dents, after.dents) and before.pose == after.pose
+  require before.ring == after.ring
   require every tick in 0..ticks { before.touches_at(tick) == after.touches_at(tick) }
   decreases max(ticks, 0)
   claim identical(after_ticks(before, ticks), after_ticks(after, ticks))

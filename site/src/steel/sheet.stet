@@ -1,14 +1,15 @@
 // The sheet itself: its tones, and the hands that hold it. Both the sound and the picture are made
 // from this one value.
 import ./dent { Dent, after_click, clicks_owed, sound_click }
-import ./dwindling { goes_by_halves, losing_a_share_saves_a_tick, ticks_to_lose }
+import ./dwindling { goes_by_halves, less_goes_sooner, losing_a_share_saves_a_tick, ticks_to_lose }
 import ./hands { Hands, Pose, stretch_of }
 import ./ring { Ring }
 import ./spill { Dice, spill }
 import ./spot { Spot }
 import ./stirring { stir }
 import ./tone {
-  Blow, Tone, fade_all, longest_life, strike_all, swing_all, ticks_a_second, total_energy,
+  Blow, Tone, fade_all, longest_life, slowest_life, strike_all, swing_all, ticks_a_second,
+  total_energy,
 }
 import ./voice { are_in_tune, dent_tones, retune, tones_a_dent, wave_count, wave_tones }
 
@@ -61,7 +62,7 @@ pub fn Sheet.battered() -> Sheet {
 // sound alike.
 pub fn Sheet.at_rest(dents: Dents, pose: Pose, ring: Ring) -> Sheet {
   claim identical(result.dents, dents) and result.hands == Hands { pose, goal: pose }
-  claim result.tones.all(tone => tone.is_still())
+  claim result.ring == ring and result.tones.all(tone => tone.is_still())
   claim sound_click never called
 
   var sheet = Sheet()
@@ -80,8 +81,9 @@ pub spec fn Sheet.clicks(self) -> Int { @dents.sum(dent => dent.clicks) }
 
 pub fn Sheet.is_silent(self) -> Bool { @tones.all(tone => tone.energy == 0) }
 
-// No sheet rings for longer than this once its hands have stopped, or once it's left alone.
-const longest_fade = 56 * longest_life
+// Even at Long, no sheet rings for longer than this once its hands have stopped, or once it's left
+// alone.
+const longest_fade = 24 * ticks_a_second
 pub const longest_ring = 25 * ticks_a_second
 
 // If it's left alone, the sheet is silent and its hands are still within this many ticks. First the
@@ -91,14 +93,17 @@ pub spec fn Sheet.ticks_to_silence(self) -> Int {
   claim (result == 0) == (@is_silent() and @hands.are_still())
   claim if @hands.are_still() { result <= longest_fade }
 
-  proof goes_by_halves(@energy(), 56, longest_life)
+  proof less_goes_sooner(@energy(), 1 << 56, slowest_life)
+  prove ticks_to_lose(1 << 56, slowest_life) <= longest_fade
   proof goes_by_halves(@hands.distance_left(), 19, 12)
 
-  if @hands.are_still() { return ticks_to_lose(@energy(), longest_life) }
+  if @hands.are_still() { return ticks_to_lose(@energy(), slowest_life) }
   ticks_to_lose(@hands.distance_left(), 12) + longest_fade
 }
 
 pub fn Sheet.move_hands(edit self, goal: Pose) { @hands.goal = goal }
+
+pub spec fn Sheet.with_ring(self, ring: Ring) -> Sheet { Sheet { ..self, ring } }
 
 pub fn Sheet.let_ring(edit self, ring: Ring) { @ring = ring }
 
@@ -244,11 +249,14 @@ fn Sheet.curve(self) -> F64 { (@hands.pose.curve() + @flap()).clamp(0.0, 1.2) }
 pub fn Sheet.advance(edit self) {
   claim has_clicked_once_a_change(old @dents, @dents)
   claim sound_click.calls.size == @clicks() - old @clicks()
+  claim @ring == old @ring and fade_all.calls.size == 1
+  claim before fade_all(_, ring) { ring == old @ring }
   claim @hands.are_still() or @hands.distance_left() * 12 <= old @hands.distance_left() * 11
   claim if old @hands.are_still() {
     @hands.are_still()
       and identical(@dents, old @dents)
-      and @energy() * longest_life <= old @energy() * (longest_life - 1)
+      and @energy() * slowest_life <= old @energy() * (slowest_life - 1)
+      and (@ring == :long or @energy() * longest_life <= old @energy() * (longest_life - 1))
   }
 
   claim @ticks_to_silence() <= max(old @ticks_to_silence() - 1, 0)
@@ -264,7 +272,7 @@ pub fn Sheet.advance(edit self) {
   spill(edit @tones, edit @dice)
   fade_all(edit @tones, @ring)
   proof if motion is none {
-    losing_a_share_saves_a_tick(old @energy(), @energy(), longest_life)
+    losing_a_share_saves_a_tick(old @energy(), @energy(), slowest_life)
   } else {
     losing_a_share_saves_a_tick(old @hands.distance_left(), @hands.distance_left(), 12)
   }

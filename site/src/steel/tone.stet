@@ -15,8 +15,11 @@ pub const max_energy = max_amplitude * max_amplitude
 pub type Energy = Int where 0 <= it <= max_energy
 
 // In each tick at Normal, a tone whose life is 100 loses a hundredth of its energy.
-pub const longest_life = 160
+pub const longest_life = 132
 pub type Life = Int where 1 <= it <= longest_life
+
+// At no ring does a tone fade more slowly than one with this life would at Normal.
+pub const slowest_life = 2 * longest_life
 
 pub type Force = Int where 1 <= it <= 2000
 
@@ -201,7 +204,9 @@ pub fn Tone.give_up(edit self, amount: Energy) {
 pub fn Tone.absorb(edit self, amount: Energy) { @energy = min(@energy + amount, max_energy) }
 
 pub fn Tone.fade(edit self, ring: Ring) {
-  claim @energy * longest_life <= old @energy * (longest_life - 1)
+  claim identical(self, Tone { ..old self, energy: @energy })
+  claim @energy * slowest_life <= old @energy * (slowest_life - 1)
+  claim ring == :long or @energy * longest_life <= old @energy * (longest_life - 1)
 
   @energy = match ring {
     :short => faded(faded(@energy, @life), @life)
@@ -232,7 +237,9 @@ pub fn swing_all(edit tones: [Tone], curve: F64) {
 }
 
 pub fn fade_all(edit tones: [Tone], ring: Ring) {
-  claim total_energy(tones) * longest_life <= old total_energy(tones) * (longest_life - 1)
+  claim total_energy(tones) * slowest_life <= old total_energy(tones) * (slowest_life - 1)
+  claim ring == :long
+    or total_energy(tones) * longest_life <= old total_energy(tones) * (longest_life - 1)
   claim if old tones.all(tone => tone.is_still()) { tones.all(tone => tone.is_still()) }
 
   for edit tone in tones { tone.fade(ring) }
