@@ -1,6 +1,6 @@
 #!/usr/bin/env node
-// The largest take: eight dents, a minute of dragging and tapping, and then the whole storm. It takes
-// about four minutes. Run `stet build`, and then `SITE=site/tmp/site slow/longest_take.mjs`.
+// The largest take: eight dents, a minute of dragging and tapping, and then the whole storm, all at Long.
+// It takes about four minutes. Run `stet build`, and then `SITE=site/tmp/site slow/longest_take.mjs`.
 import assert from "node:assert/strict"
 import { setTimeout as sleep } from "node:timers/promises"
 import { click, until } from "../test/support/chromium.mjs"
@@ -18,7 +18,7 @@ async function timed(what, work) {
 }
 
 async function recordAMinute(page) {
-  for (const key of "hqeszcxh") await press(page, key)
+  for (const key of "lhqeszcxh") await press(page, key)
   await press(page, "r")
   await until(page, recorderSays("Ready"))
   await heardUntilSilence(page)
@@ -46,7 +46,7 @@ async function recordAMinute(page) {
 
 await withEar(process.env.SITE, async page => {
   const heard = await recordAMinute(page)
-  assert.ok(heard.length > 78 * 96_000, "the storm was cut short")
+  assert.ok(heard.length > 85 * 96_000, "the storm was cut short")
   await timed("reloading", () => reload(page))
   await click(page, `[aria-label="Play Take 1"]`)
   const file = await timed("saving", () => saved(page, "Take 1"))
