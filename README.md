@@ -58,7 +58,7 @@ If the player lets go of a bend or moves the slider while the sheet takes no tou
 with the bend that they're holding by then.
 
 A take is stored as its touches, and its sound is made afresh each time. So a change to the sheet's voice would
-change the takes that people have kept, and a test fails if one is made. The longest take makes a file of 24 MB,
+change the takes that people have kept, and a test fails if one is made. The longest take makes a file of 26 MB,
 which takes from ten seconds to half a minute.
 
 ## The rules that it keeps
@@ -72,12 +72,21 @@ stiffens it. Those formulas are only tested, against answers that were worked ou
   and depend on nothing but the take. The sound that's made for its file has those samples. It includes the last
   touch, and ends on a tick of zeros with no cue playing.
 - Proved: Stop hands the take over whole, and leaves the sheet ringing. No touch reaches the sheet while it's being
-  hushed for a take or playing one, except for the hush that ends a playback.
+  hushed for a take or playing one, except for the hush that ends a playback, and a change of ring outside one.
 - Proved: nothing changes the player's dents while a take's are in their place. They come back on a silent sheet,
-  with the player's bend. A playback begins and gives the sheet back only in silence.
+  with the player's bend and ring. A playback begins and gives the sheet back only in silence.
 - Proved: the file has three bytes for each sample, which read back as the step that was chosen for it.
 - Only tested: that it's the nearest step, the file's header, that the tail that's heard after Stop is the take's,
   when a take begins and closes, its length in the list, its number, and that it's stored and read back whole.
+
+**The ring sets how fast the tones fade, and nothing else.**
+- Proved: a change of ring leaves every tone and dent, the hands, and any cue or hush exactly as they were, and
+  sounds no click. It's taken at once, except in a playback, where it changes nothing. It doesn't begin a take.
+- Proved: the sheet has the ring that the player chose, unless it has a take's. Each tick fades it by that ring, and
+  fading changes only a tone's energy. Each frame is told the ring. The rules below hold at all three.
+- Only tested: that Short is twice as fast and Long half as fast, which is within 0.1% for every tone but a dent's
+  snap, and within 3% for that. Also that Normal has the very samples that it had before there was a choice, the
+  order that L goes in, that a hush takes under a second at each, and that the page marks the right one.
 
 **Each dent is either in or out, and it clicks exactly once per change.**
 - Proved: a dent that has clicked an odd number of times is out, and any other is in. Each touch and each
@@ -105,8 +114,8 @@ stiffens it. Those formulas are only tested, against answers that were worked ou
   the picture is silent and any cue is over after as much of the sheet's time.
 - Proved: spilling never makes or loses energy, and no dent turns by itself once the hands have stopped. That's
   why only moving hands can pop a dent: if ringing could, each click might set off the next.
-- Only tested: that it really takes about ten seconds, that the sound dies away and isn't cut off, and that an
-  idle page sends no touches.
+- Only tested: that it really takes about ten seconds, or under twenty at Long, that the sound dies away and isn't
+  cut off, and that an idle page sends no touches.
 
 **Dents change the sheet's voice.**
 - Proved: after any change, every tone is stiffened by just what the dents now add to it, up to their limit,
@@ -136,7 +145,8 @@ time. The voice was tuned from spectrograms, and not by ear.
 - site/src has the page. player.stet keeps the model on the audio thread, and takes.stet keeps the takes.
 - In a page test the audio thread never asks for samples, so most of those tests use the silent sheet.
   test/hear_it.mjs opens the built page in Chromium, and listens to what it sends to the speakers.
-  test/hear_a_take.mjs compares that with a take's file and its playbacks, sample for sample, and
+  test/hear_the_ring.mjs measures how fast that fades at each ring.
+  test/hear_a_take.mjs compares it with a take's file and its playbacks, sample for sample, and
   slow/longest_take.mjs does so for the longest take. The gate doesn't run that one.
 - saved has the layout of a stored take. `stet accept` keeps it up to date.
 - proofs/found has the proofs that took a long search. `stet prove` keeps it up to date.
