@@ -63,79 +63,84 @@ which takes from ten seconds to half a minute.
 
 ## The rules that it keeps
 
-The proofs are about the model, from the orders that it's sent to the samples and reports that it gives
-back. They use its own formulas for how far a tone moves a spot, how fast it's moving and how much a dent
-stiffens it. Those formulas are only tested, against answers that were worked out separately.
+The proofs are about the model of the sheet, which makes its sound a tick at a time, 375 ticks to the second.
+Three things that several rules rely on are only tested:
+
+- That the model's sound is what reaches the speakers. Of what's sent to them, it's proved only that it's never too
+  loud, and that it falls silent.
+- That the page's controls do what they say, and that it shows what the model reports.
+- The formulas for how far a tone moves a spot, how fast it's moving, and how much the dents stiffen it, which is by
+  an octave at most. They're tested against answers that were worked out separately.
 
 **A take sounds exactly as it did when it was recorded.**
-- Proved: at each tick of a recording, and of a playback until it's ended, the sheet and its samples are the same,
-  and depend on nothing but the take. The sound that's made for its file has those samples. It includes the last
-  touch, and ends on a tick of zeros with no cue playing.
-- Proved: Stop hands the take over whole, and leaves the sheet ringing. No touch reaches the sheet while it's being
-  hushed for a take or playing one, except for the hush that ends a playback, and a change of ring outside one.
-- Proved: nothing changes the player's dents while a take's are in their place. They come back on a silent sheet,
-  with the player's bend and ring. A playback begins and gives the sheet back only in silence.
-- Proved: the file has three bytes for each sample, which read back as the step that was chosen for it.
-- Only tested: that it's the nearest step, the file's header, that the tail that's heard after Stop is the take's,
-  when a take begins and closes, its length in the list, its number, and that it's stored and read back whole.
+- Proved: the model goes through the same motions and makes the same sound when a take is recorded as when it's
+  played, until the playback is ended. Nothing but the take affects them.
+- Proved: its file is made from that same sound, with every sample in order. It includes the last touch, and ends in
+  silence with no cue playing.
+- Proved: Stop closes a take with all of its touches, and leaves the sheet ringing. No touch reaches the sheet while
+  it's being hushed for a take or playing one, except for a hush, and a change of ring outside a playback.
+- Proved: a playback begins and gives the sheet back only in silence. The player's dents come back unchanged, with
+  their bend and ring.
+- Only tested: that a take begins with the player's dents and bend, and that Play and Use its dents use the take that
+  was chosen. Also when a take begins and closes, its length and number, the file's header and rounding, and
+  that the tail that's heard after Stop is the take's.
+- Only tested: that a closed take reaches the list, and is stored and read back whole. One that closes while its tab
+  is hidden is lost if the tab is closed before it's shown again (see REVIEWS.md).
 
 **The ring sets how fast the tones fade, and nothing else.**
-- Proved: a change of ring leaves every tone and dent, the hands, and any cue or hush exactly as they were, and
-  sounds no click. It's taken at once, except in a playback, where it changes nothing. It doesn't begin a take.
-- Proved: the sheet has the ring that the player chose, unless it has a take's. Each tick fades it by that ring, and
-  fading changes only a tone's energy. Each frame is told the ring. The rules below hold at all three.
-- Only tested: that Short is twice as fast and Long half as fast, which is within 0.1% for every tone but a dent's
-  snap, and within 3% for that. Also that Normal has the very samples that it had before there was a choice, the
-  order that L goes in, that a hush takes under a second at each, and that the page marks the right one.
+- Proved: at the moment that the ring is changed, every tone and dent, the hands, and any cue or hush stay exactly as
+  they were, and nothing clicks. The change is taken at once, except in a playback, where it does nothing. It doesn't
+  begin a take.
+- Proved: the sheet has the ring that the player chose, unless it has a take's, and reports that one to the page.
+  The rules below hold at all three.
+- Only tested: that the ring changes how fast the tones fade, and leaves their pitches alone as they do. Short is
+  twice as fast and Long half as fast, to within 0.1%, or 3% for a dent's brief snap. Also that Normal sounds exactly
+  as the sheet did before there was a choice, and that a hush takes under a second at each.
 
 **Each dent is either in or out, and it clicks exactly once per change.**
-- Proved: a dent that has clicked an odd number of times is out, and any other is in. Each touch and each
-  tick of time sounds one click for each dent that changes side, and no others, and nothing else on the page
-  can sound one. That holds in a playback too. So tapping, making a dent, smoothing one out and swapping dents
-  never strike a click. A frame's touches are each taken once, in order, if the sheet is taking any.
+- Proved: a dent is out just when it has clicked an odd number of times. It clicks once each time that it changes
+  side, in a playback too, and nothing else on the page can sound a click. So tapping, making a dent, smoothing one
+  out and swapping dents never do. While the sheet is taking touches, it takes each one once, in order.
 - Proved: a click strikes every tone that moves the dent's spot, and a ringing tone as hard as a silent one.
-  A dent doesn't chatter under a steady strain, and the strain of a full bend turns any dent.
+  A steady strain never flips a dent back and forth, and no dent is too stiff for the strain of a full bend.
 - Only tested: how much the hands and the wobble strain each dent, that the clicks from a bend reach all of the
-  sheet's tones, that a click is heard as a pop, and that the page shows the right side and count.
-- Also only tested: that the sound never jumps, which would be heard as a click with no change of side.
+  sheet's tones, and that a click is heard as a pop. Also that the sound never jumps, which would be heard as a click
+  with no change of side.
 
 **A tap excites each tone according to how much that tone moves the spot.**
-- Proved: a tap adds to each tone's speed its force on that tone times how far the tone moves the spot, up
-  to a limit on the tone's energy. The force depends on the tone's pitch, and not on how it's ringing. So a
-  silent tone gets just that amplitude, a ringing one's changes by no more than that, and a tone that doesn't
-  move the spot is left exactly as it was. The hammer rings the sheet in the same way.
+- Proved: a tap pushes each tone in proportion to how far that tone moves the spot, up to a limit on the tone's
+  energy. The push is the same whether or not the tone is already ringing, and a tone that doesn't move the spot is
+  left exactly as it was. The hammer rings the sheet in the same way.
 - Only tested: that a tap doesn't make a ringing tone jump, how hard the knuckle and the hammer are, that a
   soft tap has less force on the high tones, and finding the spot under the pointer.
 
 **An untouched sheet always fades to silence.**
-- Proved: however the sheet was left, every sample is exactly zero after 30 seconds of sound, or 45 if a cue
-  was playing. If a take was playing, that's over too within 150 seconds, and the sheet takes touches again.
-  That holds for blocks of any sizes, with frames drawn at any time between them. If no sound is being played,
-  the picture is silent and any cue is over after as much of the sheet's time.
+- Proved: however the sheet was left, every sample is exactly zero after 30 seconds, or 45 if a cue was playing.
+  If a take was playing, that's over too within 150 seconds, and the sheet takes touches again. If no sound is being
+  played, the picture comes to rest after as much of the sheet's time.
 - Proved: spilling never makes or loses energy, and no dent turns by itself once the hands have stopped. That's
   why only moving hands can pop a dent: if ringing could, each click might set off the next.
 - Only tested: that it really takes about ten seconds, or under twenty at Long, that the sound dies away and isn't
   cut off, and that an idle page sends no touches.
 
 **Dents change the sheet's voice.**
-- Proved: after any change, every tone is stiffened by just what the dents now add to it, up to their limit,
-  and each dent has tones of its own. The hammer deepens a dent that's in, up to three blows, or knocks in one
-  that's out. If it hits none, it makes one if there's room. It leaves the others alone.
+- Proved: after any change, every tone is stiffened by just what the dents now add to it, and each dent has tones of
+  its own. The hammer deepens a dent that's in, up to three blows, or knocks in one that's out. If it hits none, it
+  makes one if there's room. It leaves the others alone.
 - Only tested: which dent a blow hits, and that a stiffer tone is heard at a higher pitch.
 
 **The picture shows the same vibrations that are being heard.**
-- Proved: each frame gets every tone's amplitude, pitch and slow-motion swing, and the dents and the hands, from
-  the sheet that's being played, which in a playback is the take's. It counts as silent just when no tone has any
-  energy. The sheet lives through one tick for each tick's worth of samples, and otherwise only through the ticks
-  that a frame passes to it.
-- Only tested: that the page passes those ticks just when the sound isn't running, the speed of the slow
-  motion, that the sound and the drawn surface are each the sum of the tones, and that every tone is heard in
-  both ears and on a single speaker.
+- Proved: the picture is given every tone's amplitude, pitch and slow-motion swing, and the dents and the hands, from
+  the very sheet that makes the sound. In a playback that's the take's. The sheet counts as silent just when no tone
+  has any energy. Its time keeps step with its sound, and otherwise passes only when the page moves it on.
+- Only tested: that the page moves it on just when the sound isn't running, the speed of the slow motion, that the
+  sound and the drawn surface are each the sum of the tones, and that every tone is heard in both ears and on a
+  single speaker.
 
-It's also proved that no sample is too loud for the speakers, and that playing the sound and taking an order
-can't panic, short of a dent's count of clicks overflowing. Everything else is only tested: the pitches, that
-energy spills upward, that no sample is a NaN, and how soon a hush works. No rule is left to a check at run
-time. The voice was tuned from spectrograms, and not by ear.
+It's also proved that the model can't crash as it takes a touch or plays its sound, short of a dent's count of clicks
+overflowing. Everything else is only tested: the pitches, that energy spills upward, that every sample is a valid
+number, and how soon a hush works. No rule is left to a check at run time. The voice was tuned from spectrograms, and
+not by ear.
 
 ## The code
 
