@@ -1,5 +1,60 @@
 # Reviews
 
+## 2027-01-09, of d2d533d
+
+A second look at the same code, where the review below didn't go. The built page was tried in a real Chromium, with
+touch emulated. Its sound was measured, and not listened to. The bug in the review below is still open.
+
+### Bug 1: if the connection is down at the first touch, there's no sound until a reload, and the browser is blamed
+
+- **Input:** Open the page, and let it load. Make its server unreachable, and press S. Bring the server back, wait
+  30 seconds, and press 2 for thunder. One 503 for the sound's script does the same. DevTools' Offline switch didn't.
+- **Right answer:** The thunder is heard, since this browser can make the sound. Failing that, the page says what's
+  wrong and what to do, as Save does with "Check your connection, and press Save again."
+- **What it did:** From the first touch it said "This browser can't make the sound here. It needs Web Audio, on a page
+  that's served over https." That stayed once the server was back, and taps, cues and Play were all mute. A reload
+  cures it, but nothing says so, and it loses the player's dents.
+
+### Bug 2: after the browser's graphics restart, the sheet vanishes, and comes back without its paint
+
+- **Input:** Open the page with canvases drawn by the GPU, and restart the GPU process, as a driver reset does. Here
+  that was forced, by DevTools' `Browser.crashGpuProcess`, in a Chromium run with `--enable-gpu --use-angle=swiftshader
+  --enable-unsafe-swiftshader --ignore-gpu-blocklist --enable-gpu-rasterization`. Wait six seconds, and press S.
+- **Right answer:** The red drum is drawn again. SPEC.md has the picture show the sheet, and the browser had given
+  the canvas back, with a `contextrestored` event.
+- **What it did:** The gloves held nothing, with three dent numbers in the air. After the tap the sheet was black
+  and cream, with no paint or lettering, and smears of color. A resize left it see-through. Only a reload mended it.
+  If the sheet had been played before the restart, it didn't vanish, but still lost its paint.
+
+### For the owner to decide
+
+- **Should letting go of the sheet cancel a hush?** The ticket says that Hush works within a second, and README.md
+  gives no exception, but any touch lifts it. At Long, shake a glove, press Escape, and let go 50 ms later: a second
+  on, the level is -36 decibels, and silence takes 12 s. Moving the held mouse by one pixel does the same.
+- **Should a phone's first shake be silent?** A browser allows no sound until a finger lifts. If the first gesture
+  is "Shake up and down", the page says "Crash!" and counts pops with every sample zero, and then the sound starts
+  at nearly full scale when the finger lifts. Nothing says to tap first. A first tap was heard whole.
+- **Should the page say that the sound is still loading?** With its script held up for three seconds, six taps got no
+  sound, picture or notice, and then landed together, at a peak of 0.94 where one makes 0.39.
+- **Should Use its dents ask first?** It replaced three newly hammered dents, and there's no way back to them.
+- **Should leaving the tab let go at once?** Hold → in a take, and go to another tab for 15 seconds. The sheet is let
+  go only on coming back, so the take has that long a wait and then a whoop.
+- **Should X strike while Shift is still down from aiming?** It does nothing. Nor does L on a Russian layout.
+- **Should a wide phone that's turned sideways get the phone's layout?** At 844 by 390 the stage is 251 pixels wide,
+  where the smaller 800 by 360 gives it 352.
+
+### What was tried, and held
+
+- A take of hammer blows and the storm, from the build before there was a ring (045d2c5), gave the same file byte for
+  byte in this one. A tab left open on that build did no harm to new takes, though it listed the Long ones at
+  Normal's length, and said that it couldn't store them.
+- A full disk and then room again, site data cleared while the page was open, and recording and saving over plain http.
+- A tap in the middle of a smooth sheet left four tones with a still line there at least 27 decibels below a tap at
+  the top left. Dents landed under the pointer when flat, arched, pinch-zoomed, and at three screen sizes.
+- Four minutes of storms, taps and hammer blows at Long, with eight dents. The page's memory stayed level, and it was
+  silent 18 s later. The sound dropped out for half a second in all, on a machine with no GPU.
+- Sound that's suspended and resumed, a double tap on Play and on Delete, Caps Lock, the number pad, and forced colors.
+
 ## 2027-01-09, of 2304f1e
 
 The built page was tried in a real Chromium. Its sound was measured, and not listened to.
