@@ -92,3 +92,35 @@ test "on a phone that's turned sideways, there's room for the whole sheet and St
   stop = tab.bounding_box("Stop")
   expect stop.y + stop.height - tab.bounding_box(css(stage)).y <= 375.0
 }
+
+test "a take that closes in a hidden tab is kept, and nothing asks as the tab is closed" {
+  set_time_limit(3m)
+  tab = open_studio(frames_a_second: 2)
+  tab.click("Record")
+  wait(1s)
+  tab.press("4")
+  wait(2s)
+  tab.hide()
+  wait(70s)
+  tab.visit("/")
+  expect tab.browser_messages() == []
+  tab.show()
+  expect takes_listed(tab) == ["Take 1"] and lengths_listed(tab) == ["23.2 s"]
+}
+
+test "a reload asks first in a take, but not at Ready or once the take's length shows" {
+  tab = open_studio(frames_a_second: 2)
+  tab.click("Record")
+  wait(1s)
+  tab.reload()
+  record_keys(tab, ["2"])
+  expect lengths_listed(tab) == ["10.9 s"]
+  tab.reload()
+  expect tab.browser_messages() == [] and takes_listed(tab) == ["Take 1"]
+  tab.click("Record")
+  wait(1s)
+  tab.press("2")
+  wait(3s)
+  tab.reload()
+  expect tab.browser_messages() == ["Leave site?"]
+}

@@ -29,7 +29,7 @@ async function serve(folder) {
 }
 
 // Speaks the DevTools protocol, in which each message is JSON that ends in a zero byte.
-function connect(browser, errors) {
+function connect(browser, { errors, questions }) {
   const waiting = new Map()
   let lastId = 0
   let unread = ""
@@ -38,6 +38,7 @@ function connect(browser, errors) {
     unread = messages.pop()
     for (const message of messages.map(each => JSON.parse(each))) {
       if (message.method === "Runtime.exceptionThrown") errors.push(JSON.stringify(message.params))
+      if (message.method === "Page.javascriptDialogOpening") questions.push(message.params.type)
       waiting.get(message.id)?.(message)
     }
   })
@@ -69,19 +70,26 @@ export async function withPage({ chromium, site, prelude }, steps) {
   })
   const exited = once(browser, "exit")
   try {
-    const errors = []
-    const call = connect(browser, errors)
-    const { targetId } = await call("Target.createTarget", { url: "about:blank" })
-    const { sessionId } = await call("Target.attachToTarget", { targetId, flatten: true })
-    const send = (method, params) => call(method, params, sessionId)
-    const evaluate = async expression =>
-      (await send("Runtime.evaluate", { expression, returnByValue: true, awaitPromise: true })).result.value
+    const reported = { errors: [], questions: [] }
+    const call = connect(browser, reported)
+    const address = `http://127.0.0.1:${server.address().port}/`
 
-    await send("Runtime.enable")
-    await send("Page.enable")
-    await send("Page.addScriptToEvaluateOnNewDocument", { source: prelude })
-    await send("Page.navigate", { url: `http://127.0.0.1:${server.address().port}/` })
-    await steps({ send, evaluate, errors })
+    // Each tab opens in front, and so hides the others.
+    async function openTab(url = address) {
+      const { targetId } = await call("Target.createTarget", { url: "about:blank" })
+      const { sessionId } = await call("Target.attachToTarget", { targetId, flatten: true })
+      const send = (method, params) => call(method, params, sessionId)
+      const evaluate = async expression =>
+        (await send("Runtime.evaluate", { expression, returnByValue: true, awaitPromise: true })).result.value
+
+      await send("Runtime.enable")
+      await send("Page.enable")
+      await send("Page.addScriptToEvaluateOnNewDocument", { source: prelude })
+      await send("Page.navigate", { url })
+      return { send, evaluate, openTab, ...reported }
+    }
+
+    await steps(await openTab())
   } finally {
     browser.kill()
     await exited

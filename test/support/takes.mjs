@@ -39,7 +39,7 @@ const prelude = `
   window.isQuiet = () => blocks.length > 20 && blocks.slice(-20).every(([left]) => left.every(sample => sample === 0))
 `
 
-const isLoaded = `document.querySelector(".record")?.disabled === false`
+export const isLoaded = `document.querySelector(".record")?.disabled === false`
 
 export async function withEar(site, steps) {
   const chromium = findChromium()
@@ -66,6 +66,8 @@ export async function press(page, key) {
 }
 
 export const recorderSays = words => `document.querySelector(".recorder b").textContent === "${words}"`
+
+export const lengthsListed = `[...document.querySelectorAll(".takes .number")].map(length => length.textContent).join()`
 
 // The samples since this was last called, without the silence at either end.
 export async function heardUntilSilence(page) {

@@ -1,0 +1,59 @@
+#!/usr/bin/env node
+// Leaves the built page in the middle of a take, while its sound is running.
+import assert from "node:assert/strict"
+import { setTimeout as sleep } from "node:timers/promises"
+import { until } from "./support/chromium.mjs"
+import { isLoaded, lengthsListed, press, recorderSays, reload, withEar } from "./support/takes.mjs"
+
+async function getReady(page) {
+  await press(page, "r")
+  await until(page, recorderSays("Ready"))
+}
+
+async function reloadAtReady(page) {
+  await getReady(page)
+  await reload(page)
+  assert.deepEqual(page.questions, [])
+}
+
+async function reloadInATakeAndStay(page) {
+  await getReady(page)
+  await press(page, "2")
+  await sleep(3000)
+  await page.evaluate("setTimeout(() => location.reload())")
+  for (let i = 0; i < 200 && page.questions.length === 0; i++) await sleep(50)
+  assert.deepEqual(page.questions.splice(0), ["beforeunload"])
+  await page.send("Page.handleJavaScriptDialog", { accept: false })
+  assert.ok(await page.evaluate(recorderSays("Recording")))
+}
+
+// This reloads in the very instant that the length shows.
+async function stopAndReload(page) {
+  await page.evaluate(`{
+    window.isOld = true
+    new MutationObserver(() => ${lengthsListed}.endsWith("s") && location.reload())
+      .observe(document.querySelector(".takes"), { subtree: true, childList: true, characterData: true })
+  }`)
+  await press(page, "r")
+  await until(page, `!window.isOld && ${isLoaded}`)
+  assert.deepEqual(page.questions, [])
+  assert.equal(await page.evaluate(lengthsListed), "10.9 s")
+}
+
+// No frame comes between Stop and the tab's being hidden, or ever after.
+async function stopOutOfSight(page) {
+  await getReady(page)
+  await press(page, "s")
+  await until(page, recorderSays("Recording"))
+  const other = await page.openTab()
+  await until(page, "document.hidden")
+  await page.evaluate(`document.querySelector("#stop").click()`)
+  await until(other, `${lengthsListed} === "10.9 s,7.3 s"`)
+}
+
+await withEar(process.env.SITE, async page => {
+  await reloadAtReady(page)
+  await reloadInATakeAndStay(page)
+  await stopAndReload(page)
+  await stopOutOfSight(page)
+})
