@@ -16,14 +16,20 @@ async function reloadAtReady(page) {
   assert.deepEqual(page.questions, [])
 }
 
-async function reloadInATakeAndStay(page) {
-  await getReady(page)
-  await press(page, "2")
-  await sleep(3000)
-  await page.evaluate("setTimeout(() => location.reload())")
+// No frame comes between the click, if there is one, and the reload.
+async function reloadAndStay(page, { clicking } = {}) {
+  const button = clicking ? `document.querySelector(${JSON.stringify(clicking)})` : "null"
+  await page.evaluate(`setTimeout(async () => { await ${button}?.click(); location.reload() })`)
   for (let i = 0; i < 200 && page.questions.length === 0; i++) await sleep(50)
   assert.deepEqual(page.questions.splice(0), ["beforeunload"])
   await page.send("Page.handleJavaScriptDialog", { accept: false })
+}
+
+async function reloadInATake(page) {
+  await getReady(page)
+  await reloadAndStay(page, { clicking: "[aria-label=Thunder]" })
+  await sleep(3000)
+  await reloadAndStay(page)
   assert.ok(await page.evaluate(recorderSays("Recording")))
 }
 
@@ -40,7 +46,15 @@ async function stopAndReload(page) {
   assert.equal(await page.evaluate(lengthsListed), "10.9 s")
 }
 
-// No frame comes between Stop and the tab's being hidden, or ever after.
+async function reloadAtStop(page) {
+  await getReady(page)
+  await press(page, "s")
+  await until(page, recorderSays("Recording"))
+  await reloadAndStay(page, { clicking: "#stop" })
+  await until(page, `${lengthsListed} === "10.9 s,7.3 s"`)
+}
+
+// Stop is pressed just too late for the last frame that the tab will have.
 async function stopOutOfSight(page) {
   await getReady(page)
   await press(page, "s")
@@ -48,12 +62,13 @@ async function stopOutOfSight(page) {
   const other = await page.openTab()
   await until(page, "document.hidden")
   await page.evaluate(`document.querySelector("#stop").click()`)
-  await until(other, `${lengthsListed} === "10.9 s,7.3 s"`)
+  await until(other, `${lengthsListed} === "10.9 s,7.3 s,7.3 s"`)
 }
 
 await withEar(process.env.SITE, async page => {
   await reloadAtReady(page)
-  await reloadInATakeAndStay(page)
+  await reloadInATake(page)
   await stopAndReload(page)
+  await reloadAtStop(page)
   await stopOutOfSight(page)
 })
