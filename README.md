@@ -43,7 +43,11 @@ A browser that can't make the sound says so, and still shows the sheet moving.
   would if left alone, and ends when its last touch has died away, so the silence before a late Stop isn't kept.
   Stopping before the first touch makes no take.
 - **The list** has room for eight, and is kept in the browser. A new take is numbered one above the highest.
-  One that can't be stored can be played and saved until a reload, and the page says so.
+  A take is stored as soon as it closes, even in a hidden tab. One that can't be stored can be played and saved until
+  a reload, and the page says so.
+- **Closing or reloading the page** has the browser ask first, from a take's first touch until it's stored. Once its
+  length shows, it's stored, unless the page says otherwise. A browser that crashes, or a phone that discards the tab,
+  doesn't ask.
 - **Play** hushes the sheet, and performs the take from the dents, the bend and the ring that it began with. A take
   from before there was a choice is at Normal. The page scrolls to the whole sheet and Stop, if they're out of view.
   The sheet takes no touches meanwhile. Hush, Stop, Record, another Play or deleting the take ends it early, with a
@@ -84,8 +88,12 @@ Three things that several rules rely on are only tested:
 - Only tested: that a take begins with the player's dents and bend, and that Play and Use its dents use the take that
   was chosen. Also when a take begins and closes, its length and number, the file's header and rounding, and
   that the tail that's heard after Stop is the take's.
-- Only tested: that a closed take reaches the list, and is stored and read back whole. One that closes while its tab
-  is hidden is lost if the tab is closed before it's shown again (see REVIEWS.md).
+
+**A take is never lost unless the player was asked or told.**
+- Proved: the model drops no take. Each one that has begun is either handed to the page or reported as still open, and
+  none begins unless the page could tell from its own orders that one might.
+- Only tested: that the page collects a take while its tab is hidden, that it's listed, stored and read back whole,
+  and that the browser asks until then.
 
 **The ring sets how fast the tones fade, and nothing else.**
 - Proved: at the moment that the ring is changed, every tone and dent, the hands, and any cue or hush stay exactly as

@@ -18,13 +18,18 @@ pub var is_mute = false
 
 var is_started = false
 var audio: AudioContext? = none
-var unsent_orders: List<Order> = []
+
+// The orders that `status` doesn't reflect yet.
+var unanswered: List<Order> = []
+
+// The deck has a take that the page hasn't been handed, or may have by now.
+pub live has_open_take = @status is :recording(_) or @status.may_begin_take(@unanswered)
 
 pub fn send(touch: Touch) { give_order(:touch(touch)) }
 
 pub fn give_order(take order: Order) {
   wake()
-  @unsent_orders.push(order)
+  @unanswered.push(order)
 }
 
 // A browser allows sound only in answer to a press, and a finger only counts once it's lifted.
@@ -57,10 +62,10 @@ fn play_aloud(context: AudioContext) {
   var clock = start_clock()
   loop {
     ticks = await clock.next_frame()
-    orders = take_orders()
+    orders = @unanswered
     if orders.any(order => order is :record | :play(_)) { await let_speakers_start(context) }
     unheard_ticks = if context.state == :running { 0 } else { ticks }
-    receive(await deck.run((edit it) => it.next_frame(orders, unheard_ticks)))
+    receive(await deck.run((edit it) => it.next_frame(orders, unheard_ticks)), orders.size)
   }
 }
 
@@ -77,18 +82,17 @@ fn play_silently() {
   var deck = Deck(Sheet.battered()), clock = start_clock()
   loop {
     ticks = await clock.next_frame()
-    receive(deck.next_frame(take_orders(), ticks))
+    receive(deck.next_frame(@unanswered, ticks), @unanswered.size)
   }
 }
 
-fn receive(take report: Report) {
+fn receive(take report: Report, orders_answered: Size) {
+  @unanswered.remove_range(0, orders_answered)
   @glimpse = take report.glimpse
   @status = report.status
   @swaps = report.swaps
   for recording in take report.closed { takes.keep(recording) }
 }
-
-fn take_orders() -> List<Order> { replace(edit @unsent_orders, []) }
 
 data FrameClock { tick: Int }
 
@@ -98,9 +102,21 @@ fn tick_at(milliseconds: F64) -> Int {
   (milliseconds / 1000.0 * F64(ticks_a_second)).to_int_clamped(0, 1 << 50)
 }
 
-// Waits for a frame, and says how many ticks have passed. A hidden tab gets no frames, so a long
-// gap counts as a short one.
+// Waits for a frame, and says how many ticks have passed. A hidden tab mostly gets none, so a long
+// gap counts as a short one. Its timers can be a second apart.
 fn FrameClock.next_frame(edit self) -> Size {
-  earlier = replace(edit @tick, tick_at(await Window.next_frame()))
-  (@tick - earlier).clamp(0, ticks_a_second / 2)
+  now = await race(() => await Window.next_frame(), () => await next_hidden_frame())
+  earlier = replace(edit @tick, tick_at(now))
+  longest_gap = if Window.is_visible() { ticks_a_second / 2 } else { 2 * ticks_a_second }
+  (@tick - earlier).clamp(0, longest_gap)
+}
+
+// A hidden tab may never be shown again, so a timer stands in for its frames while there's a take
+// to collect or an order to give.
+fn next_hidden_frame() -> F64 {
+  await until @has_open_take or not @unanswered.is_empty()
+  loop {
+    await sleep(100ms)
+    if not Window.is_visible() { return window.performance.now() }
+  }
 }

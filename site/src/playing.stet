@@ -81,10 +81,12 @@ pub fn release(arrow: Arrow) { change_hold((edit it) => it.release(arrow)) }
 
 pub fn slide_to(percent: Percent) { change_hold((edit it) => it.slider = percent) }
 
-// A key or a button that's let go in another window is never reported.
+// A key or a button that's let go in another window is never reported. A hidden tab keeps its hold
+// until it's shown again.
 task let_go_on_leaving {
   loop {
     await Window.wait_for(["blur"])
+    _ = await Window.next_frame()
     change_hold((edit it) => it.let_go())
   }
 }

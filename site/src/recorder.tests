@@ -124,3 +124,17 @@ test "a reload asks first in a take, but not at Ready or once the take's length 
   tab.reload()
   expect tab.browser_messages() == ["Leave site?"]
 }
+
+test "in a take, an arrow that's held as the tab is hidden is let go when it's shown again" {
+  tab = open_studio(frames_a_second: 2)
+  tab.click("Record")
+  wait(1s)
+  tab.key_down("right")
+  tab.hide()
+  wait(15s)
+  tab.show()
+  wait(1s)
+  tab.click("Stop")
+  wait(1s)
+  expect 20.0 < (lengths_listed(tab)[0].cut(' ').0.to_float() else 0.0) < 24.0
+}

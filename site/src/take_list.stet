@@ -32,7 +32,11 @@ view TakeRow(label: Label) {
     <div>
       <b>{label.name()}</b>
       <span class="number">
-        if label.ticks is some(ticks) { {in_seconds(ticks)} } else { "…" }
+        if label.ticks is some(ticks) and not takes.store_length.running_for(label.id) {
+          {in_seconds(ticks)}
+        } else {
+          "…"
+        }
       </span>
     </div>
     <button

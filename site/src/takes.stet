@@ -1,6 +1,7 @@
 // The takes, which are kept in the browser, and what can be done with them.
 import json { Json }
 import page
+import router
 import storage
 import worker
 import widgets/dialog
@@ -46,6 +47,12 @@ pub fn keep(take recording: Recording) {
   @stored.set(page.uuid(), Take { number: highest + 1, recording })
 }
 
+task ask_before_losing_a_take {
+  run while player.has_open_take or not @stored.is_saved
+
+  await router.ask_before_leaving("Leave without keeping this take?")
+}
+
 live unmeasured = @labels.first_where(label => label.ticks is none)
 
 task measure {
@@ -55,8 +62,15 @@ task measure {
   recording = recording_of(label.id) else return
 
   // If no worker can be loaded, the page pauses for a moment instead.
-  ticks = await worker.run(() => recording.ticks()) else recording.ticks()
-  @stored.change(label.id, kept => kept.ticks = ticks)
+  store_length(label.id, await worker.run(() => recording.ticks()) else recording.ticks())
+}
+
+// The list doesn't show the length until this is over, since a reload would still be questioned.
+pub action store_length(id: Text, ticks: Int) {
+  skip if running for id
+
+  @stored.change(id, kept => kept.ticks = ticks)
+  await until @stored.is_saved or @stored.has_failed
 }
 
 var last_played: Label? = none

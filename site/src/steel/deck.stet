@@ -35,6 +35,14 @@ pub fn Status.takes(self, touch: Touch) -> Bool {
 // This lasts from Record until Stop.
 pub fn Status.is_recording(self) -> Bool { self is :quieting | :ready | :recording(_) }
 
+fn begins_take(touch: Touch) -> Bool { touch is not :hush | :let_ring(_) }
+
+// Whether a deck that last had this status could begin a take, once it's given these orders.
+pub fn Status.may_begin_take(self, orders: [Order]) -> Bool {
+  (@is_recording() or orders.any(order => order is :record))
+    and orders.any(order => order is :touch(touch) and begins_take(touch))
+}
+
 // `closed` has the takes that have been closed since the last report.
 pub data Report { glimpse: Glimpse, status: Status, closed: List<Recording>, swaps: u32 }
 
@@ -92,6 +100,11 @@ fn Deck.status(self) -> Status {
   }
 }
 
+// The takes that have begun, and that the page hasn't been handed.
+spec fn Deck.takes_held(self) -> Int {
+  @closed.size + (if @mode is :recording(_, _) { 1 } else { 0 })
+}
+
 // The player's dents are safe while they're set aside, and come back without a sound.
 spec fn Deck.has_kept_own_sheet(self, before: Deck) -> Bool {
   own_dents = before.dents_set_aside else return true
@@ -112,6 +125,12 @@ spec fn Deck.ring_chosen_by(self, order: Order) -> Ring? {
 // The page is a frame behind, so it may send an order that no longer applies.
 fn Deck.obey(edit self, order: Order) {
   claim @has_kept_own_sheet(old self)
+  claim @takes_held() == old @takes_held()
+    or @takes_held() == old @takes_held() + 1
+      and old @status().is_recording()
+      and order is :touch(touch)
+      and begins_take(touch)
+  claim if @status().is_recording() { old @status().is_recording() or order is :record }
   claim @own_pose == (if order is :touch(:move(pose)) { pose } else { old @own_pose })
 
   // Except in a playback, a ring is taken at once. It neither ends a hush nor begins a take.
@@ -166,7 +185,7 @@ fn Deck.touch(edit self, touch: Touch) {
   if touch is :move(pose) { @own_pose = pose }
   if not @status().takes(touch) { return }
   if touch is :let_ring(ring) { @own_ring = ring }
-  if @mode is :ready and touch is not :hush | :let_ring(_) { @begin_take() }
+  if @mode is :ready and begins_take(touch) { @begin_take() }
   if edit @mode is :recording(recording, tick) {
     spec earlier = recording
     recording.add(tick, touch)
@@ -235,7 +254,8 @@ fn Deck.move_on_if_hushed(edit self) {
 fn Deck.play_tick(edit self) {
   claim Sheet.advance.calls.size == 1 and @played == old @played
   claim @has_kept_own_sheet(old self) and @own_pose == old @own_pose
-  claim @own_ring == old @own_ring
+  claim @own_ring == old @own_ring and @takes_held() == old @takes_held()
+  claim if @status().is_recording() { old @status().is_recording() }
   claim @ticks_to_silence() <= max(old @ticks_to_silence() - 1, 0)
   claim if old @ticks_to_silence() == 0 { @instrument.is_at_rest() }
   claim if old @status().takes_touches() { @status().takes_touches() and @swaps == old @swaps }
@@ -312,6 +332,10 @@ pub fn Deck.fill(edit self, edit block: [F32]) {
 
   claim block.all(sample => not clips(sample))
 
+  // Between two frames no take is lost or begun, and the deck doesn't get ready for one unasked.
+  claim @takes_held() == old @takes_held()
+  claim if @status().is_recording() { old @status().is_recording() }
+
   // The sheet lives through one tick for each tick's worth of samples.
   claim Sheet.advance.calls.size * samples_a_tick == old @played + block.size - @played
 
@@ -350,6 +374,12 @@ pub fn Deck.next_frame(edit self, orders: [Order], unheard_ticks: Size) -> Repor
     cue: result.glimpse.cue,
   })
 
+  // No take is lost, and none begins that the page couldn't foresee. Each is either handed over or
+  // reported as still open.
+  spec takes = result.closed.size + (if result.status is :recording(_) { 1 } else { 0 })
+  claim takes == old @takes_held()
+    or takes > old @takes_held() and old @status().may_begin_take(orders)
+
   // Each order is taken once, and in turn.
   claim Deck.obey.calls.size == orders.size
   claim before Deck.obey(_, order) { identical(orders.get(Deck.obey.calls.size), some(order)) }
@@ -371,7 +401,16 @@ pub fn Deck.next_frame(edit self, orders: [Order], unheard_ticks: Size) -> Repor
     result.glimpse.is_silent() and result.glimpse.cue is none and result.status.takes_touches()
   }
 
-  for order in orders { @obey(order) }
+  for i, order in orders {
+    invariant if @status().is_recording() {
+      old @status().is_recording() or orders[..i].any(earlier => earlier is :record)
+    }
+
+    invariant @takes_held() == old @takes_held()
+      or @takes_held() > old @takes_held() and old @status().may_begin_take(orders)
+
+    @obey(order)
+  }
 
   for _ in 0..unheard_ticks {
     invariant if keeps_counts {
