@@ -4,10 +4,8 @@ import assert from "node:assert/strict"
 import { setTimeout as sleep } from "node:timers/promises"
 import { click, until } from "./support/chromium.mjs"
 import {
-  assertFileHas, assertSameSound, heardUntilSilence, press, recorderSays, reload, saved, withEar,
+  assertFileHas, assertSameSound, heardUntilSilence, press, recorderSays, reload, ringIs, saved, withEar,
 } from "./support/takes.mjs"
-
-const ringIs = title => `document.querySelector(".rings [aria-pressed=true]").textContent === "${title}"`
 
 // The mean level over the quarter of a second that begins at this time, in decibels.
 function levelAt(heard, seconds) {

@@ -121,3 +121,45 @@ test "a key that's held when the window is left is let go" {
   tab.show()
   expect settled_pitch(tab) == at_rest
 }
+
+test "letting go of a glove doesn't lift a hush, and a new drag shakes the sheet" {
+  tab = open_studio()
+  tab.click("Long")
+  tab.point_at(css(stage), 130.0, 330.0)
+  tab.pointer_down()
+  for y in [230.0, 430.0, 230.0, 430.0] {
+    tab.point_at(css(stage), 130.0, y)
+    wait(100ms)
+  }
+
+  tab.press("escape")
+  tab.point_at(css(stage), 131.0, 430.0)
+  wait(200ms)
+  tab.pointer_up()
+  wait(800ms)
+  expect sound_shown(tab) == "Silent"
+  tab.point_at(css(stage), 130.0, 330.0)
+  tab.pointer_down()
+  tab.point_at(css(stage), 130.0, 230.0)
+  wait(1s)
+  expect sound_shown(tab) != "Silent"
+}
+
+test "a hush lets go of an arrow until it's pressed again, and leaves the slider's bend" {
+  tab = open_smooth_studio(frames_a_second: 4)
+  tab.click("Long")
+  tab.key_down("right")
+  wait(1s)
+  tab.press("escape")
+  tab.key_repeat("right")
+  wait(1s)
+  expect sound_shown(tab) == "Silent" and pitch_shown(tab) == at_rest
+  tab.key_up("right")
+  tab.click("Normal")
+  tab.key_down("right")
+  expect settled_pitch(tab) == arched
+  tab.key_up("right")
+  tab.type("Hold a bend", "100")
+  tab.click("Hush")
+  expect settled_pitch(tab) == arched and sound_shown(tab) == "Silent"
+}

@@ -106,13 +106,18 @@ export async function until(page, condition) {
   assert.fail(`this never came true: ${condition}`)
 }
 
-export async function click(page, selector) {
-  const { x, y } = await page.evaluate(`{
+// A point of the element, by fractions of its width and height.
+export function pointIn(page, selector, across, down) {
+  return page.evaluate(`{
     const target = document.querySelector(${JSON.stringify(selector)})
     target.scrollIntoView({ block: "nearest" })
     const box = target.getBoundingClientRect();
-    ({ x: box.x + 0.4 * box.width, y: box.y + 0.4 * box.height })
+    ({ x: box.x + ${across} * box.width, y: box.y + ${down} * box.height })
   }`)
+}
+
+export async function click(page, selector) {
+  const { x, y } = await pointIn(page, selector, 0.4, 0.4)
   for (const type of ["mousePressed", "mouseReleased"]) {
     await page.send("Input.dispatchMouseEvent", { type, x, y, button: "left", clickCount: 1 })
   }

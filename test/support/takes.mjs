@@ -65,6 +65,8 @@ export async function press(page, key) {
   for (const type of ["keyDown", "keyUp"]) await page.send("Input.dispatchKeyEvent", { type, key })
 }
 
+export const ringIs = title => `document.querySelector(".rings [aria-pressed=true]").textContent === "${title}"`
+
 export const recorderSays = words => `document.querySelector(".recorder b").textContent === "${words}"`
 
 export const lengthsListed = `[...document.querySelectorAll(".takes .number")].map(length => length.textContent).join()`

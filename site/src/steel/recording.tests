@@ -66,6 +66,28 @@ test "a take that's already been stored still makes the same file" {
     == "53395ebde254dd089bb8b5abf0da8444ffef0d05ecfb20841cd2e18d6b6b632c"
 }
 
+// The page stored this, and saved its file, when a held glove could still lift a hush.
+const take_with_lifted_hush = """
+  \{"dents":[\{"spot":\{"x":170,"y":850},"depth":1,"side":"inward","clicks":0},
+  \{"spot":\{"x":340,"y":150},"depth":2,"side":"inward","clicks":0},
+  \{"spot":\{"x":760,"y":160},"depth":3,"side":"inward","clicks":0}],
+  "pose":\{"bend":0,"lift":0},"ring":"long","touches":[
+  [0,[\{"move":\{"bend":0,"lift":88270}}]],[72,[\{"move":\{"bend":0,"lift":-88270}}]],
+  [143,[\{"move":\{"bend":0,"lift":88270}}]],[211,[\{"move":\{"bend":0,"lift":-88270}}]],
+  [275,[\{"move":\{"bend":0,"lift":88270}}]],[354,[\{"move":\{"bend":0,"lift":-88270}}]],
+  [432,[\{"move":\{"bend":0,"lift":88270}}]],[504,[\{"move":\{"bend":0,"lift":-88270}}]],
+  [579,[\{"move":\{"bend":0,"lift":88270}}]],[654,[\{"move":\{"bend":0,"lift":-88270}}]],
+  [737,["hush"]],[752,[\{"move":\{"bend":757,"lift":-88270}}]],[820,[\{"move":\{"bend":0,"lift":0}}]]
+  ],"last_touched":820}
+  """
+
+test "a stored take whose hush was lifted by letting go keeps its long tail" {
+  set_time_limit(2m)
+  file = wav_of(json.decode<Recording>(take_with_lifted_hush).sound())
+  expect codec.hex(sha256.sha256(file))
+    == "7138f64e60bc7a18ba166b3861e6faac40cf56090a28dbbd4d26e36f67b5f958"
+}
+
 test "a take is stored with its ring, and each change to it" {
   recording = recording_of([(0, tap_in_middle), (99, :let_ring(:short))], ring: :long)
   expect json.decode<Recording>(json.encode(recording)) == recording
