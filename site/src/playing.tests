@@ -1,6 +1,7 @@
 import test_tabs { BrowserTab, css, wait }
 import ./helpers {
-  NoSpeakers, click_at, color_at, open_smooth_studio, open_studio, pitch_shown, sound_shown, stage,
+  NoSpeakers, click_at, color_at, open_smooth_studio, open_studio, pitch_shown, recorder_says,
+  sound_shown, stage,
 }
 import ./speakers { Speakers }
 
@@ -162,4 +163,69 @@ test "a hush lets go of an arrow until it's pressed again, and leaves the slider
   tab.type("Hold a bend", "100")
   tab.click("Hush")
   expect settled_pitch(tab) == arched and sound_shown(tab) == "Silent"
+}
+
+type Grip = mouse | finger | arrow | arrow_on_slider | arrow_with_shift
+
+fn take_hold(tab: BrowserTab, grip: Grip) {
+  match grip {
+    :mouse => {
+      tab.point_at(css(stage), 130.0, 330.0)
+      tab.pointer_down()
+      tab.point_at(css(stage), 250.0, 230.0)
+    }
+    :finger => {
+      tab.finger_down(css(stage), 130.0, 330.0)
+      tab.finger_move(css(stage), 250.0, 230.0)
+    }
+    :arrow => tab.key_down("right")
+    :arrow_on_slider => {
+      tab.focus("Hold a bend")
+      tab.key_down("right")
+    }
+    :arrow_with_shift => {
+      tab.key_down("shift")
+      tab.key_down("right")
+      tab.key_up("shift")
+    }
+  }
+}
+
+// All that can still come of a press.
+fn carry_on_and_let_go(tab: BrowserTab, grip: Grip) {
+  match grip {
+    :mouse => {
+      tab.point_at(css(stage), 130.0, 430.0)
+      tab.pointer_up()
+    }
+    :finger => {
+      tab.finger_move(css(stage), 130.0, 430.0)
+      tab.finger_up()
+    }
+    :arrow | :arrow_on_slider | :arrow_with_shift => {
+      tab.key_repeat("right")
+      tab.key_up("right")
+    }
+  }
+}
+
+// The sheet is taken hold of first, and then the keys bring the recorder to each of its states.
+test "however the sheet is held, a hush leaves it silent at the slider's bend, and begins no take" {
+  set_time_limit(5m)
+  (keys, words) = each(("s", ""), ("r", "Ready"), ("rs", "Recording"))
+  grip = Grip.all[each(0..5)]
+  tab = open_smooth_studio(frames_a_second: 4)
+  tab.click("Long")
+  take_hold(tab, grip)
+  slider = tab.value("Hold a bend")
+  for key in keys.chars {
+    tab.press("{key}")
+    wait(1s)
+  }
+
+  tab.press("escape")
+  carry_on_and_let_go(tab, grip)
+  wait(1s)
+  expect sound_shown(tab) == "Silent" and recorder_says(tab) == words
+  expect tab.value("Hold a bend") == slider and (slider != "0" or pitch_shown(tab) == at_rest)
 }
