@@ -26,8 +26,11 @@ It's written in Stet, whose pages are experimental. It has been tried only in Ch
 - **Let it ring** is Short, Normal or Long, and L goes to the next. At Long every tone dies away half as fast as at
   Normal, and at Short twice as fast. A change takes effect at once, and stops neither a cue nor a hush, even the
   one before "Ready". The page shows the one that the sheet is ringing with, and a reload brings back Normal.
-- **Show me** has the hands perform a whoop, thunder, pops or a whole storm, and **Hush** puts a palm on the sheet.
-  You can tap along. A press that moves more than ten pixels is a drag, and takes the sheet back.
+- **Show me** has the hands perform a whoop, thunder, pops or a whole storm. You can tap along. A press that moves
+  more than ten pixels is a drag, and takes the sheet back.
+- **Hush,** or Escape, puts a palm on the sheet, and lets go of any glove or arrow that's held, even an arrow that's
+  working the slider. The gloves go back to the slider's bend, and that press does nothing more. A new touch lifts the
+  hush, and moving the slider is one. At "Ready" the gloves go back without a sound.
 - Press **?** for the keys. Shift and the arrows aim at any part of the sheet, and **X** strikes there.
 
 The picture shows each tone with the shape and the amplitude that it has in the sound. All but the
@@ -95,6 +98,11 @@ Three things that several rules rely on are only tested:
 - Only tested: that the page collects a take while its tab is hidden, that it's listed, stored and read back whole,
   and that the browser asks until then.
 
+**Unless there's a new touch, the sheet is silent within a second of Hush.**
+- Proved: neither a hush nor the letting go that comes with it begins a take.
+- Only tested: how soon it's silent, at each ring and wherever the hands have to go, and that a press from before the
+  hush sends nothing after it.
+
 **The ring sets how fast the tones fade, and nothing else.**
 - Proved: at the moment that the ring is changed, every tone and dent, the hands, and any cue or hush stay exactly as
   they were, and nothing clicks. The change is taken at once, except in a playback, where it does nothing. It doesn't
@@ -103,7 +111,7 @@ Three things that several rules rely on are only tested:
   The rules below hold at all three.
 - Only tested: that the ring changes how fast the tones fade, and leaves their pitches alone as they do. Short is
   twice as fast and Long half as fast, to within 0.1%, or 3% for a dent's brief snap. Also that Normal sounds exactly
-  as the sheet did before there was a choice, and that a hush takes under a second at each.
+  as the sheet did before there was a choice.
 
 **Each dent is either in or out, and it clicks exactly once per change.**
 - Proved: a dent is out just when it has clicked an odd number of times. It clicks once each time that it changes
@@ -146,9 +154,8 @@ Three things that several rules rely on are only tested:
   single speaker.
 
 It's also proved that the model can't crash as it takes a touch or plays its sound, short of a dent's count of clicks
-overflowing. Everything else is only tested: the pitches, that energy spills upward, that every sample is a valid
-number, and how soon a hush works. No rule is left to a check at run time. The voice was tuned from spectrograms, and
-not by ear.
+overflowing. Everything else is only tested: the pitches, that energy spills upward, and that every sample is a valid
+number. No rule is left to a check at run time. The voice was tuned from spectrograms, and not by ear.
 
 ## The code
 

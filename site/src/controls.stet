@@ -1,4 +1,5 @@
 import icons { Icon }
+import ./keys
 import ./player
 import ./playing
 import ./steel/cue { Cue }
@@ -16,7 +17,7 @@ pub view Cues() {
   <section>
     <header>
       <h2>"Show me"</h2>
-      <button class="ghost small" on.click={player.send(:hush)}>
+      <button class="ghost small" on.click={playing.hush()}>
         <Icon name={icons.hand}/>"Hush"
       </button>
     </header>
@@ -54,7 +55,7 @@ pub view BendSlider() {
       step="5"
       value={playing.hold.slider}
       on.input={playing.slide_to(value)}
-      on.keydown={if event.key.starts_with("Arrow") { event.stop_propagation() }}
+      on.keydown={keys.key_down_on_slider(event)}
     />
     <div class="scale" aria-hidden="true">
       <span>"Flat"</span><span>"At rest"</span><span>"Arched"</span>

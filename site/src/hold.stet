@@ -27,6 +27,9 @@ pub type Hold {
   presses: Map<Int, Point> = Map(),
   drag: Drag? = none,
   arrows: Set<Arrow> = Set(),
+
+  // The keys that haven't gone down since the last hush, though they may still be repeating.
+  hushed_arrows: Set<Arrow> = Set(),
   pub slider: Percent = 0,
 }
 
@@ -59,7 +62,20 @@ pub fn Hold.press(edit self, arrow: Arrow) { @arrows.add(arrow) }
 pub fn Hold.release(edit self, arrow: Arrow) { @arrows.swap_remove(arrow) }
 
 // The slider stays where it was put.
-pub fn Hold.let_go(edit self) { self = Hold { slider: @slider } }
+pub fn Hold.let_go(edit self) {
+  self = Hold { slider: @slider, hushed_arrows: @hushed_arrows }
+}
+
+pub fn Hold.hush(edit self) {
+  @let_go()
+  @hushed_arrows = Set.of(Arrow.all)
+}
+
+// Returns false for the repeat of a key that's been down since before a hush.
+pub fn Hold.heed_key(edit self, arrow: Arrow, is_repeat: Bool) -> Bool {
+  if not is_repeat { @hushed_arrows.swap_remove(arrow) }
+  not @hushed_arrows.has(arrow)
+}
 
 pub fn Hold.pose(self) -> Pose {
   var bend = F64(@slider) / 100.0, lift = 0.0

@@ -47,7 +47,7 @@ fn run(command: Action) {
     :swap_tool => playing.pick_up(if playing.tool == :hammer { :knuckle } else { :hammer })
     :next_ring => player.give_order(:next_ring)
     :perform(cue) => if playing.can_perform(cue) { playing.start_or_stop(cue) }
-    :hush => player.send(:hush)
+    :hush => playing.hush()
     :record => takes.record_or_stop()
     :list_keys => @is_listing = true
   }
@@ -59,10 +59,18 @@ fn arrow_of(event: KeyEvent) -> Arrow? { Arrow.all.first_where(arrow => arrow.ke
 pub fn key_down(event: KeyEvent) {
   if arrow_of(event) is some(arrow) and not (event.alt or event.ctrl or event.meta) {
     event.prevent_default()
+    if not playing.heed_key(arrow, event.repeat) { return }
     if event.shift { playing.move_aim(arrow) } else { playing.press(arrow) }
   } else if not event.repeat and @listener.press(event, commands) is some(command) {
     run(command)
   }
+}
+
+// While the slider has the focus, the arrows move that and don't hold the sheet.
+pub fn key_down_on_slider(event: KeyEvent) {
+  arrow = arrow_of(event) else return
+  event.stop_propagation()
+  if not playing.heed_key(arrow, event.repeat) { event.prevent_default() }
 }
 
 pub fn key_up(event: KeyEvent) {

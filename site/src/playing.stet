@@ -75,6 +75,16 @@ pub fn drop(pointer: Int) {
   change_hold((edit it) => it.drop(pointer))
 }
 
+// A move would lift the hush, so the hands let go first.
+pub fn hush() {
+  before = @hold.pose()
+  @hold.hush()
+  if @hold.pose() != before { player.give_order(:let_go(@hold.pose())) }
+  player.send(:hush)
+}
+
+pub fn heed_key(arrow: Arrow, is_repeat: Bool) -> Bool { @hold.heed_key(arrow, is_repeat) }
+
 pub fn press(arrow: Arrow) { change_hold((edit it) => it.press(arrow)) }
 
 pub fn release(arrow: Arrow) { change_hold((edit it) => it.release(arrow)) }

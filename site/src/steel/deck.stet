@@ -14,8 +14,16 @@ import ./tone { ticks_a_second }
 // A take's last touch may start the longest cue.
 const longest_take = open_ticks + 45 * ticks_a_second
 
-// The page may be a frame behind, so it leaves it to the deck to say which ring is next.
-pub type Order = touch(Touch) | next_ring | record | stop | play(Recording) | use_dents(Dents)
+// The page may be a frame behind, so it leaves it to the deck to say which ring is next. `let_go`
+// is the move that comes with a hush, and so can't begin a take.
+pub type Order =
+  | touch(Touch)
+  | let_go(Pose)
+  | next_ring
+  | record
+  | stop
+  | play(Recording)
+  | use_dents(Dents)
 
 // What's to follow a hush.
 type Plan = free | record | play(Recording)
@@ -129,9 +137,10 @@ fn Deck.obey(edit self, order: Order) {
     or @takes_held() == old @takes_held() + 1
       and old @status().is_recording()
       and order is :touch(touch)
-      and begins_take(touch)
+      and touch is not :hush | :let_ring(_)
   claim if @status().is_recording() { old @status().is_recording() or order is :record }
-  claim @own_pose == (if order is :touch(:move(pose)) { pose } else { old @own_pose })
+  claim @own_pose
+    == (if order is :touch(:move(pose)) | :let_go(pose) { pose } else { old @own_pose })
 
   // Except in a playback, a ring is taken at once. It neither ends a hush nor begins a take.
   spec chosen = old @ring_chosen_by(order)
@@ -148,6 +157,8 @@ fn Deck.obey(edit self, order: Order) {
   claim before Instrument.touch(_, given) {
     if chosen is some(ring) {
       given == :let_ring(ring)
+    } else if order is :let_go(pose) and old @mode is not :ready {
+      given == :move(pose)
     } else {
       given == (if order is :touch(touch) { touch } else { :hush })
     }
@@ -170,6 +181,11 @@ fn Deck.obey(edit self, order: Order) {
   match order {
     :touch(:hush) if @status() is :playing(_) => @stop()
     :touch(touch) => @touch(touch)
+    :let_go(pose) if @mode is :ready => {
+      @own_pose = pose
+      @hush_for(:record)
+    }
+    :let_go(pose) => @touch(:move(pose))
     :next_ring => @touch(:let_ring(@instrument.sheet.ring.next()))
     :record => if not @status().is_recording() { @hush_for(:record) }
     :stop => @stop()

@@ -120,6 +120,30 @@ test "a bend that's let go while it's being hushed is gone when it's ready" {
   expect report.status == :ready and report.glimpse.pose == Pose {} and report.glimpse.is_silent()
 }
 
+test "letting go for a hush at Ready is silent, and the take begins later with the new bend" {
+  var deck = Deck(Sheet.battered())
+  _ = deck.next_frame([:touch(:move(Pose { bend: full_stretch })), :record], second)
+  slider = Pose { bend: -60_000 }
+  expect deck.next_frame([:let_go(slider), :touch(:hush)], 0).status == :ready
+  expect is_zeros(play(edit deck, 10 * samples_a_tick))
+  expect deck.next_frame([:touch(tap_in_middle), :stop], 0).closed[0].pose == slider
+}
+
+// The bend is one that just turns the deepest dent, which so pops as late in the hush as any can.
+test "a hush that lets go is silent within a second at Long, wherever the hands go" (
+  held: Pose,
+  slider: Pose,
+  ticks: u8,
+) {
+  set_time_limit(2m)
+  for goal in [slider, Pose { bend: Sheet.battered().dents[2].resistance().clamp(0, 99_000) + 1 }] {
+    var deck = Deck(Sheet.battered())
+    _ = deck.next_frame([:next_ring, :touch(:move(held))], ticks)
+    seen = deck.next_frame([:let_go(goal), :touch(:hush)], second * 8 / 10).glimpse
+    expect seen.is_silent() and seen.pose == goal
+  }
+}
+
 test "a take closes by itself 60 seconds after its first touch, and has none that come later" {
   set_time_limit(2m)
   var deck = ready_deck()
