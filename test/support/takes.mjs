@@ -41,14 +41,28 @@ const prelude = `
 
 export const isLoaded = `document.querySelector(".record")?.disabled === false`
 
+// The page's own policy would refuse the ear's script.
+async function admitEar(page) {
+  await until(page, isLoaded)
+  await page.send("Page.setBypassCSP", { enabled: true })
+  await page.send("Page.setDownloadBehavior", { behavior: "deny" })
+  await reload(page)
+}
+
+// A tab that has never been touched, and so isn't allowed any sound yet.
+export async function inFreshTab(page, steps) {
+  const tab = await page.openTab()
+  await admitEar(tab)
+  const result = await steps(tab)
+  await tab.send("Page.close")
+  return result
+}
+
 export async function withEar(site, steps) {
   const chromium = findChromium()
   if (!chromium) return writeFileSync(process.env.SKIP_FILE, "there's no Chromium")
   await withPage({ chromium, site, prelude }, async page => {
-    await until(page, isLoaded)
-    await page.send("Page.setBypassCSP", { enabled: true })
-    await page.send("Page.setDownloadBehavior", { behavior: "deny" })
-    await reload(page)
+    await admitEar(page)
     await steps(page)
     assert.equal(await page.evaluate(`document.querySelector(".alert")`), null)
     assert.deepEqual(page.errors, [])
@@ -69,7 +83,9 @@ export const ringIs = title => `document.querySelector(".rings [aria-pressed=tru
 
 export const recorderSays = words => `document.querySelector(".recorder b").textContent === "${words}"`
 
-export const lengthsListed = `[...document.querySelectorAll(".takes .number")].map(length => length.textContent).join()`
+export const textsOf = selector => `[...document.querySelectorAll("${selector}")].map(each => each.textContent).join()`
+
+export const lengthsListed = textsOf(".takes .number")
 
 // The samples since this was last called, without the silence at either end.
 export async function heardUntilSilence(page) {
