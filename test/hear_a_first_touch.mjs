@@ -7,6 +7,8 @@ import { inFreshTab, textsOf, withEar } from "./support/takes.mjs"
 
 const glove = [".stage svg", 0.13, 0.5]
 const paint = [".stage svg", 0.4, 0.3]
+const thumb = ["#bend", 0.5, 0.5]
+const track = ["#bend", 0.9, 0.5]
 
 const notice = "Tap the sheet to turn its sound on."
 
@@ -17,7 +19,7 @@ async function pressWith(tool, page, place) {
     const point = { x: x + by[0], y: y + by[1] }
     return tool === "finger"
       ? page.send("Input.dispatchTouchEvent", { type: touch, touchPoints: touch === "touchEnd" ? [] : [point] })
-      : page.send("Input.dispatchMouseEvent", { type: mouse, ...point, button: "left", clickCount: 1, pointerType: tool })
+      : page.send("Input.dispatchMouseEvent", { type: mouse, ...point, button: "left", clickCount: 1 })
   }
 
   await send("touchStart", "mousePressed")
@@ -87,9 +89,44 @@ const hearATap = (tool, place, heldFor) => async page => {
   return onset(page)
 }
 
+const refuseADrag = place => async page => {
+  const press = await pressWith("finger", page, place)
+  for (const pixels of [20, 40, 60]) await press.move(place === track ? -pixels : pixels, 0).then(() => sleep(50))
+  await assertRefused(page, press)
+  assert.equal(await page.evaluate(`document.querySelector("#bend").value`), "0")
+}
+
+// Some speakers take this long to wake.
+const withSlowSpeakers = steps => async page => {
+  await page.evaluate(`{
+    const { resume } = AudioContext.prototype
+    AudioContext.prototype.resume = async function () {
+      if (navigator.userActivation.hasBeenActive) setTimeout(() => resume.call(this), 400)
+    }
+  }`)
+  return steps(page)
+}
+
+async function tapTheSlider(page) {
+  const press = await pressWith("finger", page, track)
+  await sleep(500)
+  await assertAtRest(page)
+  await press.lift()
+  await onset(page)
+  await until(page, `${textsOf(".dent b")} === "1 out,2 out,3 out" && document.querySelector("#bend").value === "85"`)
+}
+
 await withEar(process.env.SITE, async page => {
   await onAPhone(page, hearTheSecondShake)
   await onAPhone(page, hearAMousesShake)
-  assertSameOnset(await onAPhone(page, hearATap("finger", paint, 0)), await onAPhone(page, hearATap("mouse", paint, 0)))
-  await page.send("Page.bringToFront")
+
+  // Wherever it lands, a first gesture either leaves the sheet at rest or is heard from its start.
+  const whole = await onAPhone(page, hearATap("mouse", paint, 0))
+  const longTap = hearATap("finger", paint, 700)
+  for (const tap of [hearATap("finger", paint, 0), longTap, withSlowSpeakers(longTap)]) {
+    assertSameOnset(await onAPhone(page, tap), whole)
+  }
+
+  for (const place of [glove, paint, thumb, track]) await onAPhone(page, refuseADrag(place))
+  await onAPhone(page, tapTheSlider)
 })
