@@ -33,6 +33,10 @@ It's written in Stet, whose pages are experimental. It has been tried only in Ch
   hush, and moving the slider is one. At "Ready" the gloves go back without a sound.
 - Press **?** for the keys. Shift and the arrows aim at any part of the sheet, and **X** strikes there.
 
+**On a touch screen, the first gesture can't be a drag,** since a browser allows no sound until a finger has lifted.
+Until then a drag on the sheet or the slider does nothing, and the page says "Tap the sheet to turn its sound on."
+A first tap lands as the finger lifts, so that it's heard whole.
+
 The picture shows each tone with the shape and the amplitude that it has in the sound. All but the
 slowest wobble are in slow motion, since no screen could keep up, and all are exaggerated.
 A browser that can't make the sound says so, and still shows the sheet moving.

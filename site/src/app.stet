@@ -1,6 +1,7 @@
 import icons { Icon }
 import widgets/dialog
 import ./controls
+import ./first_touch
 import ./keys
 import ./player
 import ./recorder { Recorder }
@@ -18,7 +19,14 @@ with Speakers = BrowserSpeakers {}
 claim never uses sound_click except [Dent.turn_over]
 
 view Page() {
-  <main class="studio dark" on.keydown={keys.key_down(event)} on.keyup={keys.key_up(event)}>
+  <main
+    class="studio dark"
+    on.keydown={keys.key_down(event)}
+    on.keyup={keys.key_up(event)}
+    on.pointermove={first_touch.move(event)}
+    on.pointerup={first_touch.lift()}
+    on.pointercancel={first_touch.cancel(event.id)}
+  >
     <header>
       <h1>"Wobbling a Steel Sheet"</h1>
       <p>"There’s a whole storm in this piece of an oil drum. Turn your sound on."</p>
@@ -55,7 +63,9 @@ view Scene() {
       </li>
       <li><Icon name={icons.pointer}/><span><b>"Tap anywhere"</b>" to ring it"</span></li>
     </ul>
-    if player.is_mute {
+    if first_touch.is_refusing {
+      <p class="alert" role="alert">"Tap the sheet to turn its sound on."</p>
+    } else if player.is_mute {
       <p class="alert warning" role="alert">
         "This browser can’t make the sound here. It needs Web Audio, on a page that’s served over https."
       </p>

@@ -1,4 +1,5 @@
 import icons { Icon }
+import ./first_touch
 import ./keys
 import ./player
 import ./playing
@@ -54,7 +55,8 @@ pub view BendSlider() {
       max="100"
       step="5"
       value={playing.hold.slider}
-      on.input={playing.slide_to(value)}
+      on.pointerdown={first_touch.press(event, some(:slide(playing.hold.slider)))}
+      on.input={first_touch.slide_to(value)}
       on.keydown={keys.key_down_on_slider(event)}
     />
     <div class="scale" aria-hidden="true">

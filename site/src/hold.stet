@@ -9,7 +9,7 @@ const lifting_travel = 90.0
 
 // A press that slips by no more than this is only a tap. It's in the screen's pixels, since a
 // finger is no steadier on a small stage.
-const slack_pixels = 10.0
+pub const slack_pixels = 10.0
 
 pub table Arrow | key: Str     | bend: F64 | lift: F64 {
   left          | "ArrowLeft"  | -1.0      | 0.0

@@ -39,6 +39,12 @@ pub fn wake() {
   if @audio is some(context) and context.state != :running { resume(context) }
 }
 
+pub fn is_waiting_for_a_lift() -> Bool {
+  @audio is some(context)
+    and context.state != :running
+    and not (navigator.supports("userActivation") and navigator.user_activation.has_been_active)
+}
+
 action resume(context: AudioContext) {
   overlap if running
 
@@ -59,18 +65,22 @@ fn play_aloud(context: AudioContext) {
   var (node, deck) =
     await sound.keep(context, () => Deck(Sheet.battered()), Deck.fill, channels: 2) else return
   node.connect(context.destination)
-  var clock = start_clock()
+  var clock = start_clock(), is_untouched = true
   loop {
     ticks = await clock.next_frame()
     orders = @unanswered
-    if orders.any(order => order is :record | :play(_)) { await let_speakers_start(context) }
+    if orders.any(order => is_untouched or order is :record | :play(_)) {
+      await let_speakers_start(context)
+      is_untouched = false
+    }
+
     unheard_ticks = if context.state == :running { 0 } else { ticks }
     receive(await deck.run((edit it) => it.next_frame(orders, unheard_ticks)), orders.size)
   }
 }
 
-// Speakers can be slow to wake, and the start of a take would go unheard. If the browser never
-// lets them, the take goes ahead without.
+// Speakers can be slow to wake, and the start of the first touch or a take would go unheard. If the
+// browser never lets them, it goes ahead without.
 fn let_speakers_start(context: AudioContext) {
   for _ in 0..100 {
     if context.state == :running { return }

@@ -1,4 +1,5 @@
 // What the player is doing, and the touches that it comes to.
+import ./first_touch
 import ./hold { Arrow, Hold, Percent }
 import ./picture/outline { Point }
 import ./player
@@ -77,6 +78,7 @@ pub fn drop(pointer: Int) {
 
 // A move would lift the hush, so the hands let go first.
 pub fn hush() {
+  first_touch.refuse_all()
   before = @hold.pose()
   @hold.hush()
   if @hold.pose() != before { player.give_order(:let_go(@hold.pose())) }

@@ -1,5 +1,6 @@
 // The stage, where the sheet is drawn and touched.
 import browser
+import ./first_touch { Tap }
 import ./gloves { Gloves }
 import ./marks { Aim, DentMarks, Hammer }
 import ./picture/outline { Outline, Point, stage_height, stage_width }
@@ -47,11 +48,15 @@ fn press(event: PointerEvent) {
   if event.button != 0 { return }
 
   // A press on a glove only takes hold.
-  if event.target_is_self and @outline?.spot_at(point_of(event)) is some(spot) {
-    playing.strike(spot)
-  }
-
+  spot = if event.target_is_self { @outline?.spot_at(point_of(event)) } else { none }
+  first_touch.press(event, spot.map(it => Tap.strike(it)))
+  if spot is some(struck) and not first_touch.is_waiting(event.id) { playing.strike(struck) }
   playing.grab(event.id, point_of(event))
+}
+
+fn move(event: PointerEvent) {
+  if first_touch.is_waiting(event.id) { return }
+  playing.drag_to(event.id, point_of(event), stage_width / event.width)
 }
 
 pub view Stage() {
@@ -66,7 +71,7 @@ pub view Stage() {
       role="img"
       aria-label="A panel cut from an oil drum"
       on.pointerdown={press(event)}
-      on.pointermove={playing.drag_to(event.id, point_of(event), stage_width / event.width)}
+      on.pointermove={move(event)}
       on.pointerup={playing.drop(event.id)}
       on.pointercancel={playing.drop(event.id)}
     >
