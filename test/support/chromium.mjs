@@ -16,8 +16,10 @@ export function findChromium() {
   return names.find(name => name && spawnSync(name, ["--version"]).status === 0)
 }
 
-async function serve(folder) {
+// While there's a `network.fault`, it's given each response in the server's place.
+async function serve(folder, network) {
   const server = createServer(async (request, response) => {
+    if (network.fault) return network.fault(response)
     const { pathname } = new URL(request.url, "http://127.0.0.1")
     const file = join(folder, pathname === "/" ? "index.html" : pathname)
     const body = await readFile(file).catch(() => null)
@@ -60,7 +62,8 @@ function endHelpers(browser) {
 
 // `prelude` is a script that runs before the page's own.
 export async function withPage({ chromium, site, prelude }, steps) {
-  const server = await serve(site)
+  const network = { fault: null }
+  const server = await serve(site, network)
   const profile = mkdtempSync(join(tmpdir(), "steel-sheet-"))
   const flags = ["--headless", "--no-sandbox", "--remote-debugging-pipe", "--window-size=1280,900"]
   const browser = spawn(chromium, [...flags, `--user-data-dir=${profile}`], {
@@ -86,7 +89,7 @@ export async function withPage({ chromium, site, prelude }, steps) {
       await send("Page.enable")
       await send("Page.addScriptToEvaluateOnNewDocument", { source: prelude })
       await send("Page.navigate", { url })
-      return { send, evaluate, openTab, ...reported }
+      return { send, evaluate, openTab, network, ...reported }
     }
 
     await steps(await openTab())
