@@ -3,7 +3,7 @@
 import assert from "node:assert/strict"
 import { setTimeout as sleep } from "node:timers/promises"
 import { pointIn, until } from "./support/chromium.mjs"
-import { inFreshTab, textsOf, withEar } from "./support/takes.mjs"
+import { inFreshTab, isHeard, textsOf, withEar } from "./support/takes.mjs"
 
 const glove = [".stage svg", 0.13, 0.5]
 const paint = [".stage svg", 0.4, 0.3]
@@ -39,8 +39,6 @@ async function shake(press, strokes) {
     await sleep(100)
   }
 }
-
-const isHeard = "blocks.some(([left]) => left.some(Boolean))"
 
 // The energy of each of the sound's first ticks.
 async function onset(page) {

@@ -1,8 +1,12 @@
 #!/usr/bin/env node
 // Touches the built page while its server can't be reached, and listens once the server is back.
 import assert from "node:assert/strict"
-import { until } from "./support/chromium.mjs"
-import { inFreshTab, press, ringIs, textsOf, withEar } from "./support/takes.mjs"
+import { setTimeout as sleep } from "node:timers/promises"
+import { click, findChromium, until, withPage } from "./support/chromium.mjs"
+import {
+  assertFileHas, heardUntilSilence, inFreshTab, isHeard, isLoaded, lengthsListed, press, recorderSays, ringIs, saved,
+  textsOf, withEar,
+} from "./support/takes.mjs"
 
 const notice = "The sound couldn’t be loaded. Check your connection, and touch the sheet again."
 const isSilent = `${textsOf(".sound")} === "Silent"`
@@ -31,6 +35,94 @@ async function hearThunderAtLast(page) {
   assert.ok(await page.evaluate(`${ringIs("Long")} && document.querySelectorAll(".dent").length === 4`))
 }
 
+const peakOfFirst = ticks =>
+  `Math.max(...blocks.filter(([left]) => left.some(Boolean)).slice(0, ${ticks}).flatMap(([left]) => [...left]).map(Math.abs))`
+
+async function hush(page) {
+  await press(page, "Escape")
+  await until(page, isSilent)
+
+  // The page pauses after each try for the sound.
+  await sleep(1500)
+}
+
+// Each of these is a moment at which the connection can come back.
+const moments = {
+  async inSilence(page) {
+    page.network.fault = null
+    await press(page, "s")
+    await until(page, isHeard)
+    assert.ok((await page.evaluate(peakOfFirst(4))) > 0.15, "the tap lost its start")
+  },
+
+  async inACrash(page) {
+    await press(page, "2")
+    await until(page, `${textsOf(".sound")} === "Crash!"`)
+    page.network.fault = null
+    await press(page, "s")
+    await until(page, `${peakOfFirst(2000)} > 0.3`)
+    assert.ok((await page.evaluate(peakOfFirst(4))) < 0.1, "the sound cut in with a blast")
+  },
+
+  async afterARequestHasHung(page) {
+    const hung = []
+    page.network.fault = response => hung.push(response)
+    await press(page, "s")
+    await until(page, `!(${isSilent})`)
+    page.network.fault = null
+    for (const response of hung) response.writeHead(503).end()
+    await press(page, "s")
+  },
+
+  async inATake(page) {
+    await press(page, "r")
+    await until(page, recorderSays("Ready"))
+    await press(page, "s")
+    await until(page, recorderSays("Recording"))
+    page.network.fault = null
+    await press(page, "q")
+    await sleep(1000)
+    for (const key of ["Escape", "r"]) await press(page, key)
+    await until(page, `${lengthsListed}.endsWith("s") && !${textsOf(".alert")}`)
+    await heardUntilSilence(page)
+    await click(page, `[aria-label="Play Take 1"]`)
+    await until(page, isHeard)
+    assertFileHas(await saved(page, "Take 1"), await heardUntilSilence(page))
+    await press(page, "s")
+  },
+}
+
+// Thunder can pop the shallow dents, so this has only the deepest one's count.
+const playersSheet = `[
+  ${textsOf(".rings [aria-pressed=true]")},
+  document.querySelectorAll(".dent").length,
+  document.querySelector(".dent:nth-child(3)").ariaLabel,
+  document.querySelector(".glove").getAttribute("transform"),
+]`
+
+const assertSoundComes = moment => async page => {
+  await touchWithNoSound(page, unreachable)
+  await click(page, ".dent:nth-child(3)")
+  await click(page, "#bend")
+  for (const key of "lheh") await press(page, key)
+  await hush(page)
+  const before = await page.evaluate(playersSheet)
+  await moment(page)
+  await until(page, `${isHeard} && !${textsOf(".alert")}`)
+  await hush(page)
+  assert.deepEqual(await page.evaluate(playersSheet), before)
+}
+
+// Over plain http the script is refused whatever the connection, so that's still the browser's doing.
+async function blameTheBrowser(page) {
+  await until(page, isLoaded)
+  const tab = await page.openTab((await page.evaluate("location.href")).replace("127.0.0.1", "plain.test"))
+  await until(tab, isLoaded)
+  await press(tab, "s")
+  await until(tab, textsOf(".alert"))
+  assert.match(await tab.evaluate(textsOf(".alert")), /^This browser can’t make the sound here/)
+}
+
 await withEar(process.env.SITE, async page => {
   const busyOnce = response => {
     page.network.fault = null
@@ -43,4 +135,10 @@ await withEar(process.env.SITE, async page => {
       await hearThunderAtLast(tab)
     })
   }
+
+  for (const moment of Object.values(moments)) await inFreshTab(page, assertSoundComes(moment))
 })
+
+const chromium = findChromium()
+const moreFlags = ["--host-resolver-rules=MAP plain.test 127.0.0.1", "--no-proxy-server"]
+if (chromium) await withPage({ chromium, site: process.env.SITE, prelude: "", moreFlags }, blameTheBrowser)

@@ -61,12 +61,12 @@ function endHelpers(browser) {
 }
 
 // `prelude` is a script that runs before the page's own.
-export async function withPage({ chromium, site, prelude }, steps) {
+export async function withPage({ chromium, site, prelude, moreFlags = [] }, steps) {
   const network = { fault: null }
   const server = await serve(site, network)
   const profile = mkdtempSync(join(tmpdir(), "steel-sheet-"))
   const flags = ["--headless", "--no-sandbox", "--remote-debugging-pipe", "--window-size=1280,900"]
-  const browser = spawn(chromium, [...flags, `--user-data-dir=${profile}`], {
+  const browser = spawn(chromium, [...flags, ...moreFlags, `--user-data-dir=${profile}`], {
     stdio: ["ignore", "ignore", "ignore", "pipe", "pipe"],
     detached: true,
     timeout: 600_000,

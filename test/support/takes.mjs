@@ -81,6 +81,8 @@ export async function press(page, key) {
 
 export const ringIs = title => `document.querySelector(".rings [aria-pressed=true]").textContent === "${title}"`
 
+export const isHeard = "blocks.some(([left]) => left.some(Boolean))"
+
 export const recorderSays = words => `document.querySelector(".recorder b").textContent === "${words}"`
 
 export const textsOf = selector => `[...document.querySelectorAll("${selector}")].map(each => each.textContent).join()`
