@@ -39,7 +39,11 @@ A first tap lands as the finger lifts, so that it's heard whole.
 
 The picture shows each tone with the shape and the amplitude that it has in the sound. All but the
 slowest wobble are in slow motion, since no screen could keep up, and all are exaggerated.
-A browser that can't make the sound says so, and still shows the sheet moving.
+
+A browser that can't make the sound says so, and still shows the sheet moving. If the sound only couldn't be loaded,
+the page says that instead, and each touch tries again, at most twice a second. A touch on a silent sheet waits up to
+half a second for it, so as to be heard whole, and a sheet that's already ringing is faded in. If a take is being
+recorded or played, the sound waits for that to end. Nothing about the sheet or the takes is lost.
 
 ## Takes
 

@@ -65,7 +65,11 @@ view Scene() {
     </ul>
     if first_touch.is_refusing {
       <p class="alert" role="alert">"Tap the sheet to turn its sound on."</p>
-    } else if player.is_mute {
+    } else if player.trouble == :not_loaded {
+      <p class="alert warning" role="alert">
+        "The sound couldn’t be loaded. Check your connection, and touch the sheet again."
+      </p>
+    } else if player.trouble == :no_web_audio {
       <p class="alert warning" role="alert">
         "This browser can’t make the sound here. It needs Web Audio, on a page that’s served over https."
       </p>

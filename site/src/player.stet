@@ -13,8 +13,15 @@ pub var glimpse = Glimpse.of(Sheet.battered())
 pub var status = Status.free
 pub var swaps: u32 = 0
 
-// This browser can't make the sound, so the sheet is only seen.
-pub var is_mute = false
+// Why the sheet is only seen.
+pub type Trouble = no_web_audio | not_loaded
+pub var trouble: Trouble? = none
+
+// This is the deck for as long as there's trouble.
+var silent_deck = Deck(Sheet.battered())
+
+// An order has been given since the sound was last tried.
+var is_sound_wanted = false
 
 var is_started = false
 var audio: AudioContext? = none
@@ -29,6 +36,7 @@ pub fn send(touch: Touch) { give_order(:touch(touch)) }
 
 pub fn give_order(take order: Order) {
   wake()
+  @is_sound_wanted = true
   @unanswered.push(order)
 }
 
@@ -52,19 +60,58 @@ action resume(context: AudioContext) {
   await context.resume() catch _ {}
 }
 
+live is_in_take = @status is :recording(_) | :playing(_)
+
 task play {
   run while @is_started
 
-  if @audio is some(context) { await play_aloud(context) }
-  @is_mute = true
-  await play_silently()
+  while @audio is some(context) {
+    @is_sound_wanted = false
+    await play_aloud(context)
+    @trouble = :not_loaded
+    hold_for_sound.stop()
+
+    // Without this pause, a drag would try again at every frame.
+    await sleep(500ms)
+    await until @is_sound_wanted and not @is_in_take
+    if @glimpse.is_silent() { hold_for_sound() }
+
+    // A context remembers that a script failed, and never asks for it again.
+    discard(context)
+    @audio = Speakers.open()
+  }
+
+  @trouble = :no_web_audio
 }
 
-// This only returns if the audio thread can't be started.
+action discard(context: AudioContext) {
+  overlap if running
+
+  await context.close()
+}
+
+// The silent sheet waits this long, so that the touch that brings the sound can be heard whole.
+action hold_for_sound() {
+  restart if running
+
+  await sleep(500ms)
+}
+
+// This only returns if the audio thread's script can't be loaded.
 fn play_aloud(context: AudioContext) {
   var (node, deck) =
     await sound.keep(context, () => Deck(Sheet.battered()), Deck.fill, channels: 2) else return
   node.connect(context.destination)
+
+  // The audio thread carries on from where the silent sheet has got to.
+  if @trouble is not none {
+    await until not @is_in_take
+    @trouble = none
+    @silent_deck.fade_in()
+    so_far = @silent_deck
+    await deck.run((edit it) => it = copy so_far)
+  }
+
   var clock = start_clock(), is_untouched = true
   loop {
     ticks = await clock.next_frame()
@@ -88,11 +135,13 @@ fn let_speakers_start(context: AudioContext) {
   }
 }
 
-fn play_silently() {
-  var deck = Deck(Sheet.battered()), clock = start_clock()
+task play_silently {
+  run while @trouble is not none and not hold_for_sound.running
+
+  var clock = start_clock()
   loop {
     ticks = await clock.next_frame()
-    receive(deck.next_frame(@unanswered, ticks), @unanswered.size)
+    receive(@silent_deck.next_frame(@unanswered, ticks), @unanswered.size)
   }
 }
 

@@ -11,6 +11,11 @@ pub data BrowserSpeakers {}
 pub BrowserSpeakers is Speakers {
   fn open(self) -> AudioContext? {
     if not window.supports("AudioWorkletNode") { return none }
-    AudioContext(latency_hint: :interactive, sample_rate: sample_rate) catch _ { return none }
+    context = AudioContext(latency_hint: :interactive, sample_rate: sample_rate) catch _ {
+      return none
+    }
+
+    // Over plain http, a context has no audio thread to run the page's code on.
+    if context.supports("audioWorklet") { context } else { none }
   }
 }

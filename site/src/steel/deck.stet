@@ -296,6 +296,14 @@ fn Deck.play_tick(edit self) {
   @move_on_if_hushed()
 }
 
+// A take has to sound the same every time, so it's never faded.
+pub fn Deck.fade_in(edit self) {
+  claim identical(self, Deck { ..old self, instrument: @instrument })
+  claim identical(@instrument.sheet, old @instrument.sheet)
+
+  if @mode is not :recording(_, _) | :playing(_, _) { @instrument.fade_in() }
+}
+
 // The mixer remembers how loud it has been, so it has to go through a take's ticks even if nobody
 // hears them.
 fn Deck.pass_unheard_tick(edit self) {

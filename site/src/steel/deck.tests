@@ -164,6 +164,20 @@ test "what's heard of a take is the same after the sound has dropped out for a m
   expect closed_take(edit deck).sound()[200 * samples_a_tick..][..rest.size] == rest
 }
 
+fn peak_of(samples: [F32]) -> F32 { samples.map(sample => sample.abs()).max() else 0.0 }
+
+test "a crash that has gone unheard is faded in, but a tap on a silent sheet is whole" {
+  var crashing = Deck(Sheet())
+  _ = crashing.next_frame([:touch(:perform(:thunder))], 200)
+  crashing.fade_in()
+  expect peak_of(play(edit crashing, 4 * samples_a_tick)) < 0.1
+  expect peak_of(play(edit crashing, 100 * samples_a_tick)) > 0.5
+
+  var silent = Deck(Sheet()), usual = Deck(Sheet())
+  silent.fade_in()
+  expect hear(edit silent, tap_at(310, 420), 4) == hear(edit usual, tap_at(310, 420), 4)
+}
+
 test "dents can be swapped in only while the sheet is free" {
   var deck = ready_deck()
   expect deck.next_frame([:use_dents([])], 0).glimpse.dents.size == 3

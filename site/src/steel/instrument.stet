@@ -141,6 +141,11 @@ pub fn Instrument.touch(edit self, touch: Touch) {
 
 pub fn Instrument.swap_dents(edit self, dents: Dents) { @sheet.swap_dents(dents) }
 
+// For a sheet that has gone unheard so far. If it's ringing, it would cut in with a blast.
+pub fn Instrument.fade_in(edit self) {
+  @mixer = if @sheet.is_silent() { Mixer() } else { Mixer.turned_down() }
+}
+
 fn Instrument.hand_back(edit self) {
   @routine = none
   @sheet.move_hands(@players_pose)

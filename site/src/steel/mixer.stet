@@ -40,6 +40,8 @@ pub type Mixer {
 
 pub fn Mixer.new() -> Mixer { Mixer {} }
 
+pub fn Mixer.turned_down() -> Mixer { Mixer { gain: 0.0 } }
+
 // A NaN doesn't count, so only tests say that there are none.
 pub spec fn clips(sample: F32) -> Bool { sample.abs() > 1.0 }
 
