@@ -89,7 +89,7 @@ export async function withPage({ chromium, site, prelude, moreFlags = [] }, step
       await send("Page.enable")
       await send("Page.addScriptToEvaluateOnNewDocument", { source: prelude })
       await send("Page.navigate", { url })
-      return { send, evaluate, openTab, network, ...reported }
+      return { send, call, evaluate, openTab, network, ...reported }
     }
 
     await steps(await openTab())

@@ -1,0 +1,72 @@
+#!/usr/bin/env node
+// Restarts the browser's graphics under the built page, which wipes every canvas, and looks at it again.
+import assert from "node:assert/strict"
+import { writeFileSync } from "node:fs"
+import { setTimeout as sleep } from "node:timers/promises"
+import { findChromium, until, withPage } from "./support/chromium.mjs"
+import { isLoaded, press, textsOf } from "./support/takes.mjs"
+
+const moreFlags = [
+  "--enable-gpu", "--use-angle=swiftshader", "--enable-unsafe-swiftshader", "--ignore-gpu-blocklist",
+  "--enable-gpu-rasterization",
+]
+
+// A canvas is read through a copy, since Chromium takes one that's read directly off the GPU.
+const prelude = `
+  addEventListener("contextrestored", () => (window.isRestored = true), true)
+  window.pixelsOf = selector => {
+    const pen = new OffscreenCanvas(100, 66).getContext("2d")
+    pen.drawImage(document.querySelector(selector), 0, 0, 100, 66)
+    return [...pen.getImageData(0, 0, 100, 66).data]
+  }
+`
+
+const isSilent = `${textsOf(".sound")} === "Silent"`
+const sheetOf = page => page.evaluate(`pixelsOf(".stage canvas")`)
+const countPixels = (bytes, test) => bytes.filter((_, i) => i % 4 === 0 && test(...bytes.slice(i, i + 4))).length
+const redIn = bytes => countPixels(bytes, (red, _, blue, opacity) => opacity === 255 && red > 2 * blue)
+
+async function restartGraphics(page) {
+  await page.evaluate("window.isRestored = false")
+  await page.call("Browser.crashGpuProcess")
+  await until(page, "isRestored")
+  await sleep(1000)
+}
+
+function assertLooksAs(sheet, before) {
+  const changed = sheet.filter((byte, i) => Math.abs(byte - before[i]) > 40).length
+  assert.ok(changed < sheet.length / 100, `${changed} of the picture's ${sheet.length} bytes have changed`)
+}
+
+async function assertPaintedAsItRings(page, atRest) {
+  await press(page, "s")
+  await until(page, `!(${isSilent})`)
+  assert.ok(redIn(await sheetOf(page)) > redIn(atRest) / 2, "it rings without its paint")
+  await until(page, `pixelsOf(".score canvas").some(Boolean)`)
+}
+
+async function hush(page) {
+  await press(page, "Escape")
+  await until(page, isSilent)
+}
+
+const restartWhenSilent = ({ isPlayedFirst }) => async (page, atRest) => {
+  if (isPlayedFirst) await assertPaintedAsItRings(page, atRest).then(() => hush(page))
+  await restartGraphics(page)
+  assertLooksAs(await sheetOf(page), atRest)
+}
+
+const restarts = [restartWhenSilent({ isPlayedFirst: false }), restartWhenSilent({ isPlayedFirst: true })]
+
+const chromium = findChromium()
+if (!chromium) writeFileSync(process.env.SKIP_FILE, "there's no Chromium")
+for (const restart of chromium ? restarts : []) {
+  await withPage({ chromium, site: process.env.SITE, prelude, moreFlags }, async page => {
+    await until(page, `${isLoaded} && document.querySelector(".glove") !== null`)
+    const atRest = await sheetOf(page)
+    assert.ok(redIn(atRest) > 500, "there was no paint to lose")
+    await restart(page, atRest)
+    await assertPaintedAsItRings(page, atRest)
+    assert.deepEqual(page.errors, [])
+  })
+}
