@@ -56,7 +56,35 @@ const restartWhenSilent = ({ isPlayedFirst }) => async (page, atRest) => {
   assertLooksAs(await sheetOf(page), atRest)
 }
 
-const restarts = [restartWhenSilent({ isPlayedFirst: false }), restartWhenSilent({ isPlayedFirst: true })]
+async function restartInAWhoop(page, atRest) {
+  await press(page, "1")
+  await until(page, `!(${isSilent})`)
+  await restartGraphics(page)
+  await until(page, `pixelsOf(".score canvas").some(Boolean)`)
+  await hush(page)
+  assertLooksAs(await sheetOf(page), atRest)
+}
+
+// The page gets no frame in which to notice either restart.
+async function restartTwiceOutOfSight(page, atRest) {
+  await page.openTab("about:blank")
+  await until(page, "document.hidden")
+  await page.call("Browser.crashGpuProcess")
+  await sleep(3000)
+  await page.call("Browser.crashGpuProcess")
+  await sleep(3000)
+  await page.send("Page.bringToFront")
+  await until(page, "window.isRestored")
+  await sleep(1000)
+  assertLooksAs(await sheetOf(page), atRest)
+}
+
+const restarts = [
+  restartWhenSilent({ isPlayedFirst: false }),
+  restartWhenSilent({ isPlayedFirst: true }),
+  restartInAWhoop,
+  restartTwiceOutOfSight,
+]
 
 const chromium = findChromium()
 if (!chromium) writeFileSync(process.env.SKIP_FILE, "there's no Chromium")
