@@ -16,8 +16,19 @@ var outline: Outline? = none
 // Beyond this many pixels across, the picture is slower to draw and no sharper.
 const widest_canvas = 1800
 
+// When the browser's graphics restart, every canvas comes back blank, and the painter's own do too.
 fn show_sheet(canvas: HTMLCanvasElement) {
-  painter = Painter()
+  loop {
+    painter = Painter()
+    _ = await race(
+      () => await canvas.next_contextrestored(),
+      () => await painter.next_wiping(),
+      () => await keep_drawing(canvas, painter),
+    )
+  }
+}
+
+fn keep_drawing(canvas: HTMLCanvasElement, painter: Painter) -> never {
   var surface = Surface(), drawn: Glimpse? = none
   loop {
     if fit(canvas) or drawn != player.glimpse {

@@ -26,6 +26,15 @@ pub fn Painter.new() -> Painter {
   }
 }
 
+// Waits until the browser gives back one of the painter's canvases, without what was on it.
+pub fn Painter.next_wiping(self) -> Event {
+  await race(
+    () => await @paint.next_contextrestored(),
+    () => await @light_pen.canvas.next_contextrestored(),
+    () => await @flat_pen.canvas.next_contextrestored(),
+  )
+}
+
 pub fn Painter.draw(self, canvas: HTMLCanvasElement, surface: Surface, glimpse: Glimpse) {
   // The sheet takes up about three quarters of the stage, and more pixels than that are wasted.
   @light_paint(min(0.75 * F64(canvas.width), paint_width).ceil(), surface, glimpse)
