@@ -7,13 +7,6 @@ sheet can ring, and the sound and the picture are both made from it as you play.
 
 It's written in Stet, whose pages are experimental. It has been tried only in Chromium.
 
-## Questions for the owner
-
-- **Should choosing a ring at "Ready" begin a take?** It doesn't, so that a take can be set up with no silence at
-  its start. Once a take has begun, a change is a touch like any other, so a late one keeps the silence before it.
-- **Should the ring be changeable in a playback?** It isn't, since a take has to sound as it was recorded. The choice
-  shows the take's ring, a press does nothing, and the player's own comes back afterward.
-
 ## Playing it
 
 - **Drag a glove sideways** to bend the sheet, which slides its tones up and down. The slider holds a bend.
@@ -38,7 +31,8 @@ Until then a drag on the sheet or the slider does nothing, and the page says "Ta
 A first tap lands as the finger lifts, so that it's heard whole.
 
 The picture shows each tone with the shape and the amplitude that it has in the sound. All but the
-slowest wobble are in slow motion, since no screen could keep up, and all are exaggerated.
+slowest wobble are in slow motion, since no screen could keep up, and all are exaggerated. If the browser's
+graphics restart, the sheet is painted again at once, and the written tones start blank.
 
 A browser that can't make the sound says so, and still shows the sheet moving. If the sound only couldn't be loaded,
 the page says that instead, and each touch tries again, at most twice a second. A touch on a silent sheet waits up to
@@ -53,16 +47,16 @@ recorded or played, the sound waits for that to end. Nothing about the sheet or 
 - **Stop,** or Record or R again, closes it to new touches, and so does reaching 60 seconds. It runs on as the sheet
   would if left alone, and ends when its last touch has died away, so the silence before a late Stop isn't kept.
   Stopping before the first touch makes no take.
-- **The list** has room for eight, and is kept in the browser. A new take is numbered one above the highest.
-  A take is stored as soon as it closes, even in a hidden tab. One that can't be stored can be played and saved until
-  a reload, and the page says so.
+- **The list** has room for eight, and is kept in the browser. Two tabs recording at once can make a ninth take.
+  A new take is numbered one above the highest, and is stored as soon as it closes, even in a hidden tab. One that
+  can't be stored can be played and saved until a reload, and the page says so.
 - **Closing or reloading the page** has the browser ask first, from a take's first touch until it's stored. Once its
   length shows, it's stored, unless the page says otherwise. A browser that crashes, or a phone that discards the tab,
   doesn't ask.
 - **Play** hushes the sheet, and performs the take from the dents, the bend and the ring that it began with. A take
   from before there was a choice is at Normal. The page scrolls to the whole sheet and Stop, if they're out of view.
-  The sheet takes no touches meanwhile. Hush, Stop, Record, another Play or deleting the take ends it early, with a
-  hush. Then the player's own dents, counts, bend and ring come back without a sound.
+  The sheet takes no touches meanwhile, and its ring can't be changed. Hush, Stop, Record, another Play or deleting
+  the take ends it early, with a hush. Then the player's own dents, counts, bend and ring come back without a sound.
 - **Save** downloads it as a WAV file: stereo, 48,000 frames a second, 24 bits.
 - **Use its dents** gives the sheet the dents that the take began with, and their counts. It doesn't hush the sheet,
   or change the ring.
@@ -162,20 +156,23 @@ Three things that several rules rely on are only tested:
   single speaker.
 
 It's also proved that the model can't crash as it takes a touch or plays its sound, short of a dent's count of clicks
-overflowing. Everything else is only tested: the pitches, that energy spills upward, and that every sample is a valid
-number. No rule is left to a check at run time. The voice was tuned from spectrograms, and not by ear.
+overflowing. Everything else is only tested: the pitches, that energy spills upward, that every sample is a valid
+number, a finger's first gesture, and getting the sound back after an outage or the picture after a restart.
+No rule is left to a check at run time. The voice was tuned from spectrograms, and not by ear.
 
 ## The code
 
 - site/src/steel has the model and its claims, with no vars or views. Start at sheet.stet. deck.stet
   records and plays takes, and replay.stet says what a take has to sound like.
 - site/src/picture turns a glimpse of the model into an outline, light and paint.
-- site/src has the page. player.stet keeps the model on the audio thread, and takes.stet keeps the takes.
+- site/src has the page. player.stet keeps the model on the audio thread, or on the page while there's no sound.
+  takes.stet keeps the takes, and first_touch.stet holds a finger back until the browser allows sound.
 - In a page test the audio thread never asks for samples, so most of those tests use the silent sheet.
   test/hear_it.mjs opens the built page in Chromium, and listens to what it sends to the speakers.
   test/hear_the_ring.mjs measures how fast that fades at each ring.
   test/hear_a_take.mjs compares it with a take's file and its playbacks, sample for sample, and
-  slow/longest_take.mjs does so for the longest take. The gate doesn't run that one.
+  slow/longest_take.mjs does so for the longest take. The other scripts try a hush, a phone's first gesture, an
+  outage, a graphics restart, and leaving in the middle of a take. The gate doesn't run those in slow/.
 - saved has the layout of a stored take. `stet accept` keeps it up to date.
 - proofs/found has the proofs that took a long search. `stet prove` keeps it up to date.
 

@@ -1,5 +1,8 @@
 # Reviews
 
+The three bugs below have since been fixed, and so have the hush that letting go canceled, a phone's first shake, and
+leaving in the middle of a take. The owner settled the other questions with no change.
+
 ## 2027-01-09, of d2d533d
 
 A second look at the same code, where the review below didn't go. The built page was tried in a real Chromium, with
