@@ -172,6 +172,10 @@ fn Deck.obey(edit self, order: Order) {
     }
   }
 
+  claim if order is :let_go(_) and not old @status().takes_touches() {
+    identical(@instrument, old @instrument)
+  }
+
   claim order is :touch(_) or sound_click never called
   claim if old @status().takes_touches() and order is :touch(touch) and touch != :remove_dents {
     @status().takes_touches()
