@@ -95,10 +95,10 @@ Three things that several rules rely on are only tested:
   that the tail that's heard after Stop is the take's.
 
 **A take is never lost unless the player was asked or told.**
-- Proved: the model drops no take. Each one that has begun is either handed to the page or reported as still open, and
-  none begins unless the page could tell from its own orders that one might.
-- Only tested: that the page collects a take while its tab is hidden, that it's listed, stored and read back whole,
-  and that the browser asks until then.
+- Proved: the model drops no take. As many as have begun are handed to the page or reported as still open, and none
+  begins unless the page could tell from its own orders that one might.
+- Only tested: that a take which closes at 60 seconds has all of its touches, and that the page collects one while its
+  tab is hidden. Also that it's listed, stored and read back whole, and that the browser asks just until then.
 
 **Unless there's a new touch, the sheet is silent within a second of Hush.**
 - Proved: neither a hush nor the letting go that comes with it begins a take.
