@@ -3,13 +3,14 @@
 // It takes 80 seconds. Run `stet build`, and then `SITE=site/tmp/site slow/hidden_take.mjs`.
 import assert from "node:assert/strict"
 import { setTimeout as sleep } from "node:timers/promises"
-import { findChromium, until, withPage } from "../test/support/chromium.mjs"
-import { isLoaded, lengthsListed, press, recorderSays } from "../test/support/takes.mjs"
+import { until, withPage } from "../test/support/chromium.mjs"
+import { press } from "../test/support/input.mjs"
+import { isLoaded, lengthsListed } from "../test/support/page.mjs"
+import { getReady } from "../test/support/takes.mjs"
 
-await withPage({ chromium: findChromium(), site: process.env.SITE, prelude: "" }, async page => {
+await withPage({}, async page => {
   await until(page, isLoaded)
-  await press(page, "r")
-  await until(page, recorderSays("Ready"))
+  await getReady(page)
   await press(page, "4")
   await sleep(2000)
   await page.openTab("about:blank")
@@ -22,5 +23,4 @@ await withPage({ chromium: findChromium(), site: process.env.SITE, prelude: "" }
   const again = await page.openTab()
   await until(again, isLoaded)
   assert.equal(await again.evaluate(lengthsListed), "23.2 s")
-  assert.deepEqual(page.errors, [])
 })

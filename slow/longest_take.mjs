@@ -3,10 +3,11 @@
 // It takes about four minutes. Run `stet build`, and then `SITE=site/tmp/site slow/longest_take.mjs`.
 import assert from "node:assert/strict"
 import { setTimeout as sleep } from "node:timers/promises"
-import { click, until } from "../test/support/chromium.mjs"
-import {
-  assertFileHas, assertSameSound, heardUntilSilence, press, recorderSays, reload, saved, withEar,
-} from "../test/support/takes.mjs"
+import { until } from "../test/support/chromium.mjs"
+import { assertSameSound, heardUntilSilence, withEar } from "../test/support/ear.mjs"
+import { press } from "../test/support/input.mjs"
+import { lengthsListed, recorderSays, reload } from "../test/support/page.mjs"
+import { assertFileHas, getReady, play, saved } from "../test/support/takes.mjs"
 
 const timer = `parseFloat(document.querySelector("[role=timer]")?.textContent ?? 0)`
 
@@ -19,8 +20,7 @@ async function timed(what, work) {
 
 async function recordAMinute(page) {
   for (const key of "lhqeszcxh") await press(page, key)
-  await press(page, "r")
-  await until(page, recorderSays("Ready"))
+  await getReady(page)
   await heardUntilSilence(page)
   await press(page, "s")
 
@@ -40,15 +40,15 @@ async function recordAMinute(page) {
   await page.evaluate("clearInterval(shaking)")
   await press(page, "4")
   await until(page, recorderSays(""))
-  await timed("measuring", () => until(page, `document.querySelector(".takes .number")?.textContent.endsWith("s")`))
+  await timed("measuring", () => until(page, `${lengthsListed}.endsWith("s")`))
   return heardUntilSilence(page)
 }
 
-await withEar(process.env.SITE, async page => {
+await withEar(async page => {
   const heard = await recordAMinute(page)
   assert.ok(heard.length > 85 * 96_000, "the storm was cut short")
   await timed("reloading", () => reload(page))
-  await click(page, `[aria-label="Play Take 1"]`)
+  await play(page, "Take 1")
   const file = await timed("saving", () => saved(page, "Take 1"))
   console.log(`${heard.length / 96_000} s, in ${file.length} bytes`)
   assertFileHas(file, heard)

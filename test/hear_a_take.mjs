@@ -2,14 +2,14 @@
 // Records a take in real time, and compares what went to the speakers with its file and its playbacks.
 import assert from "node:assert/strict"
 import { setTimeout as sleep } from "node:timers/promises"
-import { click, until } from "./support/chromium.mjs"
-import {
-  assertFileHas, assertSameSound, heardUntilSilence, press, recorderSays, reload, saved, withEar,
-} from "./support/takes.mjs"
+import { until } from "./support/chromium.mjs"
+import { assertSameSound, heardUntilSilence, slowTheSpeakers, withEar } from "./support/ear.mjs"
+import { press, sendKey } from "./support/input.mjs"
+import { dentCount, recorderSays, reload } from "./support/page.mjs"
+import { assertFileHas, getReady, play, saved } from "./support/takes.mjs"
 
 async function recordThunderAndTaps(page) {
-  await press(page, "r")
-  await until(page, recorderSays("Ready"))
+  await getReady(page)
   for (const key of ["2", "q", "s", "c"]) {
     await sleep(700)
     await press(page, key)
@@ -22,15 +22,15 @@ async function recordThunderAndTaps(page) {
 
 async function changeTheSheet(page) {
   for (const key of ["h", "s", "c", "4"]) await press(page, key)
-  await until(page, `document.querySelectorAll(".dent").length === 5`)
-  await page.send("Input.dispatchKeyEvent", { type: "keyDown", key: "ArrowRight" })
+  await until(page, `${dentCount} === 5`)
+  await sendKey(page, "keyDown", "ArrowRight")
   await until(page, `document.querySelectorAll(".dent.outward").length === 5`)
   await press(page, "Escape")
   await heardUntilSilence(page)
 }
 
 async function playback(page) {
-  await click(page, `[aria-label="Play Take 1"]`)
+  await play(page, "Take 1")
   await until(page, recorderSays("Playing Take 1"))
   await sleep(1000)
   await press(page, "s")
@@ -38,16 +38,7 @@ async function playback(page) {
   return heardUntilSilence(page)
 }
 
-// Some speakers take this long to wake.
-const slowSpeakers = `{
-  const { resume } = AudioContext.prototype
-  window.AudioContext = class extends AudioContext {
-    constructor(settings) { super(settings); this.suspend(); setTimeout(() => resume.call(this), 700) }
-    async resume() {}
-  }
-}`
-
-await withEar(process.env.SITE, async page => {
+await withEar(async page => {
   const heard = await recordThunderAndTaps(page)
   assert.ok(heard.some(sample => sample > 0.3), "there was no thunder")
   const file = await saved(page, "Take 1")
@@ -59,7 +50,7 @@ await withEar(process.env.SITE, async page => {
   assertSameSound(await playback(page), heard)
 
   await reload(page)
-  await page.evaluate(slowSpeakers)
+  await slowTheSpeakers(page, 700)
   assertSameSound(await playback(page), heard)
   assert.ok(file.equals(await saved(page, "Take 1")), "the two files differ")
 })

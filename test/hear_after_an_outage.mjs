@@ -2,47 +2,43 @@
 // Touches the built page while its server can't be reached, and listens once the server is back.
 import assert from "node:assert/strict"
 import { setTimeout as sleep } from "node:timers/promises"
-import { click, findChromium, until, withPage } from "./support/chromium.mjs"
-import {
-  assertFileHas, heardUntilSilence, inFreshTab, isHeard, isLoaded, lengthsListed, press, recorderSays, ringIs, saved,
-  textsOf, withEar,
-} from "./support/takes.mjs"
+import { until, withPage } from "./support/chromium.mjs"
+import { heardUntilSilence, inFreshTab, isHeard, withEar } from "./support/ear.mjs"
+import { click, press } from "./support/input.mjs"
+import { dentCount, hush, isLoaded, isSilent, lengthsListed, notices, ringIs, soundIs, textsOf } from "./support/page.mjs"
+import { assertFileHas, beginWithATap, play, saved } from "./support/takes.mjs"
 
 const notice = "The sound couldn’t be loaded. Check your connection, and touch the sheet again."
-const isSilent = `${textsOf(".sound")} === "Silent"`
 
 const unreachable = response => response.destroy()
 
 async function touchWithNoSound(page, fault) {
   page.network.fault = fault
   await press(page, "s")
-  await until(page, `${textsOf(".alert")} && !(${isSilent})`)
-  assert.equal(await page.evaluate(textsOf(".alert")), notice)
+  await until(page, `${notices} && !${isSilent}`)
+  assert.equal(await page.evaluate(notices), notice)
 }
 
 async function hearThunderAtLast(page) {
   for (const key of "hel") await press(page, key)
-  await until(page, `${ringIs("Long")} && document.querySelectorAll(".dent").length === 4`)
-  await press(page, "Escape")
-  await until(page, isSilent)
+  await until(page, `${ringIs("Long")} && ${dentCount} === 4`)
+  await hush(page)
   page.network.fault = null
   await page.evaluate("blocks.length = 0")
   const start = Date.now()
   await press(page, "2")
   await until(page, "blocks.some(([left]) => left.some(sample => sample > 0.3))")
   assert.ok(Date.now() - start < 2000, "the thunder was late")
-  assert.equal(await page.evaluate(textsOf(".alert")), "")
-  assert.ok(await page.evaluate(`${ringIs("Long")} && document.querySelectorAll(".dent").length === 4`))
+  assert.equal(await page.evaluate(notices), "")
+  assert.ok(await page.evaluate(`${ringIs("Long")} && ${dentCount} === 4`))
 }
 
 const peakOfFirst = ticks =>
   `Math.max(...blocks.filter(([left]) => left.some(Boolean)).slice(0, ${ticks}).flatMap(([left]) => [...left]).map(Math.abs))`
 
-async function hush(page) {
-  await press(page, "Escape")
-  await until(page, isSilent)
-
-  // The page pauses after each try for the sound.
+// The page pauses after each try for the sound.
+async function hushAndOutwaitThePause(page) {
+  await hush(page)
   await sleep(1500)
 }
 
@@ -57,7 +53,7 @@ const moments = {
 
   async inACrash(page) {
     await press(page, "2")
-    await until(page, `${textsOf(".sound")} === "Crash!"`)
+    await until(page, soundIs("Crash!"))
     page.network.fault = null
     await press(page, "s")
     await until(page, `${peakOfFirst(2000)} > 0.3`)
@@ -68,24 +64,21 @@ const moments = {
     const hung = []
     page.network.fault = response => hung.push(response)
     await press(page, "s")
-    await until(page, `!(${isSilent})`)
+    await until(page, `!${isSilent}`)
     page.network.fault = null
     for (const response of hung) response.writeHead(503).end()
     await press(page, "s")
   },
 
   async inATake(page) {
-    await press(page, "r")
-    await until(page, recorderSays("Ready"))
-    await press(page, "s")
-    await until(page, recorderSays("Recording"))
+    await beginWithATap(page)
     page.network.fault = null
     await press(page, "q")
     await sleep(1000)
     for (const key of ["Escape", "r"]) await press(page, key)
-    await until(page, `${lengthsListed}.endsWith("s") && !${textsOf(".alert")}`)
+    await until(page, `${lengthsListed}.endsWith("s") && !${notices}`)
     await heardUntilSilence(page)
-    await click(page, `[aria-label="Play Take 1"]`)
+    await play(page, "Take 1")
     await until(page, isHeard)
     assertFileHas(await saved(page, "Take 1"), await heardUntilSilence(page))
     await press(page, "s")
@@ -95,7 +88,7 @@ const moments = {
 // Thunder can pop the shallow dents, so this has only the deepest one's count.
 const playersSheet = `[
   ${textsOf(".rings [aria-pressed=true]")},
-  document.querySelectorAll(".dent").length,
+  ${dentCount},
   document.querySelector(".dent:nth-child(3)").ariaLabel,
   document.querySelector(".glove").getAttribute("transform"),
 ]`
@@ -105,11 +98,11 @@ const assertSoundComes = moment => async page => {
   await click(page, ".dent:nth-child(3)")
   await click(page, "#bend")
   for (const key of "lheh") await press(page, key)
-  await hush(page)
+  await hushAndOutwaitThePause(page)
   const before = await page.evaluate(playersSheet)
   await moment(page)
-  await until(page, `${isHeard} && !${textsOf(".alert")}`)
-  await hush(page)
+  await until(page, `${isHeard} && !${notices}`)
+  await hushAndOutwaitThePause(page)
   assert.deepEqual(await page.evaluate(playersSheet), before)
 }
 
@@ -119,11 +112,11 @@ async function blameTheBrowser(page) {
   const tab = await page.openTab((await page.evaluate("location.href")).replace("127.0.0.1", "plain.test"))
   await until(tab, isLoaded)
   await press(tab, "s")
-  await until(tab, textsOf(".alert"))
-  assert.match(await tab.evaluate(textsOf(".alert")), /^This browser can’t make the sound here/)
+  await until(tab, notices)
+  assert.match(await tab.evaluate(notices), /^This browser can’t make the sound here/)
 }
 
-await withEar(process.env.SITE, async page => {
+await withEar(async page => {
   const busyOnce = response => {
     page.network.fault = null
     response.writeHead(503).end()
@@ -139,6 +132,5 @@ await withEar(process.env.SITE, async page => {
   for (const moment of Object.values(moments)) await inFreshTab(page, assertSoundComes(moment))
 })
 
-const chromium = findChromium()
 const moreFlags = ["--host-resolver-rules=MAP plain.test 127.0.0.1", "--no-proxy-server"]
-if (chromium) await withPage({ chromium, site: process.env.SITE, prelude: "", moreFlags }, blameTheBrowser)
+await withPage({ moreFlags }, blameTheBrowser)

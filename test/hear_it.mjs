@@ -2,8 +2,9 @@
 // A page test never runs the audio thread, so this plays the built page in real time, and listens to
 // what it sends to the speakers.
 import assert from "node:assert/strict"
-import { writeFileSync } from "node:fs"
-import { click, findChromium, until, withPage } from "./support/chromium.mjs"
+import { until, withPage } from "./support/chromium.mjs"
+import { click, sendKey } from "./support/input.mjs"
+import { isSilent } from "./support/page.mjs"
 
 // Copies whatever is connected to the speakers into an analyser.
 const prelude = `
@@ -38,13 +39,11 @@ const prelude = `
   }
 `
 
-const word = `document.querySelector(".sound")?.textContent`
-
 async function hearATap(page) {
-  await until(page, `${word} === "Silent" && document.querySelector(".stage canvas").width > 300`)
+  await until(page, `${isSilent} && document.querySelector(".stage canvas").width > 300`)
   await click(page, ".stage svg")
-  await until(page, `peak() > 0.02 && ${word} !== "Silent"`)
-  await until(page, `peak() === 0 && ${word} === "Silent"`)
+  await until(page, `peak() > 0.02 && !${isSilent}`)
+  await until(page, `peak() === 0 && ${isSilent}`)
 }
 
 async function hearThunder(page) {
@@ -57,15 +56,15 @@ async function hearThunder(page) {
   await until(page, "window.cueSeconds")
   const seconds = await page.evaluate("cueSeconds")
   assert.ok(seconds > 3.9, `the cue was over after ${seconds} s of sound, so some went unheard`)
-  await until(page, `peak() === 0 && ${word} === "Silent"`)
+  await until(page, `peak() === 0 && ${isSilent}`)
 }
 
 // A browser can stop the sound by itself, as a phone does for a call.
 async function fadeUnheard(page) {
   await click(page, ".stage svg")
-  await until(page, `${word} !== "Silent"`)
+  await until(page, `!${isSilent}`)
   await page.evaluate("ear.context.suspend()")
-  await until(page, `ear.context.state === "suspended" && ${word} === "Silent"`)
+  await until(page, `ear.context.state === "suspended" && ${isSilent}`)
 }
 
 // Once a full bend is held, the loudest tone is the one with two still lines, at
@@ -73,20 +72,14 @@ async function fadeUnheard(page) {
 async function hearAFullBend(page) {
   await click(page, "section:has(.dents) header button")
   await until(page, `ear.context.state === "running" && !document.querySelector(".dent")`)
-  await page.send("Input.dispatchKeyEvent", { type: "keyDown", key: "ArrowRight", code: "ArrowRight" })
+  await sendKey(page, "keyDown", "ArrowRight", { code: "ArrowRight" })
   await until(page, `Math.abs(loudestHertz() - 682.7) < 2`)
 }
 
-const chromium = findChromium()
-if (chromium) {
-  await withPage({ chromium, site: process.env.SITE, prelude }, async page => {
-    await hearATap(page)
-    await hearThunder(page)
-    await fadeUnheard(page)
-    await hearAFullBend(page)
-    assert.equal(await page.evaluate(`document.querySelector(".alert")`), null)
-    assert.deepEqual(page.errors, [])
-  })
-} else {
-  writeFileSync(process.env.SKIP_FILE, "there's no Chromium")
-}
+await withPage({ prelude }, async page => {
+  await hearATap(page)
+  await hearThunder(page)
+  await fadeUnheard(page)
+  await hearAFullBend(page)
+  assert.equal(await page.evaluate(`document.querySelector(".alert")`), null)
+})

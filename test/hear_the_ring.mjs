@@ -2,10 +2,11 @@
 // Chooses each ring on the built page, and measures what it sends to the speakers.
 import assert from "node:assert/strict"
 import { setTimeout as sleep } from "node:timers/promises"
-import { click, until } from "./support/chromium.mjs"
-import {
-  assertFileHas, assertSameSound, heardUntilSilence, press, recorderSays, reload, ringIs, saved, withEar,
-} from "./support/takes.mjs"
+import { until } from "./support/chromium.mjs"
+import { assertSameSound, heardUntilSilence, withEar } from "./support/ear.mjs"
+import { press } from "./support/input.mjs"
+import { isSilent, lengthsListed, recorderSays, reload, ringIs } from "./support/page.mjs"
+import { assertFileHas, getReady, play, saved } from "./support/takes.mjs"
 
 // The mean level over the quarter of a second that begins at this time, in decibels.
 function levelAt(heard, seconds) {
@@ -26,7 +27,7 @@ async function hearATapAtEach(page) {
   for (const [title, decibels] of [["Normal", 27], ["Long", 14], ["Short", 53]]) {
     await until(page, ringIs(title))
     await press(page, "s")
-    await until(page, `document.querySelector(".sound").textContent !== "Silent"`)
+    await until(page, `!${isSilent}`)
     const heard = await heardUntilSilence(page)
     const fall = levelAt(heard, 1) - levelAt(heard, 3)
     assert.ok(Math.abs(fall - decibels) < 1, `at ${title}, a tap fell by ${fall} decibels`)
@@ -35,16 +36,16 @@ async function hearATapAtEach(page) {
 }
 
 async function hearATakeChangeItsRing(page) {
-  for (const key of "lr") await press(page, key)
-  await until(page, recorderSays("Ready"))
+  await press(page, "l")
+  await getReady(page)
   await press(page, "s")
   await sleep(1000)
   for (const key of "lr") await press(page, key)
-  await until(page, `document.querySelector(".takes .number")?.textContent.endsWith("s")`)
+  await until(page, `${lengthsListed}.endsWith("s")`)
   const heard = await heardUntilSilence(page)
 
   await reload(page)
-  await click(page, `[aria-label="Play Take 1"]`)
+  await play(page, "Take 1")
   await until(page, ringIs("Short"))
   await press(page, "l")
   await until(page, `${recorderSays("")} && ${ringIs("Normal")}`)
@@ -52,7 +53,7 @@ async function hearATakeChangeItsRing(page) {
   assertFileHas(await saved(page, "Take 1"), heard)
 }
 
-await withEar(process.env.SITE, async page => {
+await withEar(async page => {
   await goRoundInSilence(page)
   await hearATapAtEach(page)
   await hearATakeChangeItsRing(page)

@@ -3,12 +3,10 @@
 import assert from "node:assert/strict"
 import { setTimeout as sleep } from "node:timers/promises"
 import { until } from "./support/chromium.mjs"
-import { isLoaded, lengthsListed, press, recorderSays, reload, withEar } from "./support/takes.mjs"
-
-async function getReady(page) {
-  await press(page, "r")
-  await until(page, recorderSays("Ready"))
-}
+import { withEar } from "./support/ear.mjs"
+import { press } from "./support/input.mjs"
+import { isLoaded, lengthsListed, recorderSays, reload } from "./support/page.mjs"
+import { beginWithATap, getReady } from "./support/takes.mjs"
 
 async function reloadAtReady(page) {
   await getReady(page)
@@ -47,25 +45,21 @@ async function stopAndReload(page) {
 }
 
 async function reloadAtStop(page) {
-  await getReady(page)
-  await press(page, "s")
-  await until(page, recorderSays("Recording"))
+  await beginWithATap(page)
   await reloadAndStay(page, { clicking: "#stop" })
   await until(page, `${lengthsListed} === "10.9 s,7.3 s"`)
 }
 
 // Stop is pressed just too late for the last frame that the tab will have.
 async function stopOutOfSight(page) {
-  await getReady(page)
-  await press(page, "s")
-  await until(page, recorderSays("Recording"))
+  await beginWithATap(page)
   const other = await page.openTab()
   await until(page, "document.hidden")
   await page.evaluate(`document.querySelector("#stop").click()`)
   await until(other, `${lengthsListed} === "10.9 s,7.3 s,7.3 s"`)
 }
 
-await withEar(process.env.SITE, async page => {
+await withEar(async page => {
   await reloadAtReady(page)
   await reloadInATake(page)
   await stopAndReload(page)

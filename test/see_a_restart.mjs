@@ -1,10 +1,10 @@
 #!/usr/bin/env node
 // Restarts the browser's graphics under the built page, which wipes every canvas, and looks at it again.
 import assert from "node:assert/strict"
-import { writeFileSync } from "node:fs"
 import { setTimeout as sleep } from "node:timers/promises"
-import { findChromium, until, withPage } from "./support/chromium.mjs"
-import { isLoaded, press, textsOf } from "./support/takes.mjs"
+import { until, withPage } from "./support/chromium.mjs"
+import { press } from "./support/input.mjs"
+import { hush, isLoaded, isSilent } from "./support/page.mjs"
 
 const moreFlags = [
   "--enable-gpu", "--use-angle=swiftshader", "--enable-unsafe-swiftshader", "--ignore-gpu-blocklist",
@@ -21,7 +21,6 @@ const prelude = `
   }
 `
 
-const isSilent = `${textsOf(".sound")} === "Silent"`
 const sheetOf = page => page.evaluate(`pixelsOf(".stage canvas")`)
 const countPixels = (bytes, test) => bytes.filter((_, i) => i % 4 === 0 && test(...bytes.slice(i, i + 4))).length
 const redIn = bytes => countPixels(bytes, (red, _, blue, opacity) => opacity === 255 && red > 2 * blue)
@@ -40,14 +39,9 @@ function assertLooksAs(sheet, before) {
 
 async function assertPaintedAsItRings(page, atRest) {
   await press(page, "s")
-  await until(page, `!(${isSilent})`)
+  await until(page, `!${isSilent}`)
   assert.ok(redIn(await sheetOf(page)) > redIn(atRest) / 2, "it rings without its paint")
   await until(page, `pixelsOf(".score canvas").some(Boolean)`)
-}
-
-async function hush(page) {
-  await press(page, "Escape")
-  await until(page, isSilent)
 }
 
 const restartWhenSilent = ({ isPlayedFirst }) => async (page, atRest) => {
@@ -58,7 +52,7 @@ const restartWhenSilent = ({ isPlayedFirst }) => async (page, atRest) => {
 
 async function restartInAWhoop(page, atRest) {
   await press(page, "1")
-  await until(page, `!(${isSilent})`)
+  await until(page, `!${isSilent}`)
   await restartGraphics(page)
   await until(page, `pixelsOf(".score canvas").some(Boolean)`)
   await hush(page)
@@ -86,15 +80,12 @@ const restarts = [
   restartTwiceOutOfSight,
 ]
 
-const chromium = findChromium()
-if (!chromium) writeFileSync(process.env.SKIP_FILE, "there's no Chromium")
-for (const restart of chromium ? restarts : []) {
-  await withPage({ chromium, site: process.env.SITE, prelude, moreFlags }, async page => {
+for (const restart of restarts) {
+  await withPage({ prelude, moreFlags }, async page => {
     await until(page, `${isLoaded} && document.querySelector(".glove") !== null`)
     const atRest = await sheetOf(page)
     assert.ok(redIn(atRest) > 500, "there was no paint to lose")
     await restart(page, atRest)
     await assertPaintedAsItRings(page, atRest)
-    assert.deepEqual(page.errors, [])
   })
 }

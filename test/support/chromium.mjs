@@ -1,8 +1,8 @@
-// Serves the built site on the loopback address, and opens it in a real Chromium.
+// Serves the built site, which SITE names, on the loopback address, and opens it in a real Chromium.
 import assert from "node:assert/strict"
 import { spawn, spawnSync } from "node:child_process"
 import { once } from "node:events"
-import { mkdtempSync, rmSync } from "node:fs"
+import { mkdtempSync, rmSync, writeFileSync } from "node:fs"
 import { readFile } from "node:fs/promises"
 import { createServer } from "node:http"
 import { tmpdir } from "node:os"
@@ -11,7 +11,7 @@ import { setTimeout as sleep } from "node:timers/promises"
 
 const contentTypes = { ".html": "text/html", ".js": "text/javascript", ".mjs": "text/javascript" }
 
-export function findChromium() {
+function findChromium() {
   const names = [process.env.CHROME_PATH, "chromium", "chromium-browser", "google-chrome"]
   return names.find(name => name && spawnSync(name, ["--version"]).status === 0)
 }
@@ -60,10 +60,18 @@ function endHelpers(browser) {
   }
 }
 
-// `prelude` is a script that runs before the page's own.
-export async function withPage({ chromium, site, prelude, moreFlags = [] }, steps) {
+function skip(reason) {
+  assert.ok(process.env.SKIP_FILE, reason)
+  writeFileSync(process.env.SKIP_FILE, reason)
+}
+
+// `prelude` is a script that runs before the page's own. An error that the page throws is a failure.
+export async function withPage({ prelude = "", moreFlags = [] }, steps) {
+  const chromium = findChromium()
+  if (!chromium) return skip("there's no Chromium")
+
   const network = { fault: null }
-  const server = await serve(site, network)
+  const server = await serve(process.env.SITE, network)
   const profile = mkdtempSync(join(tmpdir(), "steel-sheet-"))
   const flags = ["--headless", "--no-sandbox", "--remote-debugging-pipe", "--window-size=1280,900"]
   const browser = spawn(chromium, [...flags, ...moreFlags, `--user-data-dir=${profile}`], {
@@ -73,8 +81,8 @@ export async function withPage({ chromium, site, prelude, moreFlags = [] }, step
   })
   const exited = once(browser, "exit")
   try {
-    const reported = { errors: [], questions: [] }
-    const call = connect(browser, reported)
+    const errors = [], questions = []
+    const call = connect(browser, { errors, questions })
     const address = `http://127.0.0.1:${server.address().port}/`
 
     // Each tab opens in front, and so hides the others.
@@ -89,10 +97,11 @@ export async function withPage({ chromium, site, prelude, moreFlags = [] }, step
       await send("Page.enable")
       await send("Page.addScriptToEvaluateOnNewDocument", { source: prelude })
       await send("Page.navigate", { url })
-      return { send, call, evaluate, openTab, network, ...reported }
+      return { send, call, evaluate, openTab, network, questions }
     }
 
     await steps(await openTab())
+    assert.deepEqual(errors, [])
   } finally {
     browser.kill()
     await exited
@@ -107,21 +116,4 @@ export async function until(page, condition) {
     if (await page.evaluate(condition)) return
   }
   assert.fail(`this never came true: ${condition}`)
-}
-
-// A point of the element, by fractions of its width and height.
-export function pointIn(page, selector, across, down) {
-  return page.evaluate(`{
-    const target = document.querySelector(${JSON.stringify(selector)})
-    target.scrollIntoView({ block: "nearest" })
-    const box = target.getBoundingClientRect();
-    ({ x: box.x + ${across} * box.width, y: box.y + ${down} * box.height })
-  }`)
-}
-
-export async function click(page, selector) {
-  const { x, y } = await pointIn(page, selector, 0.4, 0.4)
-  for (const type of ["mousePressed", "mouseReleased"]) {
-    await page.send("Input.dispatchMouseEvent", { type, x, y, button: "left", clickCount: 1 })
-  }
 }
