@@ -1,7 +1,7 @@
 import test_tabs { BrowserTab, css, wait }
 import ./helpers {
-  NoSpeakers, click_at, color_at, open_smooth_studio, open_studio, pitch_shown, ring_shown,
-  sound_shown, stage,
+  NoSpeakers, click_at, color_at, cues_playing, open_smooth_studio, open_studio, pitch_shown,
+  pops_shown, ring_shown, sides_shown, sound_shown, stage,
 }
 import ./speakers { Speakers }
 
@@ -14,18 +14,18 @@ fn dents_shown(tab: BrowserTab) -> List<Text> {
 
 test "the old dents pop out as it arches and in as it flattens, once each way" {
   tab = open_studio(frames_a_second: 4)
-  expect tab.texts(css(".dent b")) == ["1 in", "2 in", "3 in"]
+  expect sides_shown(tab) == ["1 in", "2 in", "3 in"]
   tab.key_down("right")
   wait(1s)
   tab.key_up("right")
   wait(1s)
-  expect tab.texts(css(".dent b")) == ["1 out", "2 out", "3 out"]
-  expect tab.texts(css(".dent small")) == ["1 pop", "1 pop", "1 pop"]
+  expect sides_shown(tab) == ["1 out", "2 out", "3 out"]
+  expect pops_shown(tab) == ["1 pop", "1 pop", "1 pop"]
   expect tab.count(css(".dent-mark.outward")) == 3
   tab.key_down("left")
   wait(1s)
-  expect tab.texts(css(".dent b")) == ["1 in", "2 in", "3 in"]
-  expect tab.texts(css(".dent small")) == ["2 pops", "2 pops", "2 pops"]
+  expect sides_shown(tab) == ["1 in", "2 in", "3 in"]
+  expect pops_shown(tab) == ["2 pops", "2 pops", "2 pops"]
 }
 
 test "a dent's button pushes just that dent through, even when it's pressed twice in a frame" {
@@ -114,7 +114,7 @@ test "a cue stops for another, for a second press, and for the player's own bend
     tab.click(step)
     wait(500ms)
     expect is_playing(tab, step) != was_playing
-    expect tab.count(css(".cue[aria-pressed=true]")) == (if was_playing { 0 } else { 1 })
+    expect cues_playing(tab).size == (if was_playing { 0 } else { 1 })
   }
 
   tab.type("Hold a bend", "20")
@@ -133,8 +133,8 @@ test "L goes round from Normal, and leaves the silent sheet, its pitch and its d
     expect pitch_shown(tab) == "Whoop at 200 Hz"
   }
 
-  expect tab.texts(css(".dent b")) == ["1 in", "2 in", "3 in"]
-  expect tab.texts(css(".dent small")) == ["0 pops", "0 pops", "0 pops"]
+  expect sides_shown(tab) == ["1 in", "2 in", "3 in"]
+  expect pops_shown(tab) == ["0 pops", "0 pops", "0 pops"]
 }
 
 test "the Pop cue plays to its end when Long is changed to Short" {
@@ -146,8 +146,8 @@ test "the Pop cue plays to its end when Long is changed to Short" {
   wait(2500ms)
   expect is_playing(tab, "Pop") and ring_shown(tab) == "Short"
   wait(1s)
-  expect not is_playing(tab, "Pop") and tab.texts(css(".dent b")) == ["1 in", "2 in", "3 in"]
-  expect tab.texts(css(".dent small")) == ["4 pops", "4 pops", "4 pops"]
+  expect not is_playing(tab, "Pop") and sides_shown(tab) == ["1 in", "2 in", "3 in"]
+  expect pops_shown(tab) == ["4 pops", "4 pops", "4 pops"]
 }
 
 test "Hush silences thunder at Long within a second, and Long stays chosen until a reload" {

@@ -1,5 +1,5 @@
 import browser
-import test_tabs { BrowserTab, TestColor, becomes_true, css, open_blank_tab, wait }
+import test_tabs { BrowserTab, TestColor, TestFile, becomes_true, css, open_blank_tab, wait }
 import ./speakers { Speakers }
 
 // With no speakers the page passes the sheet's time by its own frames, which a test controls.
@@ -16,6 +16,13 @@ pub fn open_studio(frames_a_second: Int = 10) -> BrowserTab {
   tab = open_blank_tab()
   tab.set_frame_rate(frames_a_second)
   tab.visit("/")
+  tab
+}
+
+// A small picture is quicker to draw, so this also suits a test that takes a long time.
+pub fn open_on_phone(width: Int = 390) -> BrowserTab {
+  tab = open_studio(frames_a_second: 2)
+  tab.resize(width, 800)
   tab
 }
 
@@ -37,9 +44,24 @@ pub fn pitch_shown(tab: BrowserTab) -> Text { tab.texts(css(".pitch")).join("") 
 
 pub fn ring_shown(tab: BrowserTab) -> Text { tab.texts(css(".rings [aria-pressed=true]")).join("") }
 
+pub fn cues_playing(tab: BrowserTab) -> List<Text> { tab.texts(css(".cue[aria-pressed=true] b")) }
+
+pub fn sides_shown(tab: BrowserTab) -> List<Text> { tab.texts(css(".dent b")) }
+
+pub fn pops_shown(tab: BrowserTab) -> List<Text> { tab.texts(css(".dent small")) }
+
 pub fn recorder_says(tab: BrowserTab) -> Text { tab.texts(css(".recorder b")).join("") }
 
 pub fn takes_listed(tab: BrowserTab) -> List<Text> { tab.texts(css(".takes li b")) }
+
+pub fn lengths_listed(tab: BrowserTab) -> List<Text> { tab.texts(css(".takes .number")) }
+
+pub fn saved_file(tab: BrowserTab, name: Str) -> TestFile {
+  earlier = tab.downloads().size
+  tab.click("Save {name}")
+  expect becomes_true(5s, () => tab.downloads().size > earlier)
+  tab.downloads()[earlier]
+}
 
 // Presses Record, and then each key a second apart, and then Stop.
 pub fn record_keys(tab: BrowserTab, keys: [Str]) {

@@ -1,5 +1,7 @@
 import test_tabs { BrowserTab, css, role, wait }
-import ./helpers { NoSpeakers, click_at, open_smooth_studio, open_studio, sound_shown }
+import ./helpers {
+  NoSpeakers, click_at, cues_playing, open_smooth_studio, open_studio, sound_shown,
+}
 import ./picture/outline { still_outline }
 import ./speakers { Speakers }
 import ./steel/hands { Pose }
@@ -78,7 +80,7 @@ test "a number starts its cue, and Escape hushes it" {
   tab = open_studio(frames_a_second: 4)
   tab.press("2")
   wait(1s)
-  expect tab.texts(css(".cue[aria-pressed=true] b")) == ["Thunder"]
+  expect cues_playing(tab) == ["Thunder"]
   tab.press("escape")
   wait(1500ms)
   expect sound_shown(tab) == "Silent"

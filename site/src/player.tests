@@ -1,7 +1,7 @@
 // These tests have speakers, but a page test's audio thread never asks for samples. So any time
 // that passes for the sheet here was passed by the page's frames. test/hear_it.mjs has the rest.
 import test_tabs { css, role, wait }
-import ./helpers { click_at, open_studio, sound_shown }
+import ./helpers { click_at, open_studio, pops_shown, sound_shown }
 
 with test_tabs
 
@@ -18,5 +18,5 @@ test "a touch reaches the audio thread once, however many frames go by" {
   tab = open_studio(frames_a_second: 4)
   tab.click(css(".dent:nth-child(2)"))
   wait(2s)
-  expect tab.texts(css(".dent small")) == ["0 pops", "1 pop", "0 pops"]
+  expect pops_shown(tab) == ["0 pops", "1 pop", "0 pops"]
 }

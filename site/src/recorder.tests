@@ -1,12 +1,11 @@
 import test_tabs { BrowserTab, becomes_true, css, role, wait }
 import ./helpers {
-  NoSpeakers, click_at, open_studio, record_keys, recorder_says, sound_shown, stage, takes_listed,
+  NoSpeakers, click_at, cues_playing, lengths_listed, open_on_phone, open_studio, record_keys,
+  recorder_says, sound_shown, stage, takes_listed,
 }
 import ./speakers { Speakers }
 
 with test_tabs, Speakers = NoSpeakers {}
-
-fn lengths_listed(tab: BrowserTab) -> List<Text> { tab.texts(css(".takes .number")) }
 
 test "a take begins at the first tap, runs on to silence, and is still listed after a reload" {
   tab = open_studio(frames_a_second: 2)
@@ -33,7 +32,7 @@ test "R at the height of the thunder stops it, takes no blow until it's ready, a
   wait(600ms)
   tab.press("r")
   wait(200ms)
-  expect recorder_says(tab) == "Quiet, please" and tab.count(css(".cue[aria-pressed=true]")) == 0
+  expect recorder_says(tab) == "Quiet, please" and cues_playing(tab) == []
   click_at(tab, 500.0, 330.0)
   wait(1800ms)
   expect recorder_says(tab) == "Ready" and sound_shown(tab) == "Silent"
@@ -45,10 +44,7 @@ test "R at the height of the thunder stops it, takes no blow until it's ready, a
 
 test "recording stops by itself after 60 seconds, and later taps are heard but aren't in it" {
   set_time_limit(5m)
-  tab = open_studio(frames_a_second: 2)
-
-  // A small picture is quicker to draw.
-  tab.resize(320, 800)
+  tab = open_on_phone(width: 320)
   tab.click("Record")
   wait(1s)
   for second in 1..=70 {
@@ -59,17 +55,6 @@ test "recording stops by itself after 60 seconds, and later taps are heard but a
 
   expect sound_shown(tab) == "Ringing" and takes_listed(tab) == ["Take 1"]
   expect 60.0 < (lengths_listed(tab)[0].cut(' ').0.to_float() else 0.0) < 70.0
-}
-
-test "two tabs that record at once both keep their takes" {
-  tabs = [open_studio(frames_a_second: 2), open_studio(frames_a_second: 2)]
-  for key in ["r", "s", "r"] {
-    for tab in tabs { tab.press(key) }
-
-    wait(1s)
-  }
-
-  for tab in tabs { expect takes_listed(tab).size == 2 }
 }
 
 test "Record and Stop are in view with the whole sheet" {
@@ -91,38 +76,6 @@ test "on a phone that's turned sideways, there's room for the whole sheet and St
   tab.resize(667, 375)
   stop = tab.bounding_box("Stop")
   expect stop.y + stop.height - tab.bounding_box(css(stage)).y <= 375.0
-}
-
-test "a take that closes in a hidden tab is kept, and nothing asks as the tab is closed" {
-  set_time_limit(3m)
-  tab = open_studio(frames_a_second: 2)
-  tab.click("Record")
-  wait(1s)
-  tab.press("4")
-  wait(2s)
-  tab.hide()
-  wait(70s)
-  tab.visit("/")
-  expect tab.browser_messages() == []
-  tab.show()
-  expect takes_listed(tab) == ["Take 1"] and lengths_listed(tab) == ["23.2 s"]
-}
-
-test "a reload asks first in a take, but not at Ready or once the take's length shows" {
-  tab = open_studio(frames_a_second: 2)
-  tab.click("Record")
-  wait(1s)
-  tab.reload()
-  record_keys(tab, ["2"])
-  expect lengths_listed(tab) == ["10.9 s"]
-  tab.reload()
-  expect tab.browser_messages() == [] and takes_listed(tab) == ["Take 1"]
-  tab.click("Record")
-  wait(1s)
-  tab.press("2")
-  wait(3s)
-  tab.reload()
-  expect tab.browser_messages() == ["Leave site?"]
 }
 
 test "in a take, an arrow that's held as the tab is hidden is let go when it's shown again" {

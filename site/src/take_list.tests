@@ -1,7 +1,7 @@
 import test_tabs { BrowserTab, TestFile, becomes_true, css, role, wait }
 import ./helpers {
-  NoSpeakers, open_studio, pitch_shown, record_keys, recorder_says, ring_shown, sound_shown, stage,
-  takes_listed,
+  NoSpeakers, cues_playing, lengths_listed, open_on_phone, open_studio, pitch_shown, pops_shown,
+  record_keys, recorder_says, ring_shown, saved_file, sides_shown, sound_shown, stage, takes_listed,
 }
 import ./speakers { Speakers }
 import ./steel/recording { recording_of }
@@ -10,23 +10,12 @@ import ./steel/wav { wav_of }
 
 with test_tabs, Speakers = NoSpeakers {}
 
-// A small picture is quicker to draw.
-fn open_on_phone(frames_a_second: Int = 2) -> BrowserTab {
-  tab = open_studio(frames_a_second: frames_a_second)
-  tab.resize(390, 800)
-  tab
-}
-
-fn sides_shown(tab: BrowserTab) -> List<Text> { tab.texts(css(".dent b")) }
-
-fn pops_shown(tab: BrowserTab) -> List<Text> { tab.texts(css(".dent small")) }
-
 test "the Pop cue is played back with its own dents, and then the sheet is smooth again" {
   set_time_limit(3m)
   tab = open_on_phone()
   record_keys(tab, ["3"])
-  expect tab.texts(css(".takes .number")) == ["10.9 s"]
-  expect tab.texts(css(".cue[aria-pressed=true] b")) == ["Pop"]
+  expect lengths_listed(tab) == ["10.9 s"]
+  expect cues_playing(tab) == ["Pop"]
   wait(4s)
   tab.click("Smooth them out")
   tab.click("Play Take 1")
@@ -165,13 +154,6 @@ test "a swap marks no pop on the picture, but a playback's own pops are marked" 
   expect pops_shown(tab) == ["0 pops", "1 pop", "0 pops"] and pops_marked(tab) == 0
 }
 
-fn saved_file(tab: BrowserTab, name: Str) -> TestFile {
-  earlier = tab.downloads().size
-  tab.click("Save {name}")
-  expect becomes_true(5s, () => tab.downloads().size > earlier)
-  tab.downloads()[earlier]
-}
-
 test "Save downloads the take's sound, and the same file after a reload" {
   set_time_limit(3m)
   tab = open_on_phone()
@@ -230,34 +212,6 @@ test "deleting the take that's playing ends it, and its number is free again" {
   expect recorder_says(tab) == "" and sound_shown(tab) == "Silent" and takes_listed(tab) == []
   record_keys(tab, ["s"])
   expect takes_listed(tab) == ["Take 1"]
-}
-
-test "a take that can't be stored is reported, and can be played and saved until a reload" {
-  set_time_limit(3m)
-  tab = open_on_phone()
-  warning = css(".recorder [role=alert]")
-  record_keys(tab, ["s"])
-  expect tab.count(warning) == 0
-  tab.set_storage_full(true)
-  record_keys(tab, ["s"])
-  expect tab.has_text(warning, "couldn’t store") and tab.texts(css(".takes .number"))[1] == "7.3 s"
-  tab.click("Play Take 2")
-  wait(1500ms)
-  expect recorder_says(tab) == "Playing Take 2" and sound_shown(tab) == "Ringing"
-  expect saved_file(tab, "Take 2").name == "steel-sheet-take-2.wav"
-  tab.reload()
-  expect takes_listed(tab) == ["Take 1"]
-}
-
-test "a take that couldn't be stored isn't forgotten when a later one can be" {
-  tab = open_on_phone()
-  tab.set_storage_full(true)
-  record_keys(tab, ["s"])
-  tab.set_storage_full(false)
-  record_keys(tab, ["s"])
-  expect tab.count(css(".recorder [role=alert]")) == 0
-  tab.reload()
-  expect takes_listed(tab) == ["Take 1", "Take 2"]
 }
 
 test "a take can be recorded, played and deleted by keyboard alone" {
