@@ -1,5 +1,6 @@
 import ./dent { Side }
 import ./hands { full_stretch }
+import ./mixer { peak_of }
 import ./recording { recording_of, tap_in_middle }
 import ./spot { Spot }
 import ./tone { ticks_a_second }
@@ -163,8 +164,6 @@ test "what's heard of a take is the same after the sound has dropped out for a m
   rest = hear(edit deck, :stop, 50)
   expect closed_take(edit deck).sound()[200 * samples_a_tick..][..rest.size] == rest
 }
-
-fn peak_of(samples: [F32]) -> F32 { samples.map(sample => sample.abs()).max() else 0.0 }
 
 test "a crash that has gone unheard is faded in, but a tap on a silent sheet is whole" {
   var crashing = Deck(Sheet())

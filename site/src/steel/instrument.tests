@@ -1,4 +1,5 @@
 import ./hands { full_stretch }
+import ./mixer { peak_of }
 import ./sheet { max_dents }
 
 fn play(edit instrument: Instrument, size: Size) -> List<F32> {
@@ -86,9 +87,9 @@ test "whatever is done to it, each change of side is one click, and the sound st
   expect every i, swing in before.swings { swing.abs() <= before.amplitudes[i] }
 }
 
-fn peak_after(edit instrument: Instrument, touch: Touch) -> F32 {
+fn peak_after(edit instrument: Instrument, touch: Touch) -> F64 {
   instrument.touch(touch)
-  play(edit instrument, 20 * samples_a_tick).map(sample => sample.abs()).max() else 0.0
+  peak_of(play(edit instrument, 20 * samples_a_tick))
 }
 
 test "the knuckle and the hammer are both heard, and the hammer is the louder" {

@@ -5,7 +5,7 @@ pub fn run_for(edit sheet: Sheet, seconds: F64) {
   sheet.advance_by((seconds * F64(ticks_a_second)).to_int_clamped(0, 100_000))
 }
 
-pub fn tone_of(sheet: Sheet, across: Int, down: Int) -> Tone {
+fn tone_of(sheet: Sheet, across: Int, down: Int) -> Tone {
   sheet.tones.first_where(tone => tone.shape == :wave(across, down)) else panic("no such tone")
 }
 
@@ -60,7 +60,7 @@ test "bending sets the sheet ringing, but holding it bent doesn't keep it going"
   expect sheet.is_silent()
 }
 
-pub fn sheet_dented_at(places: [(Int, Int)]) -> Sheet {
+fn sheet_dented_at(places: [(Int, Int)]) -> Sheet {
   var sheet = Sheet()
   for (x, y) in places { sheet.hammer(knock_at(x, y)) }
   sheet

@@ -1,6 +1,6 @@
 import math { pi }
 
-fn tap_at(x: Int, y: Int) -> Blow { Blow { spot: Spot { x, y }, force: 100, brightness: 1e30 } }
+fn blow_at(x: Int, y: Int) -> Blow { Blow { spot: Spot { x, y }, force: 100, brightness: 1e30 } }
 
 fn amplitude_after(blow: Blow, across: Int, down: Int) -> F64 {
   var tone = Tone.of_wave(across, down)
@@ -9,24 +9,24 @@ fn amplitude_after(blow: Blow, across: Int, down: Int) -> F64 {
 }
 
 test "a tap rings a tone by how much that tone moves the spot" {
-  expect amplitude_after(tap_at(500, 500), 1, 0) == 100_000.0
+  expect amplitude_after(blow_at(500, 500), 1, 0) == 100_000.0
 
   // The sine of 45 degrees is 0.707.
-  expect amplitude_after(tap_at(250, 500), 1, 0) == 70_700.0
-  expect amplitude_after(tap_at(250, 250), 1, 1) == 50_000.0
+  expect amplitude_after(blow_at(250, 500), 1, 0) == 70_700.0
+  expect amplitude_after(blow_at(250, 250), 1, 1) == 50_000.0
 }
 
 test "a tap on a tone's still line, or on a held edge, doesn't ring it" {
-  expect amplitude_after(tap_at(500, 300), 2, 0) == 0.0
-  expect amplitude_after(tap_at(300, 500), 1, 1) == 0.0
-  expect amplitude_after(tap_at(each(0, 1000), 300), 7, 4) == 0.0
+  expect amplitude_after(blow_at(500, 300), 2, 0) == 0.0
+  expect amplitude_after(blow_at(300, 500), 1, 1) == 0.0
+  expect amplitude_after(blow_at(each(0, 1000), 300), 7, 4) == 0.0
 }
 
 // Halfway out to its rim, a dome moves by (1 - 1/4)^2 of what its middle does.
 test "a tap rings a dent's own tone less toward its rim, and not at all beyond" {
   amplitudes = [(500, 500), (520, 530), (500, 415), (557, 500)].map(((x, y)) => {
     var tone = Tone.of_bump(Spot { x: 500, y: 500 }, 220.0, 30)
-    tone.strike(tap_at(x, y))
+    tone.strike(blow_at(x, y))
     tone.amplitude()
   })
 
@@ -34,28 +34,28 @@ test "a tap rings a dent's own tone less toward its rim, and not at all beyond" 
 }
 
 test "a soft tap does less to the high tones" {
-  soft = Blow { ..tap_at(500, 0), brightness: 500.0 }
+  soft = Blow { ..blow_at(500, 0), brightness: 500.0 }
   expect amplitude_after(soft, 1, 0) > 95_000.0
   expect amplitude_after(soft, 23, 0) < 15_000.0
 }
 
 test "a second tap adds to a tone that's moving its way, and checks one that's coming back" {
   var tone = Tone.of_wave(1, 0)
-  tone.strike(tap_at(500, 500))
-  tone.strike(tap_at(500, 500))
+  tone.strike(blow_at(500, 500))
+  tone.strike(blow_at(500, 500))
   expect tone.amplitude() == 200_000.0
 
   tone.phase = pi
-  tone.strike(tap_at(500, 500))
+  tone.strike(blow_at(500, 500))
   expect tone.amplitude() == 100_000.0
 }
 
 test "a tap doesn't make the sheet jump, which would crackle" {
   var tone = Tone.of_wave(3, 2)
-  tone.strike(tap_at(400, 100))
+  tone.strike(blow_at(400, 100))
   tone.swing(resting_curve)
   before = tone.amplitude() * tone.phase.sin()
-  tone.strike(tap_at(150, 900))
+  tone.strike(blow_at(150, 900))
   expect (tone.amplitude() * tone.phase.sin()).is_near(before, 2.0)
 }
 
@@ -98,7 +98,7 @@ test "a tap keeps a ringing tone in its place, and adds to its speed by how it m
 
 test "a tap on a tone that's at its limit leaves it there" {
   var tone = Tone { ..Tone.of_wave(1, 0), energy: max_energy }
-  tone.strike(tap_at(500, 500))
+  tone.strike(blow_at(500, 500))
   expect tone.energy == max_energy
 }
 

@@ -8,7 +8,7 @@ test "a file has the bytes that another program would write" {
 }
 
 // The samples of a file, in steps.
-pub fn steps_in(file: [u8]) -> List<Int> {
+fn steps_in(file: [u8]) -> List<Int> {
   List.filled_by((file.size - 44) / 3, i => {
     at = 44 + 3 * i
     unsigned = Int(file[at]) + 256 * Int(file[at + 1]) + 65_536 * Int(file[at + 2])
