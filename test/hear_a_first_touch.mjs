@@ -4,8 +4,8 @@ import assert from "node:assert/strict"
 import { setTimeout as sleep } from "node:timers/promises"
 import { until } from "./support/chromium.mjs"
 import { inFreshTab, isHeard, slowTheSpeakers, withEar } from "./support/ear.mjs"
-import { fingerDown, glove, mouseDown, shake } from "./support/input.mjs"
-import { isSilent, notices, popsShown, sidesShown } from "./support/page.mjs"
+import { cancelTouch, fingerDown, glove, middle, mouseDown, shake } from "./support/input.mjs"
+import { assertNoDentPopped, isSilent, notices, pitchShown, sidesShown } from "./support/page.mjs"
 
 const paint = [".stage svg", 0.4, 0.3]
 const thumb = ["#bend", 0.5, 0.5]
@@ -36,8 +36,7 @@ function assertSameOnset(heard, whole) {
 
 async function assertAtRest(page) {
   assert.equal(await page.evaluate(isSilent), true)
-  assert.equal(await page.evaluate(sidesShown), "1 in,2 in,3 in")
-  assert.equal(await page.evaluate(popsShown), "0 pops,0 pops,0 pops")
+  await assertNoDentPopped(page)
   assert.equal(await page.evaluate(isHeard), false)
 }
 
@@ -90,6 +89,33 @@ async function tapTheSlider(page) {
   await until(page, `${sidesShown} === "1 out,2 out,3 out" && document.querySelector("#bend").value === "85"`)
 }
 
+// The second finger's lifting allows the sound, but the first stays refused.
+async function tapBesideARefusedDrag(page) {
+  const first = await fingerDown(page, glove)
+  await first.move(30, 0)
+  await until(page, `${notices} === "${notice}"`)
+  const second = await fingerDown(page, middle, { id: 1 })
+  await second.lift()
+  const heard = await onset(page)
+  assert.equal(await page.evaluate(notices), "")
+
+  // The tap's flapping wobbles the pitch at first.
+  await sleep(2000)
+  for (const pixels of [60, 90, 120]) await first.move(pixels, 0).then(() => sleep(300))
+  assert.equal(await page.evaluate(pitchShown), "Whoop at 200 Hz")
+  await assertNoDentPopped(page)
+  return heard
+}
+
+async function tapAfterACanceledTouch(page) {
+  await fingerDown(page, middle)
+  await cancelTouch(page)
+  await sleep(500)
+  await assertAtRest(page)
+  assert.equal(await page.evaluate(notices), "")
+  return hearATap(fingerDown, middle, 0)(page)
+}
+
 await withEar(async page => {
   await onAPhone(page, hearTheSecondShake)
   await onAPhone(page, hearAShake(mouseDown))
@@ -103,4 +129,9 @@ await withEar(async page => {
 
   for (const place of [glove, paint, thumb, track]) await onAPhone(page, refuseADrag(place))
   await onAPhone(page, tapTheSlider)
+
+  const wholeInTheMiddle = await onAPhone(page, hearATap(mouseDown, middle, 0))
+  for (const tap of [tapBesideARefusedDrag, tapAfterACanceledTouch]) {
+    assertSameOnset(await onAPhone(page, tap), wholeInTheMiddle)
+  }
 })

@@ -2,15 +2,13 @@
 // Touches the built page while its server can't be reached, and listens once the server is back.
 import assert from "node:assert/strict"
 import { setTimeout as sleep } from "node:timers/promises"
-import { until, withPage } from "./support/chromium.mjs"
+import { unreachable, until, withPage } from "./support/chromium.mjs"
 import { heardUntilSilence, inFreshTab, isHeard, withEar } from "./support/ear.mjs"
 import { click, press } from "./support/input.mjs"
 import { dentCount, hush, isLoaded, isSilent, lengthsListed, notices, ringIs, soundIs, textsOf } from "./support/page.mjs"
 import { assertFileHas, beginWithATap, play, saved } from "./support/takes.mjs"
 
 const notice = "The sound couldn’t be loaded. Check your connection, and touch the sheet again."
-
-const unreachable = response => response.destroy()
 
 async function touchWithNoSound(page, fault) {
   page.network.fault = fault

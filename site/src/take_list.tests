@@ -1,3 +1,5 @@
+import codec
+import sha256
 import test_tabs { BrowserTab, TestFile, becomes_true, css, role, wait }
 import ./helpers {
   NoSpeakers, cues_playing, lengths_listed, open_on_phone, open_studio, pitch_shown, pops_shown,
@@ -164,6 +166,42 @@ test "Save downloads the take's sound, and the same file after a reload" {
   tab.reload()
   tab.click("Smooth them out")
   expect saved_file(tab, "Take 1") == file
+}
+
+test "each row plays, saves and lends the dents of its own take" {
+  set_time_limit(5m)
+  tab = open_on_phone()
+  record_keys(tab, ["s"])
+  wait(8s)
+  tab.click(css(".dent:nth-child(2)"))
+  record_keys(tab, ["2"])
+  tab.click("Smooth them out")
+  expect lengths_listed(tab) == ["7.3 s", "10.9 s"]
+
+  for (name, cues, sound) in [("Take 1", 0, "Ringing"), ("Take 2", 1, "Crash!")] {
+    tab.click("Play {name}")
+    expect becomes_true(2s, () => sides_shown(tab).size == 3)
+    wait(1s)
+    expect recorder_says(tab) == "Playing {name}" and sound_shown(tab) == sound
+    expect cues_playing(tab) == List.filled(cues, "Thunder")
+    tab.click("Stop")
+    wait(1500ms)
+  }
+
+  // test/work_in_an_outage.mjs expects this same file.
+  tap = saved_file(tab, "Take 1").body
+  expect tap.size == 2_105_132 and saved_file(tab, "Take 2").body.size == 3_145_004
+  expect codec.hex(sha256.sha256(tap))
+    == "eb8df0e3ed3e0ffc7a47c1059ba45b95609efa95136d333f4d5db528a582f567"
+
+  tab.click("Use its dents, Take 2")
+  wait(500ms)
+  expect sides_shown(tab) == ["1 in", "2 out", "3 in"]
+  expect pops_shown(tab) == ["0 pops", "1 pop", "0 pops"]
+  tab.click("Use its dents, Take 1")
+  wait(500ms)
+  expect sides_shown(tab) == ["1 in", "2 in", "3 in"]
+  expect pops_shown(tab) == ["0 pops", "0 pops", "0 pops"]
 }
 
 fn delete(tab: BrowserTab, name: Str, answer: Str) {

@@ -30,6 +30,8 @@ async function serve(folder, network) {
   return server
 }
 
+export const unreachable = response => response.destroy()
+
 // Speaks the DevTools protocol, in which each message is JSON that ends in a zero byte.
 function connect(browser, { errors, questions }) {
   const waiting = new Map()

@@ -10,6 +10,7 @@ export async function press(page, key) {
 
 // A place is an element, and a point of it by fractions of its width and height.
 export const glove = [".stage svg", 0.13, 0.5]
+export const middle = [".stage svg", 0.5, 0.5]
 
 function pointIn(page, [selector, across, down]) {
   return page.evaluate(`{
@@ -21,10 +22,10 @@ function pointIn(page, [selector, across, down]) {
 }
 
 // Each pointer lands at a place, and can then be lifted, or moved to some pixels from there.
-export async function mouseDown(page, place) {
+export async function mouseDown(page, place, { button = "left" } = {}) {
   const start = await pointIn(page, place)
   let point = start
-  const send = type => page.send("Input.dispatchMouseEvent", { type, ...point, button: "left", clickCount: 1 })
+  const send = type => page.send("Input.dispatchMouseEvent", { type, ...point, button, clickCount: 1 })
   await send("mousePressed")
   return {
     move(rightward, downward) {
@@ -35,15 +36,22 @@ export async function mouseDown(page, place) {
   }
 }
 
-export async function fingerDown(page, place) {
-  const { x, y } = await pointIn(page, place)
-  const send = (type, touchPoints) => page.send("Input.dispatchTouchEvent", { type, touchPoints })
-  await send("touchStart", [{ x, y }])
+// Fingers that are down together each need their own id.
+export async function fingerDown(page, place, { id = 0 } = {}) {
+  const start = await pointIn(page, place)
+  let point = start
+  const send = type => page.send("Input.dispatchTouchEvent", { type, touchPoints: [{ ...point, id }] })
+  await send("touchStart")
   return {
-    move: (rightward, downward) => send("touchMove", [{ x: x + rightward, y: y + downward }]),
-    lift: () => send("touchEnd", []),
+    move(rightward, downward) {
+      point = { x: start.x + rightward, y: start.y + downward }
+      return send("touchMove")
+    },
+    lift: () => send("touchEnd"),
   }
 }
+
+export const cancelTouch = page => page.send("Input.dispatchTouchEvent", { type: "touchCancel", touchPoints: [] })
 
 export async function click(page, selector) {
   const mouse = await mouseDown(page, [selector, 0.4, 0.4])

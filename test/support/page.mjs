@@ -1,4 +1,5 @@
 // What the page shows, as expressions for it to evaluate, and the steps that most scripts take.
+import assert from "node:assert/strict"
 import { until } from "./chromium.mjs"
 import { press } from "./input.mjs"
 
@@ -16,13 +17,20 @@ export const recorderSays = words => `(document.querySelector(".recorder b").tex
 
 export const notices = textsOf(".alert")
 
+export const pitchShown = textsOf(".pitch")
+
 export const dentCount = `document.querySelectorAll(".dent").length`
 
 export const sidesShown = textsOf(".dent b")
 
-export const popsShown = textsOf(".dent small")
+const popsShown = textsOf(".dent small")
 
 export const lengthsListed = textsOf(".takes .number")
+
+export async function assertNoDentPopped(page) {
+  assert.equal(await page.evaluate(sidesShown), "1 in,2 in,3 in")
+  assert.equal(await page.evaluate(popsShown), "0 pops,0 pops,0 pops")
+}
 
 // Unlike Page.reload, this answers only once the old page has gone.
 export async function reload(page) {

@@ -2,7 +2,7 @@
 import assert from "node:assert/strict"
 import { until } from "./chromium.mjs"
 import { click, press } from "./input.mjs"
-import { recorderSays } from "./page.mjs"
+import { lengthsListed, recorderSays } from "./page.mjs"
 
 export async function getReady(page) {
   await press(page, "r")
@@ -13,6 +13,12 @@ export async function beginWithATap(page) {
   await getReady(page)
   await press(page, "s")
   await until(page, recorderSays("Recording"))
+}
+
+export async function recordATap(page) {
+  await beginWithATap(page)
+  await press(page, "r")
+  await until(page, `${lengthsListed}.endsWith("s")`)
 }
 
 export const play = (page, name) => click(page, `[aria-label="Play ${name}"]`)
