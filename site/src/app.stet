@@ -1,10 +1,11 @@
 import icons { Icon }
 import widgets/dialog
+import ./audio
 import ./controls
 import ./first_touch
 import ./keys
-import ./player
 import ./recorder { Recorder }
+import ./remote
 import ./score { Score }
 import ./sky { Sky }
 import ./speakers { BrowserSpeakers, Speakers }
@@ -48,7 +49,7 @@ view Page() {
 }
 
 view Scene() {
-  live sound = sound_of(player.glimpse)
+  live sound = sound_of(remote.glimpse)
 
   <div class="scene">
     <Sky/>
@@ -65,11 +66,11 @@ view Scene() {
     </ul>
     if first_touch.is_refusing {
       <p class="alert" role="alert">"Tap the sheet to turn its sound on."</p>
-    } else if player.trouble == :not_loaded {
+    } else if audio.state is :not_loaded | :retrying {
       <p class="alert warning" role="alert">
         "The sound couldn’t be loaded. Check your connection, and touch the sheet again."
       </p>
-    } else if player.trouble == :no_web_audio {
+    } else if audio.state is :no_web_audio {
       <p class="alert warning" role="alert">
         "This browser can’t make the sound here. It needs Web Audio, on a page that’s served over https."
       </p>

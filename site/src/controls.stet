@@ -1,18 +1,18 @@
 import icons { Icon }
 import ./first_touch
 import ./keys
-import ./player
 import ./playing
+import ./remote
 import ./steel/cue { Cue }
 import ./steel/dent { Dent, max_depth }
 import ./steel/ring { Ring }
 import ./steel/sheet { max_dents }
 
 // The second tone is the loudest in a whoop.
-live whoop_hertz = player.glimpse.hertz[1]
+live whoop_hertz = remote.glimpse.hertz[1]
 
 // These stay enabled, so that the focus isn't lost each time that a take is recorded or played.
-live is_out_of_reach = not player.status.takes_touches()
+live is_out_of_reach = not remote.status.takes_touches()
 
 pub view Cues() {
   <section>
@@ -28,7 +28,7 @@ pub view Cues() {
           class="cue"
           class.primary={cue == :storm}
           aria-label={cue.title}
-          aria-pressed={player.glimpse.cue == cue}
+          aria-pressed={remote.glimpse.cue == cue}
           aria-disabled={@is_out_of_reach}
           disabled={not playing.can_perform(cue)}
           style.--seconds="{cue.seconds}s"
@@ -73,9 +73,9 @@ pub view Rings() {
       for ring in Ring.all {
         <button
           class="small"
-          aria-pressed={player.glimpse.ring == ring}
-          aria-disabled={not player.status.takes(:let_ring(ring))}
-          on.click={player.send(:let_ring(ring))}
+          aria-pressed={remote.glimpse.ring == ring}
+          aria-disabled={not remote.status.takes(:let_ring(ring))}
+          on.click={remote.send(:let_ring(ring))}
         >
           {ring.title}
         </button>
@@ -95,7 +95,7 @@ pub view Tools() {
         <Icon name={icons.hammer}/>"The hammer"
       </button>
     </div>
-    <p class="advice">{advice(playing.tool, player.glimpse.dents.size)}</p>
+    <p class="advice">{advice(playing.tool, remote.glimpse.dents.size)}</p>
   </section>
 }
 
@@ -109,7 +109,7 @@ fn advice(tool: playing.Tool, dent_count: Int) -> Str {
 }
 
 pub view Dents() {
-  live dents = player.glimpse.dents
+  live dents = remote.glimpse.dents
 
   <section>
     <header>
@@ -118,14 +118,14 @@ pub view Dents() {
         class="ghost small"
         aria-disabled={@is_out_of_reach}
         disabled={@dents.is_empty()}
-        on.click={player.send(:remove_dents)}
+        on.click={remote.send(:remove_dents)}
       >
         "Smooth them out"
       </button>
     </header>
     <div class="dents">
       for i, dent in @dents key i {
-        <DentButton number={i + 1} dent={dent} on.push={player.send(:push_dent(i))}/>
+        <DentButton number={i + 1} dent={dent} on.push={remote.send(:push_dent(i))}/>
       }
     </div>
     <p>

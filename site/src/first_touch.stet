@@ -3,8 +3,8 @@
 // finger.
 import ./hold { Percent, slack_pixels }
 import ./picture/outline { Point }
-import ./player
 import ./playing
+import ./speakers
 import ./steel/spot { Spot }
 
 // What a finger will do as it lifts, unless it has been refused.
@@ -21,8 +21,8 @@ pub fn is_waiting(pointer: Int) -> Bool { @fingers.has(pointer) }
 
 pub fn press(event: PointerEvent, tap: Tap?) {
   if not (event.touch or event.pen) { return }
-  player.wake()
-  if player.is_waiting_for_a_lift() {
+  speakers.wake()
+  if speakers.is_waiting_for_a_lift() {
     @fingers[event.id] = Finger { from: Point { x: event.client_x, y: event.client_y }, tap }
   }
 }
@@ -54,7 +54,7 @@ pub fn refuse_all() {
 // One finger's lifting allows the sound for them all.
 pub fn lift() {
   for _, finger in replace(edit @fingers, Map()) {
-    player.wake()
+    speakers.wake()
     if finger.is_refused { continue }
     match finger.tap {
       some(:strike(spot)) => playing.strike(spot)

@@ -3,8 +3,8 @@ import icons { Icon }
 import widgets/dialog
 import widgets/shortcuts { Command }
 import ./hold { Arrow }
-import ./player
 import ./playing
+import ./remote
 import ./steel/cue { Cue }
 import ./steel/spot { Spot }
 import ./takes
@@ -45,7 +45,7 @@ fn run(command: Action) {
     :strike(spot) => playing.strike(spot)
     :strike_at_aim => playing.strike_at_aim()
     :swap_tool => playing.pick_up(if playing.tool == :hammer { :knuckle } else { :hammer })
-    :next_ring => player.give_order(:next_ring)
+    :next_ring => remote.give_order(:next_ring)
     :perform(cue) => if playing.can_perform(cue) { playing.start_or_stop(cue) }
     :hush => playing.hush()
     :record => takes.record_or_stop()

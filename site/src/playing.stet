@@ -2,7 +2,8 @@
 import ./first_touch
 import ./hold { Arrow, Hold, Percent }
 import ./picture/outline { Point }
-import ./player
+import ./remote
+import ./speakers
 import ./steel/cue { Cue }
 import ./steel/spot { Spot }
 
@@ -27,10 +28,10 @@ pub fn pick_up(tool: Tool) { @tool = tool }
 
 pub fn strike(spot: Spot) {
   match @tool {
-    :knuckle => player.send(:tap(spot))
+    :knuckle => remote.send(:tap(spot))
     :hammer => {
-      player.send(:hammer(spot))
-      if player.status.takes_touches() {
+      remote.send(:hammer(spot))
+      if remote.status.takes_touches() {
         @swing = Swing { spot, count: (@swing?.count else 0) + 1 }
       }
     }
@@ -49,21 +50,21 @@ pub fn move_aim(arrow: Arrow) {
 
 pub fn strike_at_aim() { strike(@aim else middle) }
 
-pub fn can_perform(cue: Cue) -> Bool { cue != :pop or not player.glimpse.dents.is_empty() }
+pub fn can_perform(cue: Cue) -> Bool { cue != :pop or not remote.glimpse.dents.is_empty() }
 
 // Giving the hands back to the player stops a cue, and lets the sheet ring on.
 pub fn start_or_stop(cue: Cue) {
-  player.send(if player.glimpse.cue == cue { :move(@hold.pose()) } else { :perform(cue) })
+  remote.send(if remote.glimpse.cue == cue { :move(@hold.pose()) } else { :perform(cue) })
 }
 
 fn change_hold(change: fn(edit Hold)) {
   before = @hold.pose()
   change(edit @hold)
-  if @hold.pose() != before { player.send(:move(@hold.pose())) }
+  if @hold.pose() != before { remote.send(:move(@hold.pose())) }
 }
 
 pub fn grab(pointer: Int, point: Point) {
-  player.wake()
+  speakers.wake()
   change_hold((edit it) => it.grab(pointer, point))
 }
 
@@ -72,7 +73,7 @@ pub fn drag_to(pointer: Int, point: Point, units_a_pixel: F64) {
 }
 
 pub fn drop(pointer: Int) {
-  player.wake()
+  speakers.wake()
   change_hold((edit it) => it.drop(pointer))
 }
 
@@ -81,8 +82,8 @@ pub fn hush() {
   first_touch.refuse_all()
   before = @hold.pose()
   @hold.hush()
-  if @hold.pose() != before { player.give_order(:let_go(@hold.pose())) }
-  player.send(:hush)
+  if @hold.pose() != before { remote.give_order(:let_go(@hold.pose())) }
+  remote.send(:hush)
 }
 
 pub fn heed_key(arrow: Arrow, is_repeat: Bool) -> Bool { @hold.heed_key(arrow, is_repeat) }

@@ -1,13 +1,13 @@
 // Record and Stop, which stay with the sheet however the controls are scrolled.
 import icons { Icon }
-import ./player
+import ./remote
 import ./steel/tone { ticks_a_second }
 import ./takes
 
 pub fn in_seconds(ticks: Int) -> Text { "{(F64(ticks) / F64(ticks_a_second)).to_fixed(1)} s" }
 
 pub view Recorder() {
-  live is_recording = player.status.is_recording()
+  live is_recording = remote.status.is_recording()
 
   <section class="recorder" aria-label="Recorder">
     <button
@@ -19,12 +19,12 @@ pub view Recorder() {
     >
       <Icon name={icons.circle}/>"Record"
     </button>
-    <button id="stop" disabled={player.status is :free} on.click={player.give_order(:stop)}>
+    <button id="stop" disabled={remote.status is :free} on.click={remote.give_order(:stop)}>
       <Icon name={icons.square}/>"Stop"
     </button>
     <p>
       <b role="status">
-        match player.status {
+        match remote.status {
           :free => ""
           :hushing => "Hushing"
           :quieting => "Quiet, please"
@@ -33,11 +33,11 @@ pub view Recorder() {
           :playing(_) => if takes.playing is some(label) { "Playing {label.name()}" }
         }
       </b>
-      if player.status is :recording(ticks) | :playing(ticks) {
+      if remote.status is :recording(ticks) | :playing(ticks) {
         <span class="number" role="timer">{in_seconds(ticks)}</span>
       }
       <small id="recorder-advice">
-        if player.status is :ready {
+        if remote.status is :ready {
           "Touch the sheet or start a cue."
         } else if takes.is_full and not @is_recording {
           "There’s room for eight takes. Delete one to record."

@@ -2,7 +2,7 @@
 import browser
 import ./picture/paint { pen_of_size }
 import ./picture/trace { depth_of, trace_height, trace_of }
-import ./player
+import ./remote
 import ./steel/listening { sound_of }
 
 const score_width = 1000
@@ -19,9 +19,9 @@ fn write_score(canvas: HTMLCanvasElement) {
     now = ((await Window.next_frame()) / milliseconds_a_pixel).floor()
     pixels = min(now - position, 60.0)
     position = now
-    if pixels == 0.0 or sound_of(player.glimpse) is :silence | :fading { continue }
+    if pixels == 0.0 or sound_of(remote.glimpse) is :silence | :fading { continue }
     @is_blank = false
-    column.put_image_data(ImageData(Uint8ClampedArray(trace_of(player.glimpse)), 1), 0, 0)
+    column.put_image_data(ImageData(Uint8ClampedArray(trace_of(remote.glimpse)), 1), 0, 0)
     pen.global_composite_operation = :copy_value
     pen.draw_image(canvas, -pixels, 0)
     pen.global_composite_operation = :source_over

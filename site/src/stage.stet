@@ -6,8 +6,8 @@ import ./marks { Aim, DentMarks, Hammer }
 import ./picture/outline { Outline, Point, stage_height, stage_width }
 import ./picture/painter { Painter }
 import ./picture/surface { Surface }
-import ./player
 import ./playing
+import ./remote
 import ./steel/glimpse { Glimpse }
 
 // Where the sheet was last drawn.
@@ -31,11 +31,11 @@ fn show_sheet(canvas: HTMLCanvasElement) {
 fn keep_drawing(canvas: HTMLCanvasElement, painter: Painter) -> never {
   var surface = Surface(), drawn: Glimpse? = none
   loop {
-    if fit(canvas) or drawn != player.glimpse {
-      surface.follow(player.glimpse)
-      painter.draw(canvas, surface, player.glimpse)
-      @outline = surface.outline(player.glimpse)
-      drawn = player.glimpse
+    if fit(canvas) or drawn != remote.glimpse {
+      surface.follow(remote.glimpse)
+      painter.draw(canvas, surface, remote.glimpse)
+      @outline = surface.outline(remote.glimpse)
+      drawn = remote.glimpse
     }
 
     _ = await Window.next_frame()
@@ -87,7 +87,7 @@ pub view Stage() {
       on.pointercancel={playing.drop(event.id)}
     >
       if @outline is some(outline) {
-        <DentMarks key={player.swaps} outline={outline} glimpse={player.glimpse}/>
+        <DentMarks key={remote.swaps} outline={outline} glimpse={remote.glimpse}/>
         <Gloves outline={outline}/>
         if playing.aim is some(aim) { <Aim point={outline.point_of(aim)}/> }
         if playing.swing is some(swing) {

@@ -5,7 +5,7 @@ import router
 import storage
 import worker
 import widgets/dialog
-import ./player
+import ./remote
 import ./steel/recording { Recording }
 import ./steel/wav { wav_of }
 
@@ -35,10 +35,10 @@ fn recording_of(id: Str) -> Recording? { @stored.all.get(id)?.recording }
 pub live can_record = not @stored.is_loading and not @is_full
 
 pub fn record_or_stop() {
-  if player.status.is_recording() {
-    player.give_order(:stop)
+  if remote.status.is_recording() {
+    remote.give_order(:stop)
   } else if @can_record {
-    player.give_order(:record)
+    remote.give_order(:record)
   }
 }
 
@@ -48,7 +48,7 @@ pub fn keep(take recording: Recording) {
 }
 
 task ask_before_losing_a_take {
-  run while player.has_open_take or not @stored.is_saved
+  run while remote.has_open_take or not @stored.is_saved
 
   await router.ask_before_leaving("Leave without keeping this take?")
 }
@@ -74,18 +74,18 @@ pub action store_length(id: Text, ticks: Int) {
 }
 
 var last_played: Label? = none
-pub live playing: Label? = if player.status is :playing(_) { @last_played } else { none }
-pub live can_play = not player.status.is_recording()
+pub live playing: Label? = if remote.status is :playing(_) { @last_played } else { none }
+pub live can_play = not remote.status.is_recording()
 
 pub fn play(label: Label) {
-  player.give_order(:play(recording_of(label.id) else return))
+  remote.give_order(:play(recording_of(label.id) else return))
   @last_played = label
 }
 
-pub live can_use_dents = player.status is :free
+pub live can_use_dents = remote.status is :free
 
 pub fn use_dents(label: Label) {
-  player.give_order(:use_dents(recording_of(label.id)?.dents else return))
+  remote.give_order(:use_dents(recording_of(label.id)?.dents else return))
 }
 
 pub var could_not_save = false
@@ -111,7 +111,7 @@ pub action ask_to_delete(label: Label) {
     accept: "Delete",
     is_destructive: true,
   ) {
-    if @playing?.id == label.id { player.give_order(:stop) }
+    if @playing?.id == label.id { remote.give_order(:stop) }
     @stored.remove(label.id)
   }
 }
