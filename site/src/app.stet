@@ -2,8 +2,8 @@ import icons { Icon }
 import widgets/dialog
 import ./audio
 import ./controls
-import ./first_touch
 import ./keys
+import ./playing
 import ./recorder { Recorder }
 import ./remote
 import ./score { Score }
@@ -24,9 +24,7 @@ view Page() {
     class="studio dark"
     on.keydown={keys.key_down(event)}
     on.keyup={keys.key_up(event)}
-    on.pointermove={first_touch.move(event)}
-    on.pointerup={first_touch.lift()}
-    on.pointercancel={first_touch.cancel(event.id)}
+    on.pointerup={playing.end_wait()}
   >
     <header>
       <h1>"Wobbling a Steel Sheet"</h1>
@@ -64,7 +62,7 @@ view Scene() {
       </li>
       <li><Icon name={icons.pointer}/><span><b>"Tap anywhere"</b>" to ring it"</span></li>
     </ul>
-    if first_touch.is_refusing {
+    if playing.hold.presses.any_is_refused() {
       <p class="alert" role="alert">"Tap the sheet to turn its sound on."</p>
     } else if audio.state is :not_loaded | :retrying {
       <p class="alert warning" role="alert">

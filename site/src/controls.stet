@@ -1,5 +1,4 @@
 import icons { Icon }
-import ./first_touch
 import ./keys
 import ./playing
 import ./remote
@@ -43,7 +42,8 @@ pub view Cues() {
 }
 
 pub view BendSlider() {
-  <section>
+  // If the slider had this handler as well as its pointerdown, it would capture the pointer.
+  <section on.pointermove={playing.move_on_slider(event)}>
     <header>
       <h2><label for="bend">"Hold a bend"</label></h2>
       <p class="pitch number">"Whoop at {@whoop_hertz.to_fixed(0)} Hz"</p>
@@ -55,8 +55,9 @@ pub view BendSlider() {
       max="100"
       step="5"
       value={playing.hold.slider}
-      on.pointerdown={first_touch.press(event, some(:slide(playing.hold.slider)))}
-      on.input={first_touch.slide_to(value)}
+      on.pointerdown={playing.land_on_slider(event)}
+      on.pointercancel={playing.drop(event.id)}
+      on.input={playing.slide_to(value)}
       on.keydown={keys.key_down_on_slider(event)}
     />
     <div class="scale" aria-hidden="true">

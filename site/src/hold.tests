@@ -1,7 +1,9 @@
+import ./picture/outline { Point }
+
 fn dragged(from_x: F64, by_x: F64, by_y: F64) -> Hold {
   var hold = Hold()
-  hold.grab(1, Point { x: from_x, y: 300.0 })
-  hold.drag_to(1, Point { x: from_x + by_x, y: 300.0 + by_y }, 1.0)
+  hold.presses.land(1, Point { x: from_x, y: 300.0 })
+  hold.presses.move(1, Point { x: from_x + by_x, y: 300.0 + by_y }, 1.0)
   hold
 }
 
@@ -18,34 +20,34 @@ test "dragging up lifts the sheet, and a slip of the mouse does nothing" {
 
 test "a drag that comes back near its start still has hold" {
   var hold = dragged(150.0, 75.0, 0.0)
-  hold.drag_to(1, Point { x: 153.0, y: 300.0 }, 1.0)
+  hold.presses.move(1, Point { x: 153.0, y: 300.0 }, 1.0)
   expect hold.pose() == Pose { bend: 2000 }
 }
 
 test "a second finger neither moves the sheet nor drops it" {
   var hold = dragged(150.0, 75.0, 0.0)
-  hold.grab(2, Point { x: 700.0, y: 100.0 })
-  hold.drag_to(2, Point { x: 0.0, y: 0.0 }, 1.0)
-  hold.drop(2)
+  hold.presses.land(2, Point { x: 700.0, y: 100.0 })
+  hold.presses.move(2, Point { x: 0.0, y: 0.0 }, 1.0)
+  hold.presses.drop(2)
   expect hold.pose() == Pose { bend: 50_000 }
-  hold.drop(1)
+  hold.presses.drop(1)
   expect hold.pose() == Pose {}
 }
 
 test "when two fingers drag, the second takes over once the first lifts" {
   var hold = dragged(150.0, 75.0, 0.0)
-  hold.grab(2, Point { x: 850.0, y: 300.0 })
-  hold.drop(1)
-  hold.drag_to(2, Point { x: 820.0, y: 300.0 }, 1.0)
+  hold.presses.land(2, Point { x: 850.0, y: 300.0 })
+  hold.presses.drop(1)
+  hold.presses.move(2, Point { x: 820.0, y: 300.0 }, 1.0)
   expect hold.pose() == Pose { bend: 20_000 }
 }
 
 test "the drag, the keys and the slider add up, and letting go leaves just the slider" {
   var hold = dragged(150.0, 75.0, 0.0)
-  hold.slider = 20
-  hold.press(:left)
-  hold.press(:left)
-  hold.press(:up)
+  hold.slide_to(20)
+  hold.press_arrow(:left)
+  hold.press_arrow(:left)
+  hold.press_arrow(:up)
   expect hold.pose() == Pose { bend: -30_000, lift: 70_000 }
   hold.let_go()
   expect hold.pose() == Pose { bend: 20_000 }
@@ -53,7 +55,7 @@ test "the drag, the keys and the slider add up, and letting go leaves just the s
 
 test "a pointer whose release was lost starts afresh when it presses again" {
   var hold = dragged(150.0, 75.0, 0.0)
-  hold.grab(1, Point { x: 700.0, y: 100.0 })
+  hold.presses.land(1, Point { x: 700.0, y: 100.0 })
   expect hold.pose() == Pose {}
 }
 
@@ -63,8 +65,8 @@ type Tapping = down(OtherFinger) | up(OtherFinger)
 fn tap_along(edit hold: Hold, taps: [Tapping]) {
   for tap in taps {
     match tap {
-      :down(finger) => hold.grab(finger, Point { x: 200.0 * F64(finger), y: 250.0 })
-      :up(finger) => hold.drop(finger)
+      :down(finger) => hold.presses.land(finger, Point { x: 200.0 * F64(finger), y: 250.0 })
+      :up(finger) => hold.presses.drop(finger)
     }
   }
 }
@@ -72,12 +74,12 @@ fn tap_along(edit hold: Hold, taps: [Tapping]) {
 test "a drag does the same whenever other fingers land and lift" (taps: [List<Tapping>; 4]) {
   var hold = Hold()
   tap_along(edit hold, taps[0])
-  hold.grab(1, Point { x: 150.0, y: 300.0 })
+  hold.presses.land(1, Point { x: 150.0, y: 300.0 })
   tap_along(edit hold, taps[1])
-  hold.drag_to(1, Point { x: 225.0, y: 255.0 }, 1.0)
+  hold.presses.move(1, Point { x: 225.0, y: 255.0 }, 1.0)
   tap_along(edit hold, taps[2])
   expect hold.pose() == dragged(150.0, 75.0, -45.0).pose()
-  hold.drop(1)
+  hold.presses.drop(1)
   tap_along(edit hold, taps[3])
   expect hold.pose() == Pose {}
 }

@@ -60,7 +60,7 @@ pub fn key_down(event: KeyEvent) {
   if arrow_of(event) is some(arrow) and not (event.alt or event.ctrl or event.meta) {
     event.prevent_default()
     if not playing.heed_key(arrow, event.repeat) { return }
-    if event.shift { playing.move_aim(arrow) } else { playing.press(arrow) }
+    if event.shift { playing.move_aim(arrow) } else { playing.press_arrow(arrow) }
   } else if not event.repeat and @listener.press(event, commands) is some(command) {
     run(command)
   }
@@ -74,7 +74,7 @@ pub fn key_down_on_slider(event: KeyEvent) {
 }
 
 pub fn key_up(event: KeyEvent) {
-  if arrow_of(event) is some(arrow) { playing.release(arrow) }
+  if arrow_of(event) is some(arrow) { playing.release_arrow(arrow) }
 }
 
 pub view KeyList() {

@@ -1,7 +1,7 @@
 // What the player is doing, and the touches that it comes to.
-import ./first_touch
-import ./hold { Arrow, Hold, Percent }
+import ./hold { Arrow, Hold }
 import ./picture/outline { Point }
+import ./presses { Percent, Tap }
 import ./remote
 import ./speakers
 import ./steel/cue { Cue }
@@ -63,23 +63,66 @@ fn change_hold(change: fn(edit Hold)) {
   if @hold.pose() != before { remote.send(:move(@hold.pose())) }
 }
 
-pub fn grab(pointer: Int, point: Point) {
+// A pen counts as a finger.
+fn is_finger(event: PointerEvent) -> Bool { event.touch or event.pen }
+
+fn on_screen(event: PointerEvent) -> Point { Point { x: event.client_x, y: event.client_y } }
+
+// A press lands, moves and lifts through the functions that follow. presses.stet has its rules.
+pub fn land_on_sheet(event: PointerEvent, point: Point, spot: Spot?) {
   speakers.wake()
-  change_hold((edit it) => it.grab(pointer, point))
+  if is_finger(event) and speakers.is_waiting_for_a_lift() {
+    tap = spot.map(it => Tap.strike(it))
+    change_hold((edit it) => it.presses.land_and_wait(event.id, point, tap))
+  } else {
+    if spot is some(struck) { strike(struck) }
+    change_hold((edit it) => it.presses.land(event.id, point))
+  }
 }
 
-pub fn drag_to(pointer: Int, point: Point, units_a_pixel: F64) {
-  change_hold((edit it) => it.drag_to(pointer, point, units_a_pixel))
+// The browser works the slider, so a press there is only followed if it has to wait.
+pub fn land_on_slider(event: PointerEvent) {
+  if not is_finger(event) { return }
+  speakers.wake()
+  if speakers.is_waiting_for_a_lift() {
+    tap = Tap.slide(@hold.slider)
+    change_hold((edit it) => it.presses.land_and_wait(event.id, on_screen(event), tap))
+  }
 }
 
+pub fn move(pointer: Int, point: Point, units_a_pixel: F64) {
+  change_hold((edit it) => it.presses.move(pointer, point, units_a_pixel))
+}
+
+pub fn move_on_slider(event: PointerEvent) {
+  if @hold.presses.is_on_slider(event.id) { move(event.id, on_screen(event), 1.0) }
+}
+
+pub fn lift(pointer: Int) {
+  end_wait()
+  drop(pointer)
+}
+
+// A lift anywhere on the page allows the sound.
+pub fn end_wait() {
+  if not @hold.presses.any_is_held_back() { return }
+  speakers.wake()
+  for tap in @hold.presses.end_wait() {
+    match tap {
+      :strike(spot) => strike(spot)
+      :slide(percent) => slide_to(percent)
+    }
+  }
+}
+
+// The press has been lifted, or the browser has canceled it.
 pub fn drop(pointer: Int) {
   speakers.wake()
-  change_hold((edit it) => it.drop(pointer))
+  change_hold((edit it) => it.presses.drop(pointer))
 }
 
 // A move would lift the hush, so the hands let go first.
 pub fn hush() {
-  first_touch.refuse_all()
   before = @hold.pose()
   @hold.hush()
   if @hold.pose() != before { remote.give_order(:let_go(@hold.pose())) }
@@ -88,11 +131,11 @@ pub fn hush() {
 
 pub fn heed_key(arrow: Arrow, is_repeat: Bool) -> Bool { @hold.heed_key(arrow, is_repeat) }
 
-pub fn press(arrow: Arrow) { change_hold((edit it) => it.press(arrow)) }
+pub fn press_arrow(arrow: Arrow) { change_hold((edit it) => it.press_arrow(arrow)) }
 
-pub fn release(arrow: Arrow) { change_hold((edit it) => it.release(arrow)) }
+pub fn release_arrow(arrow: Arrow) { change_hold((edit it) => it.release_arrow(arrow)) }
 
-pub fn slide_to(percent: Percent) { change_hold((edit it) => it.slider = percent) }
+pub fn slide_to(percent: Percent) { change_hold((edit it) => it.slide_to(percent)) }
 
 // A key or a button that's let go in another window is never reported. A hidden tab keeps its hold
 // until it's shown again.

@@ -1,6 +1,5 @@
 // The stage, where the sheet is drawn and touched.
 import browser
-import ./first_touch { Tap }
 import ./gloves { Gloves }
 import ./marks { Aim, DentMarks, Hammer }
 import ./picture/outline { Outline, Point, stage_height, stage_width }
@@ -55,35 +54,28 @@ fn point_of(event: PointerEvent) -> Point {
   Point { x: event.x * stage_width / event.width, y: event.y * stage_height / event.height }
 }
 
-fn press(event: PointerEvent) {
+fn land(event: PointerEvent) {
   if event.button != 0 { return }
 
   // A press on a glove only takes hold.
   spot = if event.target_is_self { @outline?.spot_at(point_of(event)) } else { none }
-  first_touch.press(event, spot.map(it => Tap.strike(it)))
-  if spot is some(struck) and not first_touch.is_waiting(event.id) { playing.strike(struck) }
-  playing.grab(event.id, point_of(event))
-}
-
-fn move(event: PointerEvent) {
-  if first_touch.is_waiting(event.id) { return }
-  playing.drag_to(event.id, point_of(event), stage_width / event.width)
+  playing.land_on_sheet(event, point_of(event), spot)
 }
 
 pub view Stage() {
   <div
     id="stage"
     class="stage with-{playing.tool.name}"
-    class.dragging={playing.hold.is_dragging()}
+    class.dragging={playing.hold.presses.any_has_hold()}
   >
     <canvas aria-hidden="true" on.mount={await show_sheet(element)}></canvas>
     <svg
       viewBox="0 0 {stage_width} {stage_height}"
       role="img"
       aria-label="A panel cut from an oil drum"
-      on.pointerdown={press(event)}
-      on.pointermove={move(event)}
-      on.pointerup={playing.drop(event.id)}
+      on.pointerdown={land(event)}
+      on.pointermove={playing.move(event.id, point_of(event), stage_width / event.width)}
+      on.pointerup={playing.lift(event.id)}
       on.pointercancel={playing.drop(event.id)}
     >
       if @outline is some(outline) {
