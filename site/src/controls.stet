@@ -11,7 +11,7 @@ import ./steel/sheet { max_dents }
 live whoop_hertz = remote.glimpse.hertz[1]
 
 // These stay enabled, so that the focus isn't lost each time that a take is recorded or played.
-live is_out_of_reach = not remote.status.takes_touches()
+live is_out_of_reach = not remote.status.accepts_touches()
 
 pub view Cues() {
   <section>
@@ -75,7 +75,7 @@ pub view Rings() {
         <button
           class="small"
           aria-pressed={remote.glimpse.ring == ring}
-          aria-disabled={not remote.status.takes(:let_ring(ring))}
+          aria-disabled={not remote.status.accepts(:let_ring(ring))}
           on.click={remote.send(:let_ring(ring))}
         >
           {ring.title}

@@ -31,7 +31,7 @@ pub fn strike(spot: Spot) {
     :knuckle => remote.send(:tap(spot))
     :hammer => {
       remote.send(:hammer(spot))
-      if remote.status.takes_touches() {
+      if remote.status.accepts_touches() {
         @swing = Swing { spot, count: (@swing?.count else 0) + 1 }
       }
     }

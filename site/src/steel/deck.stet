@@ -1,5 +1,6 @@
-// What's kept on the audio thread. It stands between the page and the instrument, and counts a
-// take's time in the sound's own ticks, so a slow or hidden page can't shift a touch.
+// The deck stands between the page and the instrument, and records and plays takes. It counts a
+// take's time in the sound's own ticks, so a slow or hidden page can't shift a touch. There's one
+// on the audio thread, and the page keeps another for when there's no sound.
 import ./dent { Dent, sound_click }
 import ./glimpse { Glimpse }
 import ./hands { Pose }
@@ -28,16 +29,23 @@ pub type Order =
 // What's to follow a hush.
 type Plan = free | record | play(Recording)
 
-type Mode = free | hushing(Plan) | ready | recording(Recording, OpenTick) | playing(Recording, Int)
+type Mode =
+  | free
+  | awaiting_silence(Plan)
+  | ready
+  | recording(Recording, OpenTick)
+  | playing(Recording, Int)
 
-// As much of the mode as the page shows.
+// As much of the mode as the page shows. A wait for silence is named by what's to follow it:
+// `hushing` before the sheet is free, `quieting` before "Ready", and `playing(0)` before a
+// playback.
 pub type Status = free | hushing | quieting | ready | recording(ticks: Int) | playing(ticks: Int)
 
-pub fn Status.takes_touches(self) -> Bool { self is :free | :ready | :recording(_) }
+pub fn Status.accepts_touches(self) -> Bool { self is :free | :ready | :recording(_) }
 
 // A change of ring makes no sound, so it needn't wait for a hush. But it would change a playback.
-pub fn Status.takes(self, touch: Touch) -> Bool {
-  if touch is :let_ring(_) { self is not :playing(_) } else { @takes_touches() }
+pub fn Status.accepts(self, touch: Touch) -> Bool {
+  if touch is :let_ring(_) { self is not :playing(_) } else { @accepts_touches() }
 }
 
 // This lasts from Record until Stop.
@@ -62,7 +70,7 @@ pub type Deck {
   mode: Mode = :free,
   closed: List<Recording> = [],
 
-  // How the player is holding the sheet, even while it takes no touches.
+  // How the player is holding the sheet, even while it accepts no touches.
   own_pose: Pose = Pose {},
 
   // The ring that the player chose, even while the sheet has a take's.
@@ -79,7 +87,7 @@ pub type Deck {
   claim @dents_set_aside is not none or @instrument.sheet.ring == @own_ring
   claim match @mode {
     :free | :ready | :recording(_, _) => @dents_set_aside is none
-    :hushing(_) => true
+    :awaiting_silence(_) => true
     :playing(recording, tick) => @dents_set_aside is not none
       and tick >= 0
       and (tick <= recording.last_touched or tick + @instrument.ticks_to_silence() < longest_take)
@@ -99,9 +107,9 @@ pub fn Deck.new(take sheet: Sheet) -> Deck {
 fn Deck.status(self) -> Status {
   match @mode {
     :free => :free
-    :hushing(:free) => :hushing
-    :hushing(:record) => :quieting
-    :hushing(:play(_)) => :playing(0)
+    :awaiting_silence(:free) => :hushing
+    :awaiting_silence(:record) => :quieting
+    :awaiting_silence(:play(_)) => :playing(0)
     :ready => :ready
     :recording(_, tick) => :recording(tick)
     :playing(_, tick) => :playing(tick)
@@ -122,6 +130,19 @@ spec fn Deck.has_kept_own_sheet(self, before: Deck) -> Bool {
     and @instrument.is_at_rest()
 }
 
+// No take is lost. One begins only at a touch that follows Record, and never at a hush or a ring.
+spec fn Deck.has_kept_takes(self, before: Deck, order: Order) -> Bool {
+  was_recording = before.status().is_recording()
+  may_begin = was_recording and order is :touch(touch) and touch is not :hush | :let_ring(_)
+  (@takes_held() == before.takes_held() or may_begin and @takes_held() == before.takes_held() + 1)
+    and (not @status().is_recording() or was_recording or order is :record)
+}
+
+// The deck knows how the player is holding the sheet, whether or not the sheet has followed.
+spec fn Deck.has_noted_pose(self, before: Deck, order: Order) -> Bool {
+  @own_pose == (if order is :touch(:move(pose)) | :let_go(pose) { pose } else { before.own_pose })
+}
+
 spec fn Deck.ring_chosen_by(self, order: Order) -> Ring? {
   match order {
     :touch(:let_ring(ring)) => ring
@@ -130,80 +151,84 @@ spec fn Deck.ring_chosen_by(self, order: Order) -> Ring? {
   }
 }
 
+// Except in a playback, a ring is heeded at once. It neither ends a hush nor begins a take.
+spec fn Deck.has_heeded_ring(self, before: Deck, order: Order) -> Bool {
+  ring = before.ring_chosen_by(order) else return @own_ring == before.own_ring
+  if before.status() is :playing(_) { return identical(self, before) }
+  identical(@instrument.sheet, before.instrument.sheet.with_ring(ring))
+    and @own_ring == ring
+    and @status() == before.status()
+}
+
+// While the sheet accepts no touches, only a hush or a ring can get through to it.
+spec fn Deck.has_shut_touches_out(self, before: Deck, order: Order) -> Bool {
+  is_shut_out = not before.status().accepts_touches()
+    and (order is :let_go(_) or order is :touch(touch) and touch is not :hush | :let_ring(_))
+  not is_shut_out or identical(@instrument, before.instrument)
+}
+
+// The only touch that the instrument may be given for this order.
+spec fn Deck.touch_allowed_by(self, order: Order) -> Touch {
+  if @ring_chosen_by(order) is some(ring) { return :let_ring(ring) }
+  match order {
+    :touch(touch) => touch
+    :let_go(pose) if @mode is not :ready => :move(pose)
+    else => :hush
+  }
+}
+
 // The page is a frame behind, so it may send an order that no longer applies.
 fn Deck.obey(edit self, order: Order) {
   claim @has_kept_own_sheet(old self)
-  claim @takes_held() == old @takes_held()
-    or @takes_held() == old @takes_held() + 1
-      and old @status().is_recording()
-      and order is :touch(touch)
-      and touch is not :hush | :let_ring(_)
-  claim if @status().is_recording() { old @status().is_recording() or order is :record }
-  claim @own_pose
-    == (if order is :touch(:move(pose)) | :let_go(pose) { pose } else { old @own_pose })
+  claim @has_kept_takes(old self, order)
+  claim @has_noted_pose(old self, order)
+  claim @has_heeded_ring(old self, order)
+  claim @has_shut_touches_out(old self, order)
 
-  // Except in a playback, a ring is taken at once. It neither ends a hush nor begins a take.
-  spec chosen = old @ring_chosen_by(order)
-  claim match chosen {
-    none => @own_ring == old @own_ring
-    some(_) if old @status() is :playing(_) => identical(self, old self)
-    some(ring) => identical(@instrument.sheet, (old @instrument.sheet).with_ring(ring))
-      and @own_ring == ring
-      and @status() == old @status()
-  }
+  // A touch that's accepted is passed on once, as it is.
+  spec is_accepted = order is :touch(_) and old @status().accepts_touches()
+  claim if is_accepted { Instrument.touch.calls.size == 1 }
+  claim before Instrument.touch(_, given) { given == old @touch_allowed_by(order) }
 
-  // A touch is passed on once if the sheet is taking any. Otherwise only a hush or a ring can get
-  // through.
-  claim before Instrument.touch(_, given) {
-    if chosen is some(ring) {
-      given == :let_ring(ring)
-    } else if order is :let_go(pose) and old @mode is not :ready {
-      given == :move(pose)
-    } else {
-      given == (if order is :touch(touch) { touch } else { :hush })
-    }
-  }
-
-  claim if order is :touch(touch) {
-    if old @status().takes_touches() {
-      Instrument.touch.calls.size == 1
-    } else {
-      touch is :hush | :let_ring(_) or identical(@instrument, old @instrument)
-    }
-  }
-
-  claim if order is :let_go(_) and not old @status().takes_touches() {
-    identical(@instrument, old @instrument)
-  }
-
+  // Only a touch can sound a click, and each is counted. Smoothing drops the counts.
   claim order is :touch(_) or sound_click never called
-  claim if old @status().takes_touches() and order is :touch(touch) and touch != :remove_dents {
-    @status().takes_touches()
+  claim if is_accepted and order is not :touch(:remove_dents) {
+    @status().accepts_touches()
       and sound_click.calls.size == @instrument.sheet.clicks() - old @instrument.sheet.clicks()
   }
 
   match order {
     :touch(:hush) if @status() is :playing(_) => @stop()
     :touch(touch) => @touch(touch)
-    :let_go(pose) if @mode is :ready => {
-      @own_pose = pose
-      @hush_for(:record)
-    }
-    :let_go(pose) => @touch(:move(pose))
+    :let_go(pose) => @let_go(pose)
     :next_ring => @touch(:let_ring(@instrument.sheet.ring.next()))
     :record => if not @status().is_recording() { @hush_for(:record) }
     :stop => @stop()
     :play(recording) => if not @status().is_recording() { @hush_for(:play(recording)) }
-    :use_dents(dents) => if @mode is :free {
-      @instrument.swap_dents(dents)
-      @swaps +%= 1
-    }
+    :use_dents(dents) => @use_dents(dents)
   }
+}
+
+// At "Ready" a move would be heard, and would begin the take. So the deck gets ready afresh, which
+// sets the silent sheet down in the new pose.
+fn Deck.let_go(edit self, pose: Pose) {
+  if @mode is :ready {
+    @own_pose = pose
+    @hush_for(:record)
+  } else {
+    @touch(:move(pose))
+  }
+}
+
+fn Deck.use_dents(edit self, dents: Dents) {
+  if @mode is not :free { return }
+  @instrument.swap_dents(dents)
+  @swaps +%= 1
 }
 
 fn Deck.touch(edit self, touch: Touch) {
   if touch is :move(pose) { @own_pose = pose }
-  if not @status().takes(touch) { return }
+  if not @status().accepts(touch) { return }
   if touch is :let_ring(ring) { @own_ring = ring }
   if @mode is :ready and begins_take(touch) { @begin_take() }
   if edit @mode is :recording(recording, tick) {
@@ -233,7 +258,7 @@ fn Deck.stop(edit self) {
     identical(@closed, old @closed)
   }
 
-  if @status().takes_touches() { close(edit @mode, edit @closed) } else { @hush_for(:free) }
+  if @status().accepts_touches() { close(edit @mode, edit @closed) } else { @hush_for(:free) }
 }
 
 fn close(edit mode: Mode, edit closed: List<Recording>) {
@@ -242,12 +267,12 @@ fn close(edit mode: Mode, edit closed: List<Recording>) {
 
 fn Deck.hush_for(edit self, take plan: Plan) {
   @instrument.touch(:hush)
-  @mode = :hushing(plan)
+  @mode = :awaiting_silence(plan)
   @move_on_if_hushed()
 }
 
 fn Deck.move_on_if_hushed(edit self) {
-  // One sheet only ever takes another's place in silence.
+  // One sheet only ever replaces another in silence.
   claim identical(self, old self) or old @instrument.is_at_rest() and @instrument.is_at_rest()
   claim @has_kept_own_sheet(old self)
   claim sound_click never called
@@ -257,7 +282,7 @@ fn Deck.move_on_if_hushed(edit self) {
     identical(dents, old @instrument.sheet.dents)
   }
 
-  :hushing(plan) = @mode else return
+  :awaiting_silence(plan) = @mode else return
   if not @instrument.is_at_rest() { return }
   own_dents = @dents_set_aside.take() else @instrument.sheet.dents
   @swaps +%= 1
@@ -278,7 +303,7 @@ fn Deck.play_tick(edit self) {
   claim if @status().is_recording() { old @status().is_recording() }
   claim @ticks_to_silence() <= max(old @ticks_to_silence() - 1, 0)
   claim if old @ticks_to_silence() == 0 { @instrument.is_at_rest() }
-  claim if old @status().takes_touches() { @status().takes_touches() and @swaps == old @swaps }
+  claim if old @status().accepts_touches() { @status().accepts_touches() and @swaps == old @swaps }
 
   // A playback's dents click as any others do. Smoothing or swapping them changes their counts.
   claim @swaps != old @swaps
@@ -288,12 +313,12 @@ fn Deck.play_tick(edit self) {
   if @mode is :playing(recording, tick) { recording.give_touches(tick, edit @instrument) }
   @instrument.play_tick()
   match edit @mode {
-    :free | :ready | :hushing(_) => {}
+    :free | :ready | :awaiting_silence(_) => {}
     :recording(_, tick) if tick + 1 < open_ticks => tick += 1
     :recording(_, _) => close(edit @mode, edit @closed)
     :playing(recording, tick) => {
       tick += 1
-      if recording.is_over(tick, @instrument) { @mode = :hushing(:free) }
+      if recording.is_over(tick, @instrument) { @mode = :awaiting_silence(:free) }
     }
   }
 
@@ -318,15 +343,15 @@ fn Deck.pass_unheard_tick(edit self) {
 spec fn Deck.ticks_to_silence(self) -> Int {
   claim 0 <= result < @seconds_to_silence() * ticks_a_second
   claim if result == 0 {
-    @instrument.ticks_to_silence() == 0 and @status().takes_touches()
+    @instrument.ticks_to_silence() == 0 and @status().accepts_touches()
   }
 
   ringing = @instrument.ticks_to_silence()
   match @mode {
     :free | :ready | :recording(_, _) => ringing
-    :hushing(:play(_)) => ringing + 1 + longest_take
+    :awaiting_silence(:play(_)) => ringing + 1 + longest_take
     :playing(recording, tick) if tick <= recording.last_touched => longest_take - tick
-    :hushing(_) | :playing(_, _) => ringing + 1
+    :awaiting_silence(_) | :playing(_, _) => ringing + 1
   }
 }
 
@@ -354,7 +379,7 @@ pub fn Deck.fill(edit self, edit block: [F32]) {
   claim never panics except [Dent.turn_over]
 
   // Otherwise the dents may be swapped partway through the block, which `play_tick` covers.
-  claim if old @status().takes_touches() {
+  claim if old @status().accepts_touches() {
     sound_click.calls.size == @instrument.sheet.clicks() - old @instrument.sheet.clicks()
   }
 
@@ -375,8 +400,8 @@ pub fn Deck.fill(edit self, edit block: [F32]) {
     // Each sample brings the silence one nearer.
     invariant @samples_to_silence() <= max(old @samples_to_silence() - at, 0)
     invariant Sheet.advance.calls.size * samples_a_tick == old @played + at - @played
-    invariant if old @status().takes_touches() {
-      @status().takes_touches()
+    invariant if old @status().accepts_touches() {
+      @status().accepts_touches()
         and sound_click.calls.size == @instrument.sheet.clicks() - old @instrument.sheet.clicks()
     }
 
@@ -390,7 +415,7 @@ pub fn Deck.fill(edit self, edit block: [F32]) {
   }
 }
 
-// Takes one frame's orders, and says how things stand. When no sound is being played, the page has
+// Obeys one frame's orders, and says how things stand. When no sound is being played, the page has
 // to pass the sheet's time itself, in `unheard_ticks`.
 pub fn Deck.next_frame(edit self, orders: [Order], unheard_ticks: Size) -> Report {
   claim never panics except [Dent.turn_over]
@@ -408,12 +433,12 @@ pub fn Deck.next_frame(edit self, orders: [Order], unheard_ticks: Size) -> Repor
   claim takes == old @takes_held()
     or takes > old @takes_held() and old @status().may_begin_take(orders)
 
-  // Each order is taken once, and in turn.
+  // Each order is obeyed once, and in turn.
   claim Deck.obey.calls.size == orders.size
   claim before Deck.obey(_, order) { identical(orders.get(Deck.obey.calls.size), some(order)) }
 
-  // Smoothing the dents out takes their counts with them, and a swap brings others.
-  spec keeps_counts = old @status().takes_touches()
+  // Smoothing the dents out drops their counts, and a swap brings others.
+  spec keeps_counts = old @status().accepts_touches()
     and orders.all(order => order is :touch(touch) and touch != :remove_dents)
   claim if keeps_counts {
     sound_click.calls.size == @instrument.sheet.clicks() - old @instrument.sheet.clicks()
@@ -426,7 +451,7 @@ pub fn Deck.next_frame(edit self, orders: [Order], unheard_ticks: Size) -> Repor
   }
 
   claim if @ticks_to_silence() == 0 {
-    result.glimpse.is_silent() and result.glimpse.cue is none and result.status.takes_touches()
+    result.glimpse.is_silent() and result.glimpse.cue is none and result.status.accepts_touches()
   }
 
   for i, order in orders {
@@ -442,7 +467,7 @@ pub fn Deck.next_frame(edit self, orders: [Order], unheard_ticks: Size) -> Repor
 
   for _ in 0..unheard_ticks {
     invariant if keeps_counts {
-      @status().takes_touches()
+      @status().accepts_touches()
         and sound_click.calls.size == @instrument.sheet.clicks() - old @instrument.sheet.clicks()
     }
 

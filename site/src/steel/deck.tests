@@ -189,7 +189,7 @@ fn tap_at(x: Int, y: Int) -> Order { :touch(:tap(Spot { x, y })) }
 // Listens from the playback's first tick until the sheet is free again.
 fn hear_playback(edit deck: Deck, recording: Recording) -> List<F32> {
   deck.obey(:play(recording))
-  while deck.mode is :hushing(_) { _ = play(edit deck, samples_a_tick) }
+  while deck.mode is :awaiting_silence(_) { _ = play(edit deck, samples_a_tick) }
 
   var heard = List<F32>()
   while deck.mode is not :free { heard.extend(play(edit deck, samples_a_tick)) }
@@ -240,7 +240,7 @@ test "a playback takes no touch, and each way of ending it gives the player's ow
   ).glimpse
   thunder = recording_of([(0, :perform(:thunder))])
   deck.obey(:play(thunder))
-  while deck.mode is :hushing(_) { _ = play(edit deck, samples_a_tick) }
+  while deck.mode is :awaiting_silence(_) { _ = play(edit deck, samples_a_tick) }
 
   var heard = play(edit deck, second * samples_a_tick)
   _ = deck.next_frame([:touch(:perform(:pop)), :touch(:remove_dents), :use_dents([])], 0)
