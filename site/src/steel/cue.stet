@@ -4,6 +4,7 @@ import json { Json }
 import math { pi, tau }
 import ./hands { Pose, stretch_of }
 import ./spot { Spot }
+import ./time_limits { cue_ticks_limit }
 import ./tone { Blow, ticks_a_second }
 
 pub table Cue | title: Str        | how: Str                 | seconds: F64 {
@@ -15,15 +16,14 @@ pub table Cue | title: Str        | how: Str                 | seconds: F64 {
 
 pub Cue is Json
 
-// A time within a cue, which is at most a minute long.
-const longest_cue = 60 * ticks_a_second
-pub type Tick = Int where 0 <= it <= longest_cue
+// A time within a cue.
+pub type Tick = Int where 0 <= it <= cue_ticks_limit
 
 pub fn Cue.ticks(self) -> Tick {
-  // The time within which an untouched sheet is silent has to allow for the longest cue.
-  claim result < 19 * ticks_a_second
+  // No cue reaches the limit, so none is cut short.
+  claim result < cue_ticks_limit
 
-  (@seconds * F64(ticks_a_second)).to_int_clamped(0, longest_cue)
+  (@seconds * F64(ticks_a_second)).to_int_clamped(0, cue_ticks_limit)
 }
 
 fn seconds_at(tick: Tick) -> F64 { F64(tick) / F64(ticks_a_second) }

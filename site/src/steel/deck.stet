@@ -6,14 +6,12 @@ import ./glimpse { Glimpse }
 import ./hands { Pose }
 import ./instrument { Instrument, Touch, samples_a_second }
 import ./mixer { clips, samples_a_tick }
-import ./recording { OpenTick, Recording, open_ticks }
+import ./recording { OpenTick, Recording }
 import ./replay { after_ticks, before_tick, past_is_kept }
 import ./ring { Ring }
 import ./sheet { Dents, Sheet }
+import ./time_limits { max_take_ticks, open_ticks, promised_seconds_with_playback }
 import ./tone { ticks_a_second }
-
-// A take's last touch may start the longest cue.
-const longest_take = open_ticks + 45 * ticks_a_second
 
 // The page may be a frame behind, so it leaves it to the deck to say which ring is next. `let_go`
 // is the move that comes with a hush, and so can't begin a take.
@@ -90,7 +88,7 @@ pub type Deck {
     :awaiting_silence(_) => true
     :playing(recording, tick) => @dents_set_aside is not none
       and tick >= 0
-      and (tick <= recording.last_touched or tick + @instrument.ticks_to_silence() < longest_take)
+      and (tick <= recording.last_touched or tick + @instrument.ticks_to_silence() < max_take_ticks)
   }
   // What's heard and seen of a take depends on nothing but the take, as it's made and ever after.
   claim match @mode {
@@ -349,8 +347,8 @@ spec fn Deck.ticks_to_silence(self) -> Int {
   ringing = @instrument.ticks_to_silence()
   match @mode {
     :free | :ready | :recording(_, _) => ringing
-    :awaiting_silence(:play(_)) => ringing + 1 + longest_take
-    :playing(recording, tick) if tick <= recording.last_touched => longest_take - tick
+    :awaiting_silence(:play(_)) => ringing + 1 + max_take_ticks
+    :playing(recording, tick) if tick <= recording.last_touched => max_take_ticks - tick
     :awaiting_silence(_) | :playing(_, _) => ringing + 1
   }
 }
@@ -369,7 +367,11 @@ pub spec fn Deck.samples_to_silence(self) -> Int {
 
 // A take that's being played is played to its end first.
 spec fn Deck.seconds_to_silence(self) -> Int {
-  if @status() is :playing(_) { 150 } else { @instrument.seconds_to_silence() }
+  if @status() is :playing(_) {
+    promised_seconds_with_playback
+  } else {
+    @instrument.seconds_to_silence()
+  }
 }
 
 // The sheet's time passes as its sound is played. A block needn't be the size of a tick.

@@ -6,8 +6,11 @@ import ./glimpse { Glimpse }
 import ./hands { Pose }
 import ./mixer { Mixer, clips, samples_a_tick }
 import ./ring { Ring }
-import ./sheet { Dents, Sheet, has_clicked_once_a_change, longest_ring }
+import ./sheet { Dents, Sheet, has_clicked_once_a_change }
 import ./spot { Spot }
+import ./time_limits {
+  hushing_ticks, max_settling_ticks, promised_seconds, promised_seconds_with_cue,
+}
 import ./tone { Blow, ticks_a_second }
 
 pub type Touch =
@@ -24,9 +27,6 @@ pub Touch is Json
 
 // What the instrument is doing by itself, and for how many ticks it has been.
 type Routine = performing(Cue, Tick) | hushing(Size)
-
-// This is long enough to take the loudest crash down to nothing.
-const hushing_ticks = 260
 
 pub const samples_a_second = ticks_a_second * samples_a_tick
 
@@ -68,14 +68,14 @@ pub spec fn Instrument.ticks_to_silence(self) -> Int {
 
   match @routine {
     none => @sheet.ticks_to_silence()
-    some(:performing(cue, tick)) => max(cue.ticks() - tick, 0) + 1 + longest_ring
-    some(:hushing(tick)) => max(hushing_ticks - tick, 0) + 1 + longest_ring
+    some(:performing(cue, tick)) => max(cue.ticks() - tick, 0) + 1 + max_settling_ticks
+    some(:hushing(tick)) => max(hushing_ticks - tick, 0) + 1 + max_settling_ticks
   }
 }
 
 // A cue that's under way is played to its end first.
 pub spec fn Instrument.seconds_to_silence(self) -> Int {
-  if @routine is some(:performing(_, _)) { 45 } else { 30 }
+  if @routine is some(:performing(_, _)) { promised_seconds_with_cue } else { promised_seconds }
 }
 
 fn knuckle_at(spot: Spot) -> Blow {
@@ -155,7 +155,10 @@ fn Instrument.hand_back(edit self) {
 pub fn Instrument.advance_by(edit self, ticks: Size) {
   claim if succeeds { Sheet.advance.calls.size == ticks }
   claim sound_click.calls.size == @sheet.clicks() - old @sheet.clicks()
-  claim if old @routine is none and ticks >= 30 * ticks_a_second { @sheet.is_silent() }
+  claim if old @routine is none and ticks >= promised_seconds * ticks_a_second {
+    @sheet.is_silent()
+  }
+
   claim @ticks_to_silence() <= max(old @ticks_to_silence() - ticks, 0)
   claim if ticks > 0 and old @ticks_to_silence() == 0 { @sheet.tones.all(tone => tone.is_still()) }
 

@@ -8,10 +8,9 @@ import ./mixer { samples_a_tick }
 import ./replay { after_ticks, after_touches }
 import ./ring { Ring }
 import ./sheet { Dents, Sheet }
-import ./tone { ticks_a_second }
+import ./time_limits { open_ticks }
 
-// A take is open to touches for this many ticks, counting from its first.
-pub const open_ticks = 60 * ticks_a_second
+// A time at which a take is open to touches.
 pub type OpenTick = Int where 0 <= it < open_ticks
 
 pub type Recording {

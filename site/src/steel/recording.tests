@@ -2,6 +2,7 @@ import codec
 import sha256
 import ./sheet { Sheet }
 import ./spot { Spot }
+import ./tone { ticks_a_second }
 import ./wav { wav_of }
 
 pub const tap_in_middle = Touch.tap(Spot { x: 500, y: 500 })

@@ -7,8 +7,9 @@ import ./ring { Ring }
 import ./spill { Dice, spill }
 import ./spot { Spot }
 import ./stirring { stir }
+import ./time_limits { max_draining_ticks, max_settling_ticks, promised_seconds }
 import ./tone {
-  Blow, Tone, fade_all, longest_life, slowest_life, strike_all, swing_all, ticks_a_second,
+  Blow, Tone, fade_all, max_life_at_long, max_life_at_normal, strike_all, swing_all, ticks_a_second,
   total_energy,
 }
 import ./voice { are_in_tune, dent_tones, retune, tones_a_dent, wave_count, wave_tones }
@@ -81,24 +82,19 @@ pub spec fn Sheet.clicks(self) -> Int { @dents.sum(dent => dent.clicks) }
 
 pub fn Sheet.is_silent(self) -> Bool { @tones.all(tone => tone.energy == 0) }
 
-// Even at Long, no sheet rings for longer than this once its hands have stopped, or once it's left
-// alone.
-const longest_fade = 24 * ticks_a_second
-pub const longest_ring = 25 * ticks_a_second
-
 // If it's left alone, the sheet is silent and its hands are still within this many ticks. First the
 // hands stop, stirring it as they go, and then the energy drains.
 pub spec fn Sheet.ticks_to_silence(self) -> Int {
-  claim 0 <= result <= longest_ring
+  claim 0 <= result <= max_settling_ticks
   claim (result == 0) == (@is_silent() and @hands.are_still())
-  claim if @hands.are_still() { result <= longest_fade }
+  claim if @hands.are_still() { result <= max_draining_ticks }
 
-  proof less_goes_sooner(@energy(), 1 << 56, slowest_life)
-  prove ticks_to_lose(1 << 56, slowest_life) <= longest_fade
+  proof less_goes_sooner(@energy(), 1 << 56, max_life_at_long)
+  prove ticks_to_lose(1 << 56, max_life_at_long) <= max_draining_ticks
   proof goes_by_halves(@hands.distance_left(), 19, 12)
 
-  if @hands.are_still() { return ticks_to_lose(@energy(), slowest_life) }
-  ticks_to_lose(@hands.distance_left(), 12) + longest_fade
+  if @hands.are_still() { return ticks_to_lose(@energy(), max_life_at_long) }
+  ticks_to_lose(@hands.distance_left(), 12) + max_draining_ticks
 }
 
 pub fn Sheet.move_hands(edit self, goal: Pose) { @hands.goal = goal }
@@ -255,8 +251,9 @@ pub fn Sheet.advance(edit self) {
   claim if old @hands.are_still() {
     @hands.are_still()
       and identical(@dents, old @dents)
-      and @energy() * slowest_life <= old @energy() * (slowest_life - 1)
-      and (@ring == :long or @energy() * longest_life <= old @energy() * (longest_life - 1))
+      and @energy() * max_life_at_long <= old @energy() * (max_life_at_long - 1)
+      and (@ring == :long
+        or @energy() * max_life_at_normal <= old @energy() * (max_life_at_normal - 1))
   }
 
   claim @ticks_to_silence() <= max(old @ticks_to_silence() - 1, 0)
@@ -272,7 +269,7 @@ pub fn Sheet.advance(edit self) {
   spill(edit @tones, edit @dice)
   fade_all(edit @tones, @ring)
   proof if motion is none {
-    losing_a_share_saves_a_tick(old @energy(), @energy(), slowest_life)
+    losing_a_share_saves_a_tick(old @energy(), @energy(), max_life_at_long)
   } else {
     losing_a_share_saves_a_tick(old @hands.distance_left(), @hands.distance_left(), 12)
   }
@@ -282,7 +279,7 @@ pub fn Sheet.advance(edit self) {
 pub fn Sheet.advance_by(edit self, ticks: Size) {
   claim Sheet.advance.calls.size == ticks
   claim sound_click.calls.size == @clicks() - old @clicks()
-  claim if ticks >= 30 * ticks_a_second { @is_silent() }
+  claim if ticks >= promised_seconds * ticks_a_second { @is_silent() }
   claim @ticks_to_silence() <= max(old @ticks_to_silence() - ticks, 0)
   claim if ticks > 0 and old @ticks_to_silence() == 0 { @tones.all(tone => tone.is_still()) }
 

@@ -15,11 +15,11 @@ pub const max_energy = max_amplitude * max_amplitude
 pub type Energy = Int where 0 <= it <= max_energy
 
 // In each tick at Normal, a tone whose life is 100 loses a hundredth of its energy.
-pub const longest_life = 132
-pub type Life = Int where 1 <= it <= longest_life
+pub const max_life_at_normal = 132
+pub type Life = Int where 1 <= it <= max_life_at_normal
 
-// At no ring does a tone fade more slowly than one with this life would at Normal.
-pub const slowest_life = 2 * longest_life
+// At Long a tone lives twice as long, and at no ring does one fade more slowly than this.
+pub const max_life_at_long = 2 * max_life_at_normal
 
 pub type Force = Int where 1 <= it <= 2000
 
@@ -70,7 +70,7 @@ fn brim_at(hertz: F64) -> Energy {
 // The hands damp the lowest tones, and the air damps the highest.
 fn life_at(hertz: F64) -> Life {
   held = 0.15 + 0.85 * hertz / (hertz + 110.0)
-  (190.0 * held / (1.0 + hertz / 2200.0)).to_int_clamped(1, longest_life)
+  (190.0 * held / (1.0 + hertz / 2200.0)).to_int_clamped(1, max_life_at_normal)
 }
 
 pub fn Tone.amplitude(self) -> F64 { F64(@energy).sqrt() }
@@ -205,8 +205,8 @@ pub fn Tone.absorb(edit self, amount: Energy) { @energy = min(@energy + amount, 
 
 pub fn Tone.fade(edit self, ring: Ring) {
   claim identical(self, Tone { ..old self, energy: @energy })
-  claim @energy * slowest_life <= old @energy * (slowest_life - 1)
-  claim ring == :long or @energy * longest_life <= old @energy * (longest_life - 1)
+  claim @energy * max_life_at_long <= old @energy * (max_life_at_long - 1)
+  claim ring == :long or @energy * max_life_at_normal <= old @energy * (max_life_at_normal - 1)
 
   @energy = match ring {
     :short => faded(faded(@energy, @life), @life)
@@ -237,9 +237,9 @@ pub fn swing_all(edit tones: [Tone], curve: F64) {
 }
 
 pub fn fade_all(edit tones: [Tone], ring: Ring) {
-  claim total_energy(tones) * slowest_life <= old total_energy(tones) * (slowest_life - 1)
+  claim total_energy(tones) * max_life_at_long <= old total_energy(tones) * (max_life_at_long - 1)
   claim ring == :long
-    or total_energy(tones) * longest_life <= old total_energy(tones) * (longest_life - 1)
+    or total_energy(tones) * max_life_at_normal <= old total_energy(tones) * (max_life_at_normal - 1)
   claim if old tones.all(tone => tone.is_still()) { tones.all(tone => tone.is_still()) }
 
   for edit tone in tones { tone.fade(ring) }
