@@ -24,5 +24,6 @@ pub const max_take_ticks = open_ticks + promised_seconds_with_cue * ticks_a_seco
 
 // A playback waits for the sheet to fall silent, and is then played to its end.
 pub const promised_seconds_with_playback = 150
+
 claim promised_seconds_with_cue * ticks_a_second + max_take_ticks
   <= promised_seconds_with_playback * ticks_a_second

@@ -239,7 +239,8 @@ pub fn swing_all(edit tones: [Tone], curve: F64) {
 pub fn fade_all(edit tones: [Tone], ring: Ring) {
   claim total_energy(tones) * max_life_at_long <= old total_energy(tones) * (max_life_at_long - 1)
   claim ring == :long
-    or total_energy(tones) * max_life_at_normal <= old total_energy(tones) * (max_life_at_normal - 1)
+    or total_energy(tones) * max_life_at_normal
+      <= old total_energy(tones) * (max_life_at_normal - 1)
   claim if old tones.all(tone => tone.is_still()) { tones.all(tone => tone.is_still()) }
 
   for edit tone in tones { tone.fade(ring) }
